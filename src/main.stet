@@ -1,0 +1,46 @@
+// best-takes SCRIPT
+import cli
+import io
+import system
+import ./script
+
+// Assembles an audiobook chapter from overlapping retakes.
+data Options {
+  script: cli.File,  // the chapter's text
+}
+
+Options is cli.Cli { script as "SCRIPT" }
+
+// The ways that a run can fail. Each one holds the message for the user.
+type Failure = bad_input(Text) | write_failed(Text)
+
+fn read_script(file: cli.File) -> List<script.Word> {
+  text = io.read_text(file.path()) catch e { fail Failure.bad_input(e.unquoted()) }
+  words = script.parse(text)
+  if words.is_empty() { fail Failure.bad_input("{file}: the script has no words") }
+  words
+}
+
+fn run(options: Options) {
+  words = read_script(options.script)
+  io.write_stdout("Script: {words.size.with_noun("word", "words")}\n") catch e {
+    fail Failure.write_failed("the output is incomplete: {e.text()}")
+  }
+}
+
+// Prints the message on standard error, with any control characters escaped, and returns the code.
+fn report_error(exit_code: u8, message: Str) -> u8 {
+  io.report(exit_code, "best-takes: {system.unquoted_line(message)}")
+}
+
+fn main() -> u8 {
+  options = cli.read<Options>("best-takes") catch e { return cli.report(e) }
+  run(options) catch failure {
+    return match failure {
+      :bad_input(message) => report_error(2, message)
+      :write_failed(message) => report_error(3, message)
+    }
+  }
+
+  0
+}

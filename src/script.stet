@@ -1,0 +1,69 @@
+// The text that the narrator should read.
+import unicode
+import ./spelling
+
+pub data Word {
+  text: Text,  // as it's written, with the punctuation and the space that follow it
+  key: Text,
+  line: Int,
+  sentence: Int,  // the same number for all the words of a sentence
+}
+
+const titles: List<Text> = ["mr", "mrs", "ms", "dr", "st"]
+
+fn ends_sentence(word: Word) -> Bool {
+  bare = unicode.trim_where(word.text, c => c is ' ' | '"' | '\'' | '”' | '’' | '»' | ')' | ']')
+  if bare.ends_with(".") { return not titles.has(word.key) }
+  bare.ends_with("!") or bare.ends_with("?")
+}
+
+pub fn parse(text: Str) -> List<Word> {
+  var words = List<Word>(), sentence = 0, is_new_paragraph = true
+  for index, line in text.trim_prefix("\u{feff}").lines() {
+    parts = spelling.split(line)
+    if parts.all(part => spelling.key(part).is_empty()) {
+      is_new_paragraph = true
+      continue
+    }
+
+    var opening = ""  // Punctuation that stands alone before a paragraph's first word.
+    for part in parts {
+      key = spelling.key(part)
+      if not key.is_empty() {
+        if is_new_paragraph or ends_sentence(words[words.size - 1]) { sentence += 1 }
+        words.push(Word { text: replace(edit opening, "") + part, key, line: index + 1, sentence })
+        is_new_paragraph = false
+      } else if is_new_paragraph {
+        opening.add(part)
+      } else {
+        words[words.size - 1].text.add(part)
+      }
+    }
+  }
+
+  words
+}
+
+// Returns these words as the script has them.
+pub fn quote(words: [Word]) -> Text { words.map(word => word.text).join("").trim_end() }
+
+test "words know their lines" {
+  words = parse("\u{feff}Chapter One\r\n\r\nIt was\nlate.")
+  expect words.map(word => word.key) == ["chapter", "one", "it", "was", "late"]
+  expect words.map(word => word.line) == [1, 1, 3, 3, 4]
+}
+
+test "a sentence ends at its stop or with its paragraph, but not at a title or a line's end" {
+  words = parse("One\n\n“Go!” Mr. Ash\nleft. Why? So\n* * *\nEnd")
+  expect words.map(word => word.sentence) == [1, 2, 3, 3, 3, 4, 5, 6]
+}
+
+test "punctuation that stands alone is quoted, but isn't a word" {
+  words = parse("— Wait – a well-known\nname !")
+  expect words.map(word => word.key) == ["wait", "a", "well", "known", "name"]
+  expect quote(words) == "— Wait – a well-known name !"
+}
+
+test "any text can be read, and every word can be spoken" (text: Text) {
+  expect parse(text).all(word => not word.key.is_empty())
+}
