@@ -1,15 +1,17 @@
-// best-takes SCRIPT
+// best-takes SCRIPT TAKES
 import cli
 import io
 import system
 import ./script
+import ./takes { Take }
 
 // Assembles an audiobook chapter from overlapping retakes.
 data Options {
   script: cli.File,  // the chapter's text
+  takes: cli.File,   // the takes and their timed words, as JSON
 }
 
-Options is cli.Cli { script as "SCRIPT" }
+Options is cli.Cli { script as "SCRIPT", takes as "TAKES" }
 
 // The ways that a run can fail. Each one holds the message for the user.
 type Failure = bad_input(Text) | write_failed(Text)
@@ -21,9 +23,15 @@ fn read_script(file: cli.File) -> List<script.Word> {
   words
 }
 
+fn read_takes(file: cli.File) -> List<Take> {
+  source = io.read(file.path()) catch e { fail Failure.bad_input(e.unquoted()) }
+  takes.parse(source) catch e { fail Failure.bad_input("{file}: {e.message}") }
+}
+
 fn run(options: Options) {
   words = read_script(options.script)
-  io.write_stdout("Script: {words.size.with_noun("word", "words")}\n") catch e {
+  recorded = read_takes(options.takes)
+  io.write_stdout("Words: {words.size}, takes: {recorded.size}\n") catch e {
     fail Failure.write_failed("the output is incomplete: {e.text()}")
   }
 }

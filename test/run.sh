@@ -3,4 +3,5 @@
 set -eu
 
 echo 'The cat sat.' > script
-test "$("$PROGRAM" script)" = 'Script: 3 words'
+echo '[]' > takes
+test "$("$PROGRAM" script takes)" = 'Words: 3, takes: 0'

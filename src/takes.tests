@@ -1,0 +1,65 @@
+fn entry_json(name: Str, day: Str = "2027-01-04", words: Str = "", more: Str = "") -> Text {
+  "\{\"name\": \"{name}\", \"day\": \"{day}\", \"length_ms\": 1000, \"words\": [{words}]{more}}"
+}
+
+fn word_json(text: Str, start_ms: Int, end_ms: Int) -> Text {
+  "\{\"text\": \"{text}\", \"start_ms\": {start_ms}, \"end_ms\": {end_ms}}"
+}
+
+fn problem_with(entries: Str) -> Text {
+  _ = parse("[{entries}]") catch e { return e.message }
+  "none"
+}
+
+fn problem_with_times(first: (Int, Int), second: (Int, Int)) -> Text {
+  words = "{word_json("x", first.0, first.1)}, {word_json("y", second.0, second.1)}"
+  problem_with(entry_json("a", words: words))
+}
+
+test "takes are sorted by day, and then stay in the file's order" {
+  entries = [entry_json("z", "2999-01-01"), entry_json("b"), entry_json("a")]
+  expect parse("[{entries.join(",")}]").map(each_take => each_take.name) == ["b", "a", "z"]
+}
+
+test "a take may be rejected, and may say where in the script it belongs" {
+  marked = entry_json("b", more: `, "rejected": true, "near_word": 7`)
+  all = parse("[{entry_json("a")}, {marked}]")
+  expect not all[0].is_rejected and all[0].near_word is none
+  expect all[1].is_rejected and all[1].near_word == 6
+}
+
+test "the parts of a compound share its times" {
+  all = parse("[{entry_json("a", words: word_json(" well-known", 100, 700))}]")
+  expect all[0].words == [
+    Word { text: "well-", start_ms: 100, end_ms: 700 },
+    Word { text: "known", start_ms: 100, end_ms: 700 },
+  ]
+}
+
+test "words may touch, overlap or take no time" {
+  expect problem_with_times((0, 500), (500, 1000)) == "none"
+  expect problem_with_times((0, 600), (500, 1000)) == "none"
+  expect problem_with_times((5, 5), (5, 5)) == "none"
+}
+
+test "impossible times are refused" {
+  expect problem_with_times((500, 600), (499, 700)) == `take a: "y" at 499 ms is out of order`
+  expect problem_with_times((0, 600), (100, 599)) == `take a: "y" at 100 ms is out of order`
+  expect problem_with_times((0, 1), (2, 1001)) == `take a: "y" at 2 ms ends after the take does`
+  expect problem_with_times((0, 1), (3, 2)).contains("a word can't end before it starts")
+  expect problem_with_times((-1, 1), (2, 3)).contains("start_ms")
+}
+
+test "a mistake that could let a rejected take in is refused" {
+  expect problem_with(entry_json("a", more: `, "reject": true`)).contains("reject")
+  expect problem_with(entry_json("a", more: `, "rejected": null`)).contains("rejected")
+  expect problem_with(entry_json("a", more: `, "rejected": true, "rejected": false`)) != "none"
+  expect problem_with("{entry_json("a")}, {entry_json("a")}") == "two takes are named a"
+}
+
+test "a damaged file is read or refused, and never panics" (position: u16, new_byte: u8?) {
+  var source = copy "[{entry_json("a", words: word_json("x-y", 10, 20))}]".bytes
+  at = Int(position) % source.size
+  if new_byte is some(byte) { source[at] = byte } else { source.truncate(at) }
+  _ = parse(source) catch _ {}
+}
