@@ -1,0 +1,1 @@
+# files: studio/latest_take.py

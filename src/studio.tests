@@ -1,0 +1,54 @@
+// These tests run the real Python.
+
+// Matches one-letter words, and writes each place as a number, or as - if there's none.
+fn places(script: Str, heard: Str, near: Int? = none) -> Text {
+  found = Studio.match_take(letters(script), letters(heard), near)
+  found.map(place => if place is some(at) { "{at}" } else { "-" }).join(" ")
+}
+
+fn letters(text: Str) -> List<Text> { text.char_list().map(letter => "{letter}") }
+
+const alphabet = "abcdefghijklmnopqrstuvwxyz"
+
+test "a partial take is found in the script" { expect places(alphabet, "defg") == "3 4 5 6" }
+
+test "a misread word keeps its place, before the anchor or after it" {
+  expect places(alphabet, "abcd?fg") == "0 1 2 3 4 5 6"
+  expect places(alphabet, "ab??efghi") == "0 1 2 3 4 5 6 7 8"
+}
+
+test "an added word has no place, and a skipped word has no reading" {
+  expect places(alphabet, "??abcd?ef??") == "- - 0 1 2 3 - 4 5 - -"
+  expect places(alphabet, "abcdfg") == "0 1 2 3 5 6"
+}
+
+test "words that are read again within a take have two readings" {
+  expect places(alphabet, "abcde?defg") == "0 1 2 3 4 - 3 4 5 6"
+  expect places(alphabet, "abcdef?bcdefgh") == "0 1 2 3 4 5 - 1 2 3 4 5 6 7"
+}
+
+test "one take may hold pickups from different pages, in any order" {
+  expect places(alphabet, "uvwxy?abcd") == "20 21 22 23 24 - 0 1 2 3"
+}
+
+test "a passage that the script has twice is placed by its context, or else by the hint" {
+  expect places("abcdxyabcdz", "abcdz") == "6 7 8 9 10"
+  expect places("abcdxyabcdz", "abcd") == "0 1 2 3"
+  expect places("abcdxyabcdz", "abcd", near: 5) == "6 7 8 9"
+}
+
+test "a few words in common don't place a take" {
+  expect places(alphabet, "12abc345") == "- - - - - - - -" and places(alphabet, "") == ""
+}
+
+type Letter = a | b | c
+
+test "every heard word gets an answer, and every place is in the script" (
+  script: List<Letter>,
+  heard: List<Letter>,
+  near: Size?,
+) {
+  found = Studio.match_take(script.map(word => word.name), heard.map(word => word.name), near)
+  expect found.size == heard.size
+  expect found.all(place => place is not some(at) or 0 <= at < script.size)
+}

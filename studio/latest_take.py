@@ -1,0 +1,78 @@
+"""Matches takes to a script.
+
+This stands in for the studio's old module, which wasn't supplied. It knows nothing of Stet.
+"""
+import difflib
+
+# A take is placed by a run of words that the script has too. A shorter run may be a coincidence,
+# unless it's half of the take.
+ANCHOR_WORDS = 4
+
+# How many words of the take and of the script a slip may cover, smallest slips first.
+LONGEST_SLIP = 3
+SLIPS = sorted(
+    ((said, written) for said in range(LONGEST_SLIP + 1) for written in range(LONGEST_SLIP + 1)),
+    key=lambda slip: (max(slip), slip[0] != slip[1]),
+)
+
+
+def match(script, heard, near=None):
+    """Returns, for each heard word, the index of the script word that it's a reading of, or None.
+
+    A narrator may go back or skip ahead within a take, so the indexes needn't rise. If the script
+    has a passage twice, the take goes to the one that's nearest to the index `near`.
+    """
+    places = [None] * len(heard)
+    finder = difflib.SequenceMatcher(None, heard, script, autojunk=False)
+    shortest_anchor = min(ANCHOR_WORDS, (len(heard) + 1) // 2)
+    unplaced = [(0, len(heard), near or 0)]
+    while unplaced:
+        start, end, expected = unplaced.pop()
+        at, _, size = finder.find_longest_match(start, end, 0, len(script))
+        if size == 0 or size < shortest_anchor:
+            continue
+
+        place = _nearest(script, heard[at : at + size], expected + at - start)
+        for said, written in _follow(heard[at:end], script[place:]):
+            places[at + said] = place + written
+        for said, written in _follow(heard[start:at][::-1], script[:place][::-1]):
+            places[at - 1 - said] = place - 1 - written
+
+        placed = [index for index in range(start, end) if places[index] is not None]
+        first, last = placed[0], placed[-1]
+        unplaced.append((start, first, places[first] - (first - start)))
+        unplaced.append((last + 1, end, places[last] + 1))
+    return places
+
+
+def _nearest(script, run, expected):
+    """Returns the place nearest to `expected` where the script has this run of words."""
+    found = (at for at, word in enumerate(script) if word == run[0] and script[at : at + len(run)] == run)
+    return min(found, key=lambda at: abs(at - expected))
+
+
+def _follow(heard, script):
+    """Pairs up the indexes of two lists from their starts, until a slip is too long to get past."""
+    said = written = 0
+    while said < len(heard) and written < len(script):
+        if heard[said] != script[written]:
+            slip = next((s for s in SLIPS if _agree(heard, said + s[0], script, written + s[1])), None)
+            if slip is None:
+                return
+
+            # As many wrong words as right ones are misreadings. Otherwise, words that were said
+            # again after a false start are a second reading, and the rest are left out.
+            said, written = said + slip[0], written + slip[1]
+            for back in range(1, min(slip[0], written) + 1):
+                if slip[0] != slip[1] and heard[said - back] != script[written - back]:
+                    break
+                yield said - back, written - back
+
+        yield said, written
+        said, written = said + 1, written + 1
+
+
+def _agree(heard, said, script, written):
+    """Says whether the next two words are the same, or the next one if either list ends there."""
+    pairs = list(zip(heard[said : said + 2], script[written : written + 2]))
+    return bool(pairs) and all(a == b for a, b in pairs)
