@@ -1,0 +1,30 @@
+import ./samples { chapter_of, spoken }
+
+test "each script word has its readings, apart from those in rejected takes" {
+  found = chapter_of("The cat sat on the mat.", [
+    spoken("a", "the cat SAT in the mat"),
+    spoken("b", "the cat sat on", rejected: true),
+    spoken("c", "um sat on the"),
+  ]).readings
+
+  expect found.map(all => all.map(one => one.take_index)) == [[0], [0], [0, 2], [0, 2], [0, 2], [0]]
+  expect found[2].map(one => (one.word_index, one.is_misread)) == [(2, false), (1, false)]
+  expect found[3].map(one => (one.word_index, one.is_misread)) == [(3, true), (2, false)]
+}
+
+test "a take's hint reaches the matcher" {
+  hinted = takes.Entry { ..spoken("a", "no"), near_word: 3 }
+  expect chapter_of("No. Why? No.", [hinted]).places == [[2]]
+}
+
+// `answer_next` sets the operation's next result, so these tests don't run the Python.
+test "places that don't fit the take or the script are refused" {
+  wrong: List<List<Int?>> = [[0], [0, 1, none], [0, 2], [-1, 1]]
+  Studio.match_take.answer_next(wrong[each(0..4)])
+  expect chapter_of("Go on.", [spoken("a", "go on")]) fails BadMatch {}
+}
+
+test "a word that's put in the wrong place counts as misread" {
+  Studio.match_take.answer_next([1, 0])
+  expect chapter_of("Go on.", [spoken("a", "go on")]).readings.all(all => all[0].is_misread)
+}

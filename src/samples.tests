@@ -1,0 +1,29 @@
+// Short ways to write takes and chapters in tests.
+import time { Date }
+import ./chapter { Chapter }
+import ./script
+import ./takes { Entry, Take, Word }
+
+// Each word lasts 200 ms and touches the next, unless a mark stands between them: | is a pause of
+// 400 ms, and ~ is an overlap of 50 ms. The take begins and ends with 400 ms of silence.
+pub fn spoken(name: Str, said: Str, day: Int = 1, rejected: Bool = false) -> Entry {
+  var words = List<Word>(), now = 400
+  for text in said.words() {
+    match text {
+      "|" => now += 400
+      "~" => now -= 50
+      else => {
+        words.push(Word { text, start_ms: now, end_ms: now + 200 })
+        now += 200
+      }
+    }
+  }
+
+  date = Date.of(2027, 1, day) else panic("a day in January")
+  Entry { name, day: date, rejected, length_ms: now + 400, words }
+}
+
+// The entries go from the oldest to the newest. This runs the real Python.
+pub fn chapter_of(text: Str, entries: [Entry]) -> Chapter {
+  Chapter.matched(script.parse(text), entries.map(entry => Take.new(entry)))
+}
