@@ -1,0 +1,46 @@
+import ./samples { chapter_of, spoken }
+import ./takes { Entry }
+
+// Returns the name of the take that supplies each word, or - for a missing one.
+fn chosen(text: Str, entries: [Entry]) -> Text {
+  best_path(chapter_of(text, entries).readings)
+    .map(pick => if pick is some(one) { entries[one.take_index].name } else { "-" })
+    .join("")
+}
+
+const page = "The cat sat down. The dog ran off."
+const fumbled = "the cat sat down | the dog run off"
+
+test "a clean take is left alone, though there's a newer one" {
+  clean = spoken("a", "the cat sat down | the dog ran off")
+  expect chosen(page, [clean, spoken("b", "the dog ran off")]) == "aaaaaaaa"
+}
+
+test "a retake that starts in mid-breath is joined at the next pause" {
+  expect chosen(page, [spoken("a", fumbled), spoken("b", "sat down | the dog ran off")])
+    == "aaaabbbb"
+}
+
+test "a retake from the same day beats a newer one" {
+  retakes = [spoken("b", "the dog ran off"), spoken("c", "the dog ran off", day: 2)]
+  expect chosen(page, [spoken("a", fumbled)] + retakes) == "aaaabbbb"
+}
+
+test "of equal takes, the newest is used" {
+  retakes = [spoken("b", "the dog ran off"), spoken("c", "the dog ran off")]
+  expect chosen(page, [spoken("a", fumbled)] + retakes) == "aaaacccc"
+}
+
+test "a misreading stays rather than have one word dropped in with no pause on either side" {
+  retake = spoken("b", "the cat sit down | the dig ran of the")
+  expect chosen(page, [spoken("a", fumbled), retake]) == "aaaaaaaa"
+}
+
+test "a word that can't be cut free of a fumble is left out" {
+  expect chosen(page, [spoken("a", "the cat sat down ~ sorry")]) == "aaa-----"
+}
+
+test "a rejected take isn't used, even when there's no other" {
+  expect chosen(page, [spoken("a", fumbled, rejected: true)]) == "--------"
+  expect chosen(page, []) == "--------" and chosen("", []) == ""
+}
