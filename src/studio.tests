@@ -37,6 +37,10 @@ test "a passage that the script has twice is placed by its context, or else by t
   expect places("abcdxyabcdz", "abcd", near: 5) == "6 7 8 9"
 }
 
+test "a short take is placed though a slip breaks up its longest run" {
+  expect places(alphabet, "abc?cde") == "0 1 2 - 2 3 4"
+}
+
 test "a few words in common don't place a take" {
   expect places(alphabet, "12abc345") == "- - - - - - - -" and places(alphabet, "") == ""
 }

@@ -4,9 +4,9 @@ This stands in for the studio's old module, which wasn't supplied. It knows noth
 """
 import difflib
 
-# A take is placed by a run of words that the script has too. A shorter run may be a coincidence,
-# unless it's half of the take.
-ANCHOR_WORDS = 4
+# How many words of a passage have to be right for it to be placed. Fewer may be a coincidence,
+# unless they're half of the take.
+FEWEST_RIGHT = 4
 
 # How many words of the take and of the script a slip may cover, smallest slips first.
 LONGEST_SLIP = 3
@@ -24,22 +24,25 @@ def match(script, heard, near=None):
     """
     places = [None] * len(heard)
     finder = difflib.SequenceMatcher(None, heard, script, autojunk=False)
-    shortest_anchor = min(ANCHOR_WORDS, (len(heard) + 1) // 2)
+    fewest_right = min(FEWEST_RIGHT, (len(heard) + 1) // 2)
     unplaced = [(0, len(heard), near or 0)]
     while unplaced:
         start, end, expected = unplaced.pop()
         at, _, size = finder.find_longest_match(start, end, 0, len(script))
-        if size == 0 or size < shortest_anchor:
+        if size == 0:
             continue
 
         place = _nearest(script, heard[at : at + size], expected + at - start)
-        for said, written in _follow(heard[at:end], script[place:]):
-            places[at + said] = place + written
-        for said, written in _follow(heard[start:at][::-1], script[:place][::-1]):
-            places[at - 1 - said] = place - 1 - written
+        forward = _follow(heard[at:end], script[place:])
+        backward = _follow(heard[start:at][::-1], script[:place][::-1])
+        passage = {at + said: place + written for said, written in forward}
+        passage.update((at - 1 - said, place - 1 - written) for said, written in backward)
+        if sum(heard[said] == script[written] for said, written in passage.items()) < fewest_right:
+            continue
 
-        placed = [index for index in range(start, end) if places[index] is not None]
-        first, last = placed[0], placed[-1]
+        for said, written in passage.items():
+            places[said] = written
+        first, last = min(passage), max(passage)
         unplaced.append((start, first, places[first] - (first - start)))
         unplaced.append((last + 1, end, places[last] + 1))
     return places
