@@ -1,0 +1,105 @@
+// Turns a path into the clips that an editor lays end to end.
+import ./chapter { Chapter }
+import ./readings
+import ./score { Pick }
+import ./takes { Milliseconds }
+
+pub data Clip { take_index: Size, first_word: Size, from_ms: Milliseconds, to_ms: Milliseconds }
+
+// The script's words from `start` up to `end`. With no clip, it's a gap for a new recording.
+pub data Piece { start: Size, end: Size, clip: Clip? }
+
+// Each piece begins where the last one ended, and together they span the first `count` words.
+pub spec fn spans(pieces: [Piece], count: Int) -> Bool {
+  (if pieces.last() is some(last) { last.end == count } else { count == 0 })
+    and every index, piece in pieces {
+      piece.start < piece.end <= count
+        and piece.start == if index == 0 { 0 } else { pieces[index - 1].end }
+    }
+}
+
+// Between the clip's times, a take that isn't rejected has one reading of each of the piece's
+// words, in order, and no part of any other word.
+pub spec fn supplies(whole: Chapter, piece: Piece, clip: Clip) -> Bool {
+  recording = whole.takes.get(clip.take_index) else return false
+  row = whole.places.get(clip.take_index) else return false
+  end_word = clip.first_word + piece.end - piece.start
+  not recording.is_rejected
+    and end_word <= row.size
+    and clip.from_ms <= clip.to_ms <= recording.length_ms
+    and readings.divides(recording.words, clip.first_word, clip.from_ms)
+    and readings.divides(recording.words, end_word, clip.to_ms)
+    and every at in piece.start..piece.end {
+      row.get(clip.first_word + at - piece.start) is some(some(place)) and place == at
+    }
+}
+
+// The piece has just what the path picked, so the path's score is the edit list's.
+pub spec fn follows(path: [Pick], piece: Piece) -> Bool {
+  every at in piece.start..piece.end {
+    match (score.picked(path, at), piece.clip) {
+      (some(reading), some(clip)) => reading.take_index == clip.take_index
+        and reading.word_index == clip.first_word + at - piece.start
+      (none, none) => true
+      else => false
+    }
+  }
+}
+
+pub spec fn has_its_cuts(path: [Pick], piece: Piece) -> Bool {
+  if piece.clip is some(clip) {
+    score.picked(path, piece.start)?.cut_before?.at_ms == clip.from_ms
+      and score.picked(path, piece.end - 1)?.cut_after?.at_ms == clip.to_ms
+  }
+}
+
+pub spec fn is_boundary(path: [Pick], at: Int) -> Bool {
+  at == 0
+    or at == path.size
+    or not score.continues(score.picked(path, at - 1), score.picked(path, at))
+}
+
+// Returns the longest piece that begins at this word.
+fn piece_from(path: [Pick], start: Size) -> Piece {
+  require start < path.size
+  claim result.start == start and start < result.end <= path.size and is_boundary(path, result.end)
+  claim follows(path, result)
+  claim has_its_cuts(path, result)
+
+  var end = start + 1
+  while end < path.size and score.continues(path[end - 1], path[end]) { end += 1 }
+
+  (some(first), some(last)) = (path[start], path[end - 1])
+    else return Piece { start, end, clip: none }
+  (some(opening), some(closing)) =
+    (first.cut_before, last.cut_after) else panic("a valid path only breaks where it can be cut")
+  clip = Clip {
+    take_index: first.take_index,
+    first_word: first.word_index,
+    from_ms: opening.at_ms,
+    to_ms: closing.at_ms,
+  }
+
+  Piece { start, end, clip }
+}
+
+pub fn pieces_of(path: [Pick]) -> List<Piece> {
+  claim spans(result, path.size)
+  claim every piece in result { follows(path, piece) and is_boundary(path, piece.end) }
+  claim every piece in result { has_its_cuts(path, piece) }
+
+  var pieces = List<Piece>(), start: Size = 0
+  while start < path.size {
+    piece = piece_from(path, start)
+    start = piece.end
+    pieces.push(piece)
+  }
+
+  pieces
+}
+
+pub proof fn clips_supply_their_words(whole: Chapter, path: [Pick], piece: Piece) {
+  require score.is_valid(whole.readings, path), piece.start < piece.end <= path.size
+  require follows(path, piece), has_its_cuts(path, piece)
+  claim if piece.clip is some(clip) { supplies(whole, piece, clip) }
+}

@@ -1,0 +1,29 @@
+import ./samples { chapter_of, spoken }
+import ./search
+import ./takes { Entry }
+
+fn pieces_for(text: Str, entries: [Entry]) -> List<Piece> {
+  pieces_of(search.best_path(chapter_of(text, entries).readings))
+}
+
+fn clipped(words: (Size, Size), take_index: Size, first_word: Size, times: (Size, Size)) -> Piece {
+  clip = Clip { take_index, first_word, from_ms: times.0, to_ms: times.1 }
+  Piece { start: words.0, end: words.1, clip }
+}
+
+test "words that follow each other in a take make one clip, and missing words make one gap" {
+  entries = [spoken("a", "one two"), spoken("b", "um | five six")]
+  expect pieces_for("One two. Three four. Five six.", entries) == [
+    clipped((0, 2), 0, 0, (200, 1000)),
+    Piece { start: 2, end: 4, clip: none },
+    clipped((4, 6), 1, 1, (800, 1600)),
+  ]
+}
+
+test "a false start is cut out of a take, at the pause" {
+  restarted = spoken("a", "one two | three fo | three four five")
+  expect pieces_for("One two. Three four five.", [restarted])
+    == [clipped((0, 2), 0, 0, (200, 1000)), clipped((2, 5), 0, 4, (1800, 2800))]
+}
+
+test "an empty path has no pieces" { expect pieces_of([]) == [] }
