@@ -1,0 +1,22 @@
+import ./samples { chapter_of, spoken }
+import ./search
+
+fn to_reread(said: Str) -> List<Text> {
+  whole = chapter_of("One two three. Four five six. Seven eight nine.", [spoken("a", said)])
+  passages_for(whole.script, search.best_path(whole.readings))
+    .map(passage => script.quote(whole.script[passage.start..passage.end]))
+}
+
+test "a clean reading leaves nothing to reread" {
+  expect to_reread("one two three four five six seven eight nine") == []
+}
+
+test "a skipped or misread word brings back its whole sentence" {
+  expect to_reread("one two three four {each("", "fife")} six seven eight nine")
+    == ["Four five six."]
+}
+
+test "sentences make one passage only if they're neighbors" {
+  expect to_reread("one two three four five") == ["Four five six. Seven eight nine."]
+  expect to_reread("three four five six seven") == ["One two three.", "Seven eight nine."]
+}
