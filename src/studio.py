@@ -4,3 +4,7 @@ import latest_take
 
 def match_take(script, heard, near):
     return latest_take.match(script, heard, near)
+
+
+def latest_take_wins(word_count, takes):
+    return latest_take.latest_take_wins(word_count, takes)

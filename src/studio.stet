@@ -6,4 +6,9 @@ pub port Studio {
   // none for a fumble or an aside. `near` chooses between passages that have the same words.
   match_take(script: [Text], heard: [Text], near: Int?) readonly -> List<Int?>
     fails glue.LibraryError
+
+  // The old rule. `takes` has each take's places, oldest first, or none for a rejected one. For
+  // each script word, this returns the indexes of a take and of a word in it.
+  latest_take_wins(word_count: Int, takes: [List<Int?>?]) readonly -> List<(Int, Int)?>
+    fails glue.LibraryError
 }

@@ -1,4 +1,4 @@
-"""Matches takes to a script.
+"""Matches takes to a script, and edits them by always using the newest.
 
 This stands in for the studio's old module, which wasn't supplied. It knows nothing of Stet.
 """
@@ -46,6 +46,19 @@ def match(script, heard, near=None):
         unplaced.append((start, first, places[first] - (first - start)))
         unplaced.append((last + 1, end, places[last] + 1))
     return places
+
+
+def latest_take_wins(word_count, takes):
+    """Returns, for each script word, the (take, heard word) indexes of its newest reading, or None.
+
+    `takes` has the result of `match` for each take, oldest first, or None for a rejected one.
+    """
+    choices = [None] * word_count
+    for take, places in enumerate(takes):
+        for word, place in enumerate(places or []):
+            if place is not None:
+                choices[place] = (take, word)
+    return choices
 
 
 def _nearest(script, run, expected):
