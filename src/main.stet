@@ -1,7 +1,13 @@
 // best-takes SCRIPT TAKES
+//
+// Prints an edit list, its score beside the old rule's, and the passages to rerecord.
 import cli
+import glue
 import io
 import system
+import ./assembly { Assembly }
+import ./chapter { Chapter }
+import ./report
 import ./script
 import ./takes { Take }
 
@@ -14,7 +20,7 @@ data Options {
 Options is cli.Cli { script as "SCRIPT", takes as "TAKES" }
 
 // The ways that a run can fail. Each one holds the message for the user.
-type Failure = bad_input(Text) | write_failed(Text)
+type Failure = bad_input(Text) | python_failed(Text) | write_failed(Text)
 
 fn read_script(file: cli.File) -> List<script.Word> {
   text = io.read_text(file.path()) catch e { fail Failure.bad_input(e.unquoted()) }
@@ -31,7 +37,14 @@ fn read_takes(file: cli.File) -> List<Take> {
 fn run(options: Options) {
   words = read_script(options.script)
   recorded = read_takes(options.takes)
-  io.write_stdout("Words: {words.size}, takes: {recorded.size}\n") catch e {
+  made = Assembly.new(Chapter.matched(words, recorded)) catch e {
+    fail Failure.python_failed(match e {
+      chapter.BadMatch(_) => "its match doesn't fit the take or the script"
+      glue.LibraryError(error) => error.message
+    })
+  }
+
+  io.write_stdout(report.text(made)) catch e {
     fail Failure.write_failed("the output is incomplete: {e.text()}")
   }
 }
@@ -45,6 +58,7 @@ fn main() -> u8 {
   options = cli.read<Options>("best-takes") catch e { return cli.report(e) }
   run(options) catch failure {
     return match failure {
+      :python_failed(message) => report_error(1, "the old module failed: {message}")
       :bad_input(message) => report_error(2, message)
       :write_failed(message) => report_error(3, message)
     }

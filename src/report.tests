@@ -1,0 +1,75 @@
+import ./samples { chapter_of, spoken }
+import ./takes { Entry }
+
+fn report_on(page: Str, entries: [Entry]) -> Text { text(Assembly.new(chapter_of(page, entries))) }
+
+test "a report has the edit list, both scores, the passages to rerecord and the stray takes" {
+  page = "The cat sat down. The dog ran off.\nIt was late. We slept well.\nThe end."
+  report = report_on(page, [
+    spoken("first", "the cat sat down | the dog run off | it was light | we"),
+    spoken("stray", "testing testing"),
+    spoken("bad", "the end", rejected: true),
+    spoken("pickup", "down | the dog ran off", day: 2),
+  ])
+
+  expect report == """
+    Edit list
+    Words  Take            From        To  Text
+    1-4    first       0:00.200  0:01.400  The cat sat down.
+    5-8    pickup      0:00.800  0:02.000  The dog ran off.
+    9-12   first       0:02.600  0:04.200  It was late. We
+    13-16  (rerecord)         -         -  slept well. The end.
+
+    Scores (lower is better)
+                     Old   New
+    Score           4330  4280
+    Splices            2     2
+    Changes of day     2     2
+    Misread words      1     1
+    Missing words      4     4
+
+    To rerecord
+    Words 9-16 (line 2): It was late. We slept well. The end.
+      misread: "late." (take first has "light" at 0:03.200)
+      missing: "slept well. The end."
+
+    Takes that match nothing in the script
+    stray
+
+    """
+}
+
+test "an invalid old edit has a reason in place of a score" {
+  entries = [spoken("a", "one two three four"), spoken("b", "two three ~ um")]
+  expect report_on("One two three four.", entries) == """
+    Edit list
+    Words  Take      From        To  Text
+    1-4    a     0:00.200  0:01.400  One two three four.
+
+    Scores (lower is better)
+                    Old  New
+    Score             -    0
+    Splices           -    0
+    Changes of day    -    0
+    Misread words     -    0
+    Missing words     -    0
+    The old edit isn't valid: the cut before word 4 falls inside a word.
+
+    To rerecord
+    Nothing.
+
+    """
+}
+
+test "times are in minutes, seconds and milliseconds" {
+  expect [0, 59_999, 3_661_005].map(ms => clock(ms)) == ["0:00.000", "0:59.999", "61:01.005"]
+}
+
+test "a long clip shows its first and last words" {
+  expect excerpt(script.parse("a b c d e f g h i j")) == "a b c d … g h i j"
+}
+
+test "control characters in a name or the script aren't printed" {
+  report = report_on("Go\u{1b}[2J on.", [spoken("a\u{1b}\nb", "on"), spoken("c\u{1b}\nd", "um")])
+  expect not report.has(0x1b) and not report.contains("\nb") and not report.contains("\nd")
+}
