@@ -1,0 +1,98 @@
+#!/usr/bin/env python3
+"""Runs the built program, $PROGRAM, on a long chapter, and plays back the edit list that it prints.
+
+The simulated narrator misreads, skips, adds and repeats words, and one page is never recorded.
+"""
+import itertools
+import json
+import os
+import random
+import re
+import subprocess
+import sys
+
+WORD_COUNT = int(sys.argv[1]) if len(sys.argv) > 1 else 20_000  # over two hours of speech
+PAGE = 250
+UNRECORDED_PAGE = 3
+
+rng = random.Random(1)
+vocabulary = [f"w{rank}" for rank in range(5000)]
+frequencies = list(itertools.accumulate(1 / rank for rank in range(1, 5001)))
+script = rng.choices(vocabulary, cum_weights=frequencies, k=WORD_COUNT)
+has_stop = [rng.random() < 0.08 for _ in script]
+
+
+def record(name, start, end):
+    words, now = [], 500
+
+    def say(text, pause):
+        nonlocal now
+        words.append({"text": text, "start_ms": now, "end_ms": now + 250})
+        now += 250 + pause
+
+    for at in range(start, end):
+        luck = rng.random()
+        if luck < 0.003:
+            say("um", 100)
+        elif luck < 0.006:
+            for again in range(max(at - rng.randint(1, 8), start), at):
+                say(script[again], 20)
+        elif luck < 0.009:
+            continue
+        say("oops" if luck > 0.99 else script[at], 600 if has_stop[at] else rng.choice([-20, 0, 0, 30, 90]))
+
+    day = f"2027-01-0{rng.randint(4, 6)}"
+    return {"name": name, "day": day, "rejected": rng.random() < 0.1, "length_ms": now + 500, "words": words}
+
+
+takes = {}
+for page, top in enumerate(range(0, WORD_COUNT, PAGE)):
+    bottom = min(top + PAGE, WORD_COUNT)
+    for number in range(0 if page == UNRECORDED_PAGE else 6):
+        start = top if number < 2 else rng.randrange(top, bottom)
+        end = bottom if number < 2 else min(start + rng.randint(10, 150), bottom)
+        takes[f"p{page}t{number}"] = record(f"p{page}t{number}", start, end)
+
+with open("script", "w") as file:
+    file.write("".join(word + (".\n" if stop else " ") for word, stop in zip(script, has_stop)))
+with open("takes", "w") as file:
+    json.dump(list(takes.values()), file)
+
+report = subprocess.run([os.environ["PROGRAM"], "script", "takes"], check=True, capture_output=True, text=True).stdout
+edit_list, scores, passages = report.split("\n\n")[:3]
+
+
+def word_range(text):
+    numbers = text.split("-")
+    return range(int(numbers[0]) - 1, int(numbers[-1]))
+
+
+def milliseconds(clock):
+    minutes, rest = clock.split(":")
+    return int(minutes) * 60_000 + int(rest.replace(".", ""))
+
+
+heard = []
+for row in edit_list.splitlines()[2:]:
+    numbers, name, *times = row.split()[:4]
+    assert word_range(numbers).start == len(heard), row
+    if name == "(rerecord)":
+        heard += [None] * len(word_range(numbers))
+        continue
+
+    take, (cut_in, cut_out) = takes[name], map(milliseconds, times)
+    assert not take["rejected"], row
+    for word in take["words"]:
+        assert not any(word["start_ms"] < cut < word["end_ms"] for cut in (cut_in, cut_out)), row
+        if cut_in <= word["start_ms"] < cut_out:
+            heard.append(word["text"])
+
+assert len(heard) == WORD_COUNT
+listed = {at for numbers in re.findall(r"^Words (\S+)", passages, re.M) for at in word_range(numbers)}
+faulty = {at for at, word in enumerate(script) if heard[at] != word}
+assert faulty <= listed
+
+# An edit that gave up would keep the rules above, so check that nearly all that was recorded is used.
+unrecorded = set(range(UNRECORDED_PAGE * PAGE, (UNRECORDED_PAGE + 1) * PAGE))
+assert unrecorded <= faulty and len(faulty - unrecorded) < WORD_COUNT / 100, len(faulty)
+print(scores)
