@@ -15,7 +15,7 @@ test "the old rule uses the newest take that isn't rejected, even in mid-breath 
 }
 
 test "an old edit that cuts inside a word is invalid" {
-  expect of(sample("um ~ three four five")) == :invalid(:cut_in_word(2))
+  expect of(sample("um ~ three four five")) is :invalid(:cut_in_word(2), some(_))
 }
 
 test "an old edit is invalid if it uses a rejected take, another word or one that doesn't exist" {
@@ -28,11 +28,11 @@ test "an old edit is invalid if it uses a rejected take, another word or one tha
     none,
     none,
   ])
-  expect of(whole) == :invalid(:not_a_reading(1))
+  expect of(whole) == :invalid(:not_a_reading(1), none)
 }
 
 test "an old edit of the wrong length is invalid" {
   whole = sample("")
   Studio.latest_take_wins.answer_next(List.filled<(Int, Int)?>(each(0, 5, 7), none))
-  expect of(whole) == :invalid(:wrong_length)
+  expect of(whole) == :invalid(:wrong_length, none)
 }

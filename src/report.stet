@@ -85,12 +85,12 @@ fn count_joins(path: [Pick], is_counted: fn(Pick, Pick) -> Bool) -> Int {
 fn score_table(made: Assembly) -> Text {
   var rows: List<List<Text>> = [["", "Old", "New"]]
   for measure in Measure.all {
-    old_value = if made.old_edit is :valid(path) { "{measure.of(path)}" } else { "-" }
+    old_value = if made.old_edit.path() is some(path) { "{measure.of(path)}" } else { "-" }
     rows.push([measure.label, old_value, "{measure.of(made.path)}"])
   }
 
   scores = unicode.format_table(rows, [:left, :right, :right])
-  :invalid(flaw) = made.old_edit else return scores
+  :invalid(flaw, _) = made.old_edit else return scores
   scores + line("The old edit isn't valid: {describe(flaw, made.path.size)}.")
 }
 

@@ -1,4 +1,5 @@
 import ./samples { chapter_of, spoken }
+import ./studio { Studio }
 import ./takes { Entry }
 
 fn report_on(page: Str, entries: [Entry]) -> Text { text(Assembly.new(chapter_of(page, entries))) }
@@ -39,7 +40,7 @@ test "a report has the edit list, both scores, the passages to rerecord and the 
     """
 }
 
-test "an invalid old edit has a reason in place of a score" {
+test "an invalid old edit is scored, with the reason that it's invalid" {
   entries = [spoken("a", "one two three four"), spoken("b", "two three ~ um")]
   expect report_on("One two three four.", entries) == """
     Edit list
@@ -48,17 +49,24 @@ test "an invalid old edit has a reason in place of a score" {
 
     Scores (lower is better)
                     Old  New
-    Score             -    0
-    Splices           -    0
-    Changes of day    -    0
-    Misread words     -    0
-    Missing words     -    0
+    Score           170    0
+    Splices           2    0
+    Changes of day    0    0
+    Misread words     0    0
+    Missing words     0    0
     The old edit isn't valid: the cut before word 4 falls inside a word.
 
     To rerecord
     Nothing.
 
     """
+}
+
+test "an old edit that names a word that doesn't exist has no score" {
+  Studio.latest_take_wins.answer_next([(7, 0)])
+  report = report_on("Go.", [spoken("a", "go")])
+  expect report.contains("\nScore             -    0\n")
+  expect report.contains("isn't valid: word 1 is from a rejected take, or isn't a reading of that")
 }
 
 test "times are in minutes, seconds and milliseconds" {

@@ -53,9 +53,10 @@ pub fn word_cost(pick: Pick) -> Size {
   if reading.is_misread { misread_word_points } else { 0 }
 }
 
+// Only an invalid edit cuts where there's no Cut. That's scored as having no pause.
 fn cut_cost(cut: Cut?) -> Size {
-  made = cut else return 0
-  max(clean_pause_ms - made.pause_ms, 0).ceil_div(ms_per_point)
+  pause_ms = cut?.pause_ms else 0
+  max(clean_pause_ms - pause_ms, 0).ceil_div(ms_per_point)
 }
 
 pub fn is_splice(before: Pick, after: Pick) -> Bool {
@@ -69,7 +70,9 @@ pub fn changes_day(before: Pick, after: Pick) -> Bool {
 pub fn join_cost(before: Pick, after: Pick) -> Size {
   if continues(before, after) { return 0 }
 
-  var points = cut_cost(before?.cut_after) + cut_cost(after?.cut_before)
+  var points = 0
+  if before is some(left) { points += cut_cost(left.cut_after) }
+  if after is some(right) { points += cut_cost(right.cut_before) }
   if is_splice(before, after) { points += splice_points }
   if changes_day(before, after) { points += day_change_points }
   points

@@ -37,6 +37,8 @@ test "a cut costs less as its pause grows" {
   expect costs == [50, 25, 1, 0, 0]
 }
 
+test "a cut inside a word costs as much as one with no pause" { expect points("caaa") == 140 }
+
 test "words that overlap may be used together, but not cut apart" {
   expect flaw("ccaa") is none
   expect flaw(each("caaa", "accc", "c---", "-ccc")) == :cut_in_word(1)

@@ -95,4 +95,7 @@ assert faulty <= listed
 # An edit that gave up would keep the rules above, so check that nearly all that was recorded is used.
 unrecorded = set(range(UNRECORDED_PAGE * PAGE, (UNRECORDED_PAGE + 1) * PAGE))
 assert unrecorded <= faulty and len(faulty - unrecorded) < WORD_COUNT / 100, len(faulty)
+
+old_score, new_score = map(int, re.search(r"^Score +(\d+) +(\d+)$", scores, re.M).groups())
+assert new_score < old_score, scores
 print(scores)
