@@ -1,2 +1,62 @@
 # Best Takes, Fewest Splices
-Assembles an audiobook chapter from overlapping retakes. SPEC.md has the brief.
+Assembles an audiobook chapter from overlapping retakes. Python matches each take's timed words to the script, and the command searches for the edit with the fewest misreadings and the cleanest joins. It prints the edit list, its score beside that of the old latest-take-wins rule, and the passages to record again. It doesn't touch audio.
+
+Build it with Python 3.11 or later installed, and ship the whole of out/.
+
+    stet release -o out/best-takes
+    out/best-takes example/script.txt example/takes.json
+
+```text
+Edit list
+Words  Take            From        To  Text
+1-4    mon-1       0:00.250  0:01.920  The tide was out.
+5-10   mon-2       0:00.250  0:02.600  Mara walked to the old pier.
+11-16  mon-1       0:04.390  0:06.660  Nobody had seen the boat since
+17-19  (rerecord)         -         -  Sunday. She waited.
+
+Scores (lower is better)
+                 Old   New
+Score           3231  3067
+Splices            3     2
+Changes of day     2     0
+Misread words      0     0
+Missing words      3     3
+
+To rerecord
+Words 11-19 (line 2): Nobody had seen the boat since Sunday. She waited.
+  missing: "Sunday. She waited."
+```
+
+It exits with 0 when it prints a report, 1 if the Python fails, 2 for bad input and 3 if output was lost.
+
+## Input
+The script is UTF-8 text. The takes are a JSON list of objects like this one:
+```json
+{"name": "mon-1", "day": "2027-01-04", "length_ms": 1300,
+ "words": [{"text": "the", "start_ms": 500, "end_ms": 750}]}
+```
+A take may also have `"rejected": true`. If the script has its passage more than once, add `"near_word": 11` to say which one is meant, by the number that the report gives its first word. List one day's takes from the oldest to the newest.
+
+## The score
+| For each | Points |
+|-|-|
+| missing word | 1000 |
+| misread word | 200 |
+| splice between two clips | 10, or 40 if they're from different days |
+| start or end of a clip | 1 for each 6 ms, rounded up, by which the take's pause there is under 300 ms. That's 50 in mid-breath |
+
+## The old module
+**studio/latest_take.py is a stand-in,** since the studio's own module wasn't supplied. To use the real one, list it in requirements.txt and call it from the two functions in src/studio.py. It runs in a sandbox, with no access to your files or the network. The stand-in takes about 5 seconds to match a 20,000-word chapter with 470 takes, and its time grows with the square of the chapter's length. The rest takes 0.2 seconds.
+
+## What's proved
+These hold whatever the Python answers (src/assembly.stet). They go by the takes' word lists, and can't know of a sound that a list leaves out or mistimes.
+- The clips and gaps cover each script word exactly once and in order. A clip holds one reading of each of its words, and no part of any other.
+- Each word is either read as it's written or listed for rerecording. Only sentences with a missing or misread word are listed.
+- No cut falls inside a word, and no clip is from a rejected take.
+- No valid edit of the matched words scores better than the new one, so a valid old one doesn't.
+
+## What's only tested
+- Reading the two files, including the `rejected` flag, and what counts as a word, the same word or a sentence.
+- The Python's matching and its old rule. A match that points outside the script is refused on every run, and the old edit is checked on every run before it's called valid.
+- That the score has the weights above, and that cuts are allowed everywhere but between overlapping words. A slow model tries every edit of small chapters and compares.
+- Printing. test/long_chapter.py plays back the printed edit list of a 20,000-word chapter.

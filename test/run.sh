@@ -1,9 +1,13 @@
 #!/bin/sh
-# Runs the built program, $PROGRAM, with its Python, in an empty folder.
+# Runs README.md's example through the built program, $PROGRAM, with its Python.
 set -eu
 
-echo 'Go.' > script
-echo '[{"name": "a", "day": "2027-01-04", "length_ms": 1000,
-        "words": [{"text": "go", "start_ms": 400, "end_ms": 600}]}]' > takes
-"$PROGRAM" script takes > out
-grep -qx '1      a     0:00.200  0:00.800  Go.' out
+example=$(dirname "$0")/../example
+"$PROGRAM" "$example/script.txt" "$example/takes.json" > out
+diff "$example/report.txt" out
+
+code=0
+"$PROGRAM" "$example/script.txt" "$example/script.txt" > out 2> err || code=$?
+test "$code" = 2
+test ! -s out
+grep -q '^best-takes: ' err
