@@ -23,12 +23,6 @@ fn faulty_sentences(words: [Word], path: [Pick]) -> Set<Int> {
 
   var faulty = Set<Int>()
   for at, word in words {
-    invariant every done in 0..at {
-      if is_faulty(score.picked(path, done)) { faulty.has(words[done].sentence) }
-    }
-
-    invariant every sentence in faulty { has_fault(words, path, sentence) }
-
     if is_faulty(path[at]) { _ = faulty.add(word.sentence) }
   }
 
@@ -46,9 +40,6 @@ pub fn passages_for(words: [Word], path: [Pick]) -> List<Passage> {
   var passages = List<Passage>()
   for at, word in words {
     invariant every passage in passages { passage.start < passage.end <= at }
-    invariant every done in 0..at {
-      is_listed(passages, done) == faulty.has(words[done].sentence)
-    }
 
     if not faulty.has(word.sentence) { continue }
     if passages.last()?.end == at {

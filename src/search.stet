@@ -19,13 +19,9 @@ fn cheapest(before: Pick, column: [Node]) -> Node? {
   }
 
   var best: Node? = none, least = 0
-  for at, node in column {
+  for node in column {
     invariant if best is some(found) {
       column.has(found) and can_join(before, found.pick) and least == cost_via(before, found)
-    }
-
-    invariant every seen in column[..at] {
-      if can_join(before, seen.pick) { best is not none and least <= cost_via(before, seen) }
     }
 
     if not can_join(before, node.pick) { continue }

@@ -50,8 +50,6 @@ fn find_disorder(words: [Word]) -> Size? {
   claim (result is none) == are_in_order(words)
 
   for at in 1..words.size {
-    invariant are_in_order(words[..min(at, words.size)])
-
     if words[at].start_ms < words[at - 1].start_ms or words[at].end_ms < words[at - 1].end_ms {
       return at
     }

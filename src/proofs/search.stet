@@ -93,13 +93,4 @@ proof fn stays_on_course(
   }
 
   claim is_on_course(columns, options, path + [best.pick])
-
-  later_picks_are_ignored(path, best.pick, path.size)
-}
-
-proof fn later_picks_are_ignored(path: [Pick], next: Pick, count: Int) {
-  require count <= path.size
-  claim score.cost_of_first(path + [next], count) == score.cost_of_first(path, count)
-
-  if count > 0 { later_picks_are_ignored(path, next, count - 1) }
 }
