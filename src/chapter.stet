@@ -45,8 +45,8 @@ pub spec fn is_reading_of(
     and place == at
     and reading.day == recording.day
     and reading.is_misread == (spelling.key(heard.text) != written.key)
-    and readings.can_cut(recording, reading.word_index, reading.cut_before)
-    and readings.can_cut(recording, reading.word_index + 1, reading.cut_after)
+    and readings.is_cut_before(recording, reading.word_index, reading.cut_before)
+    and readings.is_cut_after(recording, reading.word_index, reading.cut_after)
 }
 
 pub spec fn has_reading(found: [Reading], take_index: Int, word_index: Int) -> Bool {

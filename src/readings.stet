@@ -24,6 +24,18 @@ pub spec fn divides(words: [Word], count: Int, at_ms: Int) -> Bool {
   }
 }
 
+// How long the take is silent after its first `count` words. It's negative if two words overlap.
+pub spec fn silence_ms(recording: Take, count: Int) -> Int {
+  from_ms = recording.words.get(count - 1)?.end_ms else 0
+  to_ms = recording.words.get(count)?.start_ms else recording.length_ms
+  to_ms - from_ms
+}
+
+// How much of that silence a clip keeps: half, and at most a second.
+pub spec fn kept_ms(recording: Take, count: Int) -> Int {
+  min(silence_ms(recording, count) / 2, 1000)
+}
+
 data Pause { start_ms: Milliseconds, end_ms: Milliseconds } where start_ms <= end_ms
 
 // Returns the silence after the take's first `count` words, or none if the words there overlap.
@@ -35,6 +47,11 @@ fn pause_after(recording: Take, count: Size) -> Pause? {
       and pause.end_ms <= recording.length_ms
   }
 
+  // A cut is only refused where any time that's chosen would clip a word.
+  claim if result is none {
+    every at_ms: Int { not divides(recording.words, count, at_ms) }
+  }
+
   words = recording.words
   start_ms = if count == 0 { 0 } else { words[count - 1].end_ms }
   end_ms = if count == words.size { recording.length_ms } else { words[count].start_ms }
@@ -44,15 +61,29 @@ fn pause_after(recording: Take, count: Size) -> Pause? {
 fn Pause.length_ms(self) -> Milliseconds { @end_ms - @start_ms }
 fn Pause.room_ms(self) -> Milliseconds { min(@length_ms() / 2, most_room_ms) }
 
-pub spec fn can_cut(recording: Take, count: Int, cut: Cut?) -> Bool {
-  if cut is some(made) {
-    divides(recording.words, count, made.at_ms) and made.at_ms <= recording.length_ms
-  }
+// There's a cut wherever the words don't overlap. It has the take's own pause, and is in no word.
+pub spec fn is_cut(recording: Take, count: Int, cut: Cut?) -> Bool {
+  made = cut else return silence_ms(recording, count) < 0
+  made.pause_ms == silence_ms(recording, count)
+    and divides(recording.words, count, made.at_ms)
+    and made.at_ms <= recording.length_ms
+}
+
+pub spec fn is_cut_before(recording: Take, index: Int, cut: Cut?) -> Bool {
+  word = recording.words.get(index) else return false
+  is_cut(recording, index, cut)
+    and if cut is some(made) { made.at_ms == word.start_ms - kept_ms(recording, index) }
+}
+
+pub spec fn is_cut_after(recording: Take, index: Int, cut: Cut?) -> Bool {
+  word = recording.words.get(index) else return false
+  is_cut(recording, index + 1, cut)
+    and if cut is some(made) { made.at_ms == word.end_ms + kept_ms(recording, index + 1) }
 }
 
 pub fn cut_before(recording: Take, index: Size) -> Cut? {
   require index < recording.words.size
-  claim can_cut(recording, index, result)
+  claim is_cut_before(recording, index, result)
 
   pause = try pause_after(recording, index)
   Cut { at_ms: pause.end_ms - pause.room_ms(), pause_ms: pause.length_ms() }
@@ -60,7 +91,7 @@ pub fn cut_before(recording: Take, index: Size) -> Cut? {
 
 pub fn cut_after(recording: Take, index: Size) -> Cut? {
   require index < recording.words.size
-  claim can_cut(recording, index + 1, result)
+  claim is_cut_after(recording, index, result)
 
   pause = try pause_after(recording, index + 1)
   Cut { at_ms: pause.start_ms + pause.room_ms(), pause_ms: pause.length_ms() }
