@@ -1,8 +1,10 @@
 // Everything that the command reports. The claims here are the rules in NOTES.md.
+import ./agreement { sources_of }
 import ./chapter { Chapter }
 import ./edit_list { Clip, Piece }
 import ./old_edit { OldEdit }
 import ./rerecord { Passage }
+import ./rules
 import ./score { Pick }
 import ./search
 import ./spelling
@@ -39,6 +41,13 @@ pub type Assembly {
     if piece.clip is some(clip) { does_no_harm(@chapter, clip) }
   }
 
+  // The edit is valid and has README.md's score, and no valid edit of the takes scores better.
+  claim rules.is_valid(@chapter, sources_of(@path))
+  claim score.cost(@path) == rules.points(@chapter, sources_of(@path))
+  claim every rival: [rules.Source] {
+    if rules.is_valid(@chapter, rival) { score.cost(@path) <= rules.points(@chapter, rival) }
+  }
+
   // The new edit never scores worse than a valid old one.
   claim if @old_edit is :valid(old_path) { score.cost(@path) <= score.cost(old_path) }
 
@@ -60,18 +69,20 @@ spec fn does_no_harm(whole: Chapter, clip: Clip) -> Bool {
 pub fn Assembly.new(whole: Chapter) -> Assembly {
   claim if succeeds { identical(result.chapter, whole) }
 
-  // The edit list is the path that's scored, and no valid path scores better.
+  // The edit list is the path that's scored.
   claim if succeeds {
     every piece in result.pieces { edit_list.follows(result.path, piece) }
   }
 
-  claim if succeeds {
-    every rival: [Pick] {
-      if score.is_valid(whole.readings, rival) { score.cost(result.path) <= score.cost(rival) }
-    }
+  path = search.best_path(whole.readings)
+  proof agreement.paths_agree(whole, path, sources_of(path))
+  prove every rival: [rules.Source] {
+    if rules.is_valid(whole, rival) { score.cost(path) <= rules.points(whole, rival) }
+  } by {
+    agreement.every_edit_is_a_path(whole, rival)
+    agreement.paths_agree(whole, agreement.path_of(whole, rival), rival)
   }
 
-  path = search.best_path(whole.readings)
   pieces = edit_list.pieces_of(path)
   prove every piece in pieces {
     if piece.clip is some(clip) { edit_list.supplies(whole, piece, clip) }

@@ -19,6 +19,15 @@ pub type Chapter {
     every reading in found { is_reading_of(@script, @takes, @places, at, reading) }
   }
 
+  // No reading is overlooked.
+  claim every take_index, row in @places {
+    every word_index, place in row {
+      if place is some(at) and not @takes[take_index].is_rejected {
+        has_reading(@readings[at], take_index, word_index)
+      }
+    }
+  }
+
 pub spec fn fits(words: [script.Word], all: [Take], places: [List<Int?>]) -> Bool {
   places.size == all.size and every take_index, row in places {
     row.size == all[take_index].words.size and every place in row {
@@ -64,17 +73,6 @@ pub fn Chapter.new(words: [script.Word], all: [Take], places: [List<Int?>]) -> C
   claim succeeds == fits(words, all, places)
   claim if succeeds {
     result.script == words and result.takes == all and result.places == places
-  }
-
-  // No reading is overlooked.
-  claim if succeeds {
-    every take_index, row in places {
-      every word_index, place in row {
-        if place is some(at) and not all[take_index].is_rejected {
-          has_reading(result.readings[at], take_index, word_index)
-        }
-      }
-    }
   }
 
   if places.size != all.size { fail BadMatch {} }
