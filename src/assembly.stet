@@ -22,6 +22,13 @@ pub type Assembly {
     if piece.clip is some(clip) { edit_list.supplies(@chapter, piece, clip) }
   }
 
+  // The edit list is the path that's scored: it has the path's words and cuts, and no other cuts.
+  claim every piece in @pieces {
+    edit_list.follows(@path, piece)
+      and edit_list.has_its_cuts(@path, piece)
+      and edit_list.is_boundary(@path, piece.end)
+  }
+
   // The listener hears the right word, or it's listed for rerecording.
   claim every piece in @pieces {
     every at in piece.start..piece.end {
@@ -29,11 +36,10 @@ pub type Assembly {
     }
   }
 
-  // Only a sentence with a missing or misread word is listed.
+  // A sentence is listed, as a whole and once, if and only if it has a missing or misread word.
+  claim rerecord.are_apart(@passages, @chapter.script.size)
   claim every at, word in @chapter.script {
-    if rerecord.is_listed(@passages, at) {
-      rerecord.has_fault(@chapter.script, @path, word.sentence)
-    }
+    rerecord.is_listed(@passages, at) == has_wrong_word(@chapter, @path, word.sentence)
   }
 
   // No splice falls inside a word, and no rejected take is used.
@@ -58,6 +64,13 @@ spec fn is_read_right(whole: Chapter, piece: Piece, at: Int) -> Bool {
   whole.script.get(at) is some(written) and spelling.key(heard.text) == written.key
 }
 
+spec fn has_wrong_word(whole: Chapter, path: [Pick], sentence: Int) -> Bool {
+  any at, word in whole.script {
+    word.sentence == sentence
+      and not rules.is_read_right(whole, at, agreement.source_of(score.picked(path, at)))
+  }
+}
+
 spec fn does_no_harm(whole: Chapter, clip: Clip) -> Bool {
   recording = whole.takes.get(clip.take_index) else return false
   not recording.is_rejected and every word in recording.words {
@@ -68,11 +81,6 @@ spec fn does_no_harm(whole: Chapter, clip: Clip) -> Bool {
 
 pub fn Assembly.new(whole: Chapter) -> Assembly {
   claim if succeeds { identical(result.chapter, whole) }
-
-  // The edit list is the path that's scored.
-  claim if succeeds {
-    every piece in result.pieces { edit_list.follows(result.path, piece) }
-  }
 
   path = search.best_path(whole.readings)
   proof agreement.paths_agree(whole, path, sources_of(path))
@@ -90,11 +98,28 @@ pub fn Assembly.new(whole: Chapter) -> Assembly {
     edit_list.clips_supply_their_words(whole, path, piece)
   }
 
+  prove every word in whole.script {
+    rerecord.has_fault(whole.script, path, word.sentence)
+      == has_wrong_word(whole, path, word.sentence)
+  } by {
+    faults_are_wrong_words(whole, path, word.sentence)
+  }
+
   Assembly {
     chapter: whole,
     path,
     pieces,
     passages: rerecord.passages_for(whole.script, path),
     old_edit: old_edit.of(whole),
+  }
+}
+
+proof fn faults_are_wrong_words(whole: Chapter, path: [Pick], sentence: Int) {
+  require score.is_valid(whole.readings, path)
+  claim rerecord.has_fault(whole.script, path, sentence) == has_wrong_word(whole, path, sentence)
+
+  prove every at in 0..whole.script.size {
+    rerecord.is_faulty(score.picked(path, at))
+      != rules.is_read_right(whole, at, agreement.source_of(score.picked(path, at)))
   }
 }

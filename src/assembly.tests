@@ -132,6 +132,9 @@ test "the edit list plays as the best of all edits, and both scores are the mode
   expect edits.has(played(made))
   expect model_score(whole, played(made)) == best and score.total(made.path) == best
 
+  // The edits are in order of age from the first word on, so this is the newest of the best.
+  expect edits.last_where(sources => model_score(whole, sources) == best) == played(made)
+
   // The last of all edits has the newest reading of every word.
   old_points: Int? = if made.old_edit is :valid(path) { score.total(path) } else { none }
   expect old_points == model_score(whole, edits[edits.size - 1])

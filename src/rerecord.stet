@@ -11,6 +11,13 @@ pub spec fn is_listed(passages: [Passage], at: Int) -> Bool {
   any passage in passages { passage.start <= at < passage.end }
 }
 
+// The passages are in order among the first `count` words, and no two overlap or touch.
+pub spec fn are_apart(passages: [Passage], count: Int) -> Bool {
+  every index, passage in passages {
+    passage.start < passage.end <= count and (index == 0 or passages[index - 1].end < passage.start)
+  }
+}
+
 pub spec fn has_fault(words: [Word], path: [Pick], sentence: Int) -> Bool {
   any at, word in words {
     word.sentence == sentence and is_faulty(score.picked(path, at))
@@ -32,6 +39,7 @@ fn faulty_sentences(words: [Word], path: [Pick]) -> Set<Int> {
 // Sentences that follow each other make one passage.
 pub fn passages_for(words: [Word], path: [Pick]) -> List<Passage> {
   require path.size == words.size
+  claim are_apart(result, words.size)
   claim every at, word in words {
     is_listed(result, at) == has_fault(words, path, word.sentence)
   }
@@ -39,7 +47,7 @@ pub fn passages_for(words: [Word], path: [Pick]) -> List<Passage> {
   faulty = faulty_sentences(words, path)
   var passages = List<Passage>()
   for at, word in words {
-    invariant every passage in passages { passage.start < passage.end <= at }
+    invariant are_apart(passages, at)
 
     if not faulty.has(word.sentence) { continue }
     if passages.last()?.end == at {
