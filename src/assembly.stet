@@ -8,6 +8,7 @@ import ./rules
 import ./score { Pick }
 import ./search
 import ./spelling
+import ./studio { Studio }
 
 pub type Assembly {
   pub readonly chapter: Chapter,
@@ -81,6 +82,17 @@ spec fn does_no_harm(whole: Chapter, clip: Clip) -> Bool {
 
 pub fn Assembly.new(whole: Chapter) -> Assembly {
   claim if succeeds { identical(result.chapter, whole) }
+
+  // The old edit is the one that the old module chose, and if that's valid, it scores no better.
+  claim Studio.latest_take_wins.calls.size <= 1
+  claim if succeeds {
+    any Studio.latest_take_wins returned choices {
+      old_edit.is_verdict_on(whole, choices, result.old_edit)
+        and if rules.is_valid(whole, choices) {
+          score.cost(result.path) <= rules.points(whole, choices)
+        }
+    }
+  }
 
   path = search.best_path(whole.readings)
   proof agreement.paths_agree(whole, path, sources_of(path))

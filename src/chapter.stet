@@ -104,6 +104,16 @@ pub fn Chapter.new(words: [script.Word], all: [Take], places: [List<Int?>]) -> C
 pub fn Chapter.matched(words: [script.Word], all: [Take]) -> Chapter {
   claim if succeeds { result.script == words and result.takes == all }
 
+  // The old module is asked about each take in turn, and its answers are kept as they are.
+  claim if succeeds {
+    Studio.match_take.calls.size == all.size and every index, call in Studio.match_take.calls {
+      call.args.script == words.map(word => word.key)
+        and call.args.heard == all[index].words.map(word => spelling.key(word.text))
+        and call.args.near == all[index].near_word
+        and call.result == result.places[index]
+    }
+  }
+
   keys = words.map(word => word.key)
   var places = Places()
   for recording in all {

@@ -1,5 +1,7 @@
 // The edit that the old module would have made. Nothing is assumed of it, so it's checked.
+import ./agreement
 import ./chapter { Chapter }
+import ./rules { Source }
 import ./score { Flaw, Pick }
 import ./studio { Studio }
 
@@ -14,15 +16,29 @@ pub fn OldEdit.path(self) -> List<Pick>? {
   }
 }
 
-pub fn of(whole: Chapter) -> OldEdit {
-  claim if succeeds and result is :valid(path) { score.is_valid(whole.readings, path) }
-
-  var usable = List<List<Int?>?>()
-  for index, recording in whole.takes {
-    usable.push(if recording.is_rejected { none } else { whole.places[index] })
+// The edit is just what the old module chose. It's called valid if and only if it is, and it has a
+// score whenever its words can be used.
+pub spec fn is_verdict_on(whole: Chapter, choices: [Source], verdict: OldEdit) -> Bool {
+  (verdict is :valid(_)) == rules.is_valid(whole, choices) and match verdict {
+    :valid(path) | :invalid(_, some(path)) => agreement.is_path_of(whole, path, choices)
+      and score.cost(path) == rules.points(whole, choices)
+    :invalid(_, none) => not rules.has_usable_words(whole, choices)
   }
+}
 
-  choices = Studio.latest_take_wins(whole.script.size, usable)
+// The old rule gets the places of every take that isn't rejected, and of no other.
+spec fn is_fair_offer(whole: Chapter, offered: [List<Int?>?]) -> Bool {
+  offered.size == whole.takes.size and every index, offer in offered {
+    match offer {
+      some(row) => not whole.takes[index].is_rejected and row == whole.places[index]
+      none => whole.takes[index].is_rejected
+    }
+  }
+}
+
+fn judge(whole: Chapter, choices: [Source]) -> OldEdit {
+  claim is_verdict_on(whole, choices, result)
+
   if choices.size != whole.script.size { return :invalid(:wrong_length, none) }
 
   var path = List<Pick>()
@@ -36,9 +52,28 @@ pub fn of(whole: Chapter) -> OldEdit {
     }
   }
 
+  proof agreement.paths_agree(whole, path, choices)
   if score.find_flaw(whole.readings, path) is some(flaw) {
     :invalid(flaw, path)
   } else {
     :valid(path)
   }
+}
+
+pub fn of(whole: Chapter) -> OldEdit {
+  claim Studio.latest_take_wins.calls.size <= 1
+  claim before Studio.latest_take_wins(word_count, offered) {
+    word_count == whole.script.size and is_fair_offer(whole, offered)
+  }
+
+  claim if succeeds {
+    any Studio.latest_take_wins returned choices { is_verdict_on(whole, choices, result) }
+  }
+
+  var usable = List<List<Int?>?>()
+  for index, recording in whole.takes {
+    usable.push(if recording.is_rejected { none } else { whole.places[index] })
+  }
+
+  judge(whole, Studio.latest_take_wins(whole.script.size, usable))
 }
