@@ -61,17 +61,38 @@ fn find_disorder(words: [Word]) -> Size? {
 // The parts of "well-known" each get the whole word's times. They overlap, so they can't be cut
 // apart.
 fn split_compound(word: Word) -> List<Word> {
+  claim result.size >= 1
+  claim every part in result {
+    part.start_ms == word.start_ms and part.end_ms == word.end_ms
+  }
+
+  claim if result.size == 1 { result[0].text == word.text.trim() }
+
   parts = spelling.split(word.text).filter(part => not spelling.key(part).is_empty())
   if parts.size < 2 { return [Word { ..word, text: word.text.trim() }] }
   parts.map(part => Word { ..word, text: part.trim() })
 }
 
+// The take says all that its entry does, and nothing else.
+spec fn is_take_of(entry: Entry, recording: Take) -> Bool {
+  recording.name == entry.name
+    and recording.day == entry.day
+    and recording.is_rejected == entry.rejected
+    and recording.length_ms == entry.length_ms
+    and recording.near_word.map(index => index + 1) == entry.near_word
+    and recording.words == entry.words.flat_map(split_compound)
+}
+
+spec fn has_possible_times(entry: Entry) -> Bool {
+  are_in_order(entry.words) and every word in entry.words { word.end_ms <= entry.length_ms }
+}
+
 pub fn Take.new(entry: Entry) -> Take {
-  claim if succeeds {
-    result.name == entry.name and result.is_rejected == entry.rejected
-  }
+  claim if has_possible_times(entry) { succeeds }
+  claim if succeeds { is_take_of(entry, result) }
 
   words = entry.words.flat_map(split_compound)
+  proof parts_keep_order(entry.words)
   if find_disorder(words) is some(at) {
     fail invalid_word(entry.name, words[at], "is out of order")
   }
@@ -94,15 +115,86 @@ fn invalid_word(name: Str, word: Word, problem: Str) -> Invalid {
   Invalid { message: "take {name}: \"{word.text}\" at {word.start_ms} ms {problem}" }
 }
 
-// Returns the takes from the oldest to the newest. Those of one day keep the file's order.
-pub fn parse(source: [u8]) -> List<Take> {
-  // This is strict so that a misspelled "rejected" can't let a take back in.
-  entries = json.decode_strict<List<Entry>>(source) catch e { fail Invalid { message: "{e}" } }
+// Those of one day keep the file's order.
+fn oldest_first(entries: [Entry]) -> List<Entry> {
+  claim is_permutation(result, entries)
+  claim every later in 1..result.size { result[later - 1].day <= result[later].day }
+
+  entries.sorted_by(entry => entry.day)
+}
+
+// There's one take for each entry, from the oldest to the newest.
+spec fn are_takes_of(entries: [Entry], all: [Take]) -> Bool {
+  by_day = oldest_first(entries)
+  all.size == entries.size
+    and every index, recording in all { is_take_of(by_day[index], recording) }
+}
+
+spec fn has_no_name_twice(entries: [Entry]) -> Bool {
+  every later in 0..entries.size {
+    every earlier in 0..later { entries[earlier].name != entries[later].name }
+  }
+}
+
+fn find_repeated_name(entries: [Entry]) -> Text? {
+  claim (result is none) == has_no_name_twice(entries)
 
   var names = Set<Text>()
-  for entry in entries {
-    if not names.add(entry.name) { fail Invalid { message: "two takes are named {entry.name}" } }
+  for at, entry in entries {
+    invariant every name in names {
+      any earlier in 0..at { entries[earlier].name == name }
+    }
+
+    if not names.add(entry.name) { return entry.name }
   }
 
-  entries.sorted_by(entry => entry.day).map(entry => Take.new(entry))
+  none
+}
+
+fn from_entries(entries: [Entry]) -> List<Take> {
+  claim if has_no_name_twice(entries) and entries.all(entry => has_possible_times(entry)) {
+    succeeds
+  }
+
+  claim if succeeds { are_takes_of(entries, result) }
+
+  // The edit list goes by names, so a rejected entry's name mustn't be on a take that can be used.
+  claim if succeeds {
+    every entry in entries {
+      every recording in result {
+        if recording.name == entry.name { recording.is_rejected == entry.rejected }
+      }
+    }
+  }
+
+  if find_repeated_name(entries) is some(name) {
+    fail Invalid { message: "two takes are named {name}" }
+  }
+
+  by_day = oldest_first(entries)
+  proof permutation_all(by_day, entries, entry => has_possible_times(entry))
+  by_day.map(entry => Take.new(entry))
+}
+
+pub fn parse(source: [u8]) -> List<Take> {
+  claim if succeeds {
+    json.decode_strict<List<Entry>>(source) returns entries and are_takes_of(entries, result)
+  }
+
+  // This is strict so that a misspelled "rejected" can't let a take back in.
+  entries = json.decode_strict<List<Entry>>(source) catch e { fail Invalid { message: "{e}" } }
+  from_entries(entries)
+}
+
+proof fn parts_keep_order(words: [Word]) {
+  claim every part in words.flat_map(split_compound) {
+    any word in words {
+      part.start_ms == word.start_ms and part.end_ms == word.end_ms
+    }
+  }
+
+  claim if are_in_order(words) { are_in_order(words.flat_map(split_compound)) }
+  decreases words.size
+
+  if words.size > 0 { parts_keep_order(words[..words.size - 1]) }
 }

@@ -28,6 +28,39 @@ test "a take may be rejected, and may say where in the script it belongs" {
   expect all[1].is_rejected and all[1].near_word == 6
 }
 
+table Day  | text: Str {
+  december | "2026-12-31"
+  january  | "2027-01-04"
+  far_off  | "9999-01-01"
+}
+
+data Listed { day: Day, is_rejected: Bool, start_ms: u8, end_ms: u8 }
+
+test "each take has what the file says of it, and a day's takes keep their order" (
+  file: List<Listed>,
+) {
+  var entries = List<Text>()
+  for index, one in file {
+    word = word_json("w{index}", one.start_ms, 500 + Int(one.end_ms))
+    entries.push(entry_json("{index}", one.day.text, word, ", \"rejected\": {one.is_rejected}"))
+  }
+
+  all = parse("[{entries.join(",")}]")
+  var at = 0
+  for day in Day.all {
+    for index, one in file {
+      if one.day != day { continue }
+      word = Word { text: "w{index}", start_ms: one.start_ms, end_ms: 500 + Int(one.end_ms) }
+      expect all[at].name == "{index}" and "{all[at].day}" == day.text
+      expect all[at].is_rejected == one.is_rejected
+      expect all[at].length_ms == 1000 and all[at].words == [word]
+      at += 1
+    }
+  }
+
+  expect all.size == file.size
+}
+
 test "the parts of a compound share its times" {
   all = parse("[{entry_json("a", words: word_json(" well-known", 100, 700))}]")
   expect all[0].words == [
