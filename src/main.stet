@@ -23,6 +23,10 @@ Options is cli.Cli { script as "SCRIPT", takes as "TAKES" }
 type Failure = bad_input(Text) | python_failed(Text) | write_failed(Text)
 
 fn read_script(file: cli.File) -> List<script.Word> {
+  claim if succeeds {
+    any io.read_text(path, _) returned text { path == file.path() and result == script.parse(text) }
+  }
+
   text = io.read_text(file.path()) catch e { fail Failure.bad_input(e.unquoted()) }
   words = script.parse(text)
   if words.is_empty() { fail Failure.bad_input("{file}: the script has no words") }
@@ -30,11 +34,24 @@ fn read_script(file: cli.File) -> List<script.Word> {
 }
 
 fn read_takes(file: cli.File) -> List<Take> {
+  claim if succeeds {
+    any io.read(path, _) returned source { path == file.path() and result == takes.parse(source) }
+  }
+
   source = io.read(file.path()) catch e { fail Failure.bad_input(e.unquoted()) }
   takes.parse(source) catch e { fail Failure.bad_input("{file}: {e.message}") }
 }
 
 fn run(options: Options) {
+  // What's printed is the report on all of the script's words and all of the takes.
+  claim if succeeds {
+    any Assembly.new(whole) returned made {
+      read_script(options.script) returned whole.script
+        and read_takes(options.takes) returned whole.takes
+        and io.printed() == report.text(made).bytes
+    }
+  }
+
   words = read_script(options.script)
   recorded = read_takes(options.takes)
   made = Assembly.new(Chapter.matched(words, recorded)) catch e {
