@@ -62,7 +62,9 @@ spec fn is_read_right(whole: Chapter, piece: Piece, at: Int) -> Bool {
   clip = piece.clip else return false
   recording = whole.takes.get(clip.take_index) else return false
   heard = recording.words.get(clip.first_word + at - piece.start) else return false
-  whole.script.get(at) is some(written) and spelling.key(heard.text) == written.key
+  whole.script.get(at) is some(written)
+    and not spelling.is_mark(heard.text)
+    and spelling.key(heard.text) == written.key
 }
 
 spec fn has_wrong_word(whole: Chapter, path: [Pick], sentence: Int) -> Bool {

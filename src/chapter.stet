@@ -53,7 +53,8 @@ pub spec fn is_reading_of(
     and row.get(reading.word_index) is some(some(place))
     and place == at
     and reading.day == recording.day
-    and reading.is_misread == (spelling.key(heard.text) != written.key)
+    and reading.is_misread
+      == (spelling.is_mark(heard.text) or spelling.key(heard.text) != written.key)
     and readings.is_cut_before(recording, reading.word_index, reading.cut_before)
     and readings.is_cut_after(recording, reading.word_index, reading.cut_after)
 }
@@ -90,7 +91,7 @@ pub fn Chapter.new(words: [script.Word], all: [Take], places: [List<Int?>]) -> C
         take_index,
         word_index,
         day: recording.day,
-        is_misread: spelling.key(heard.text) != words[at].key,
+        is_misread: spelling.heard_key(heard.text) != words[at].key,
         cut_before: readings.cut_before(recording, word_index),
         cut_after: readings.cut_after(recording, word_index),
       })
@@ -108,7 +109,7 @@ pub fn Chapter.matched(words: [script.Word], all: [Take]) -> Chapter {
   claim if succeeds {
     Studio.match_take.calls.size == all.size and every index, call in Studio.match_take.calls {
       call.args.script == words.map(word => word.key)
-        and call.args.heard == all[index].words.map(word => spelling.key(word.text))
+        and call.args.heard == all[index].words.map(word => spelling.heard_key(word.text))
         and call.args.near == all[index].near_word
         and call.result == result.places[index]
     }
@@ -117,7 +118,7 @@ pub fn Chapter.matched(words: [script.Word], all: [Take]) -> Chapter {
   keys = words.map(word => word.key)
   var places = Places()
   for recording in all {
-    heard = recording.words.map(word => spelling.key(word.text))
+    heard = recording.words.map(word => spelling.heard_key(word.text))
     places.push(Studio.match_take(keys, heard, recording.near_word))
   }
 

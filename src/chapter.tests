@@ -28,3 +28,18 @@ test "a word that's put in the wrong place counts as misread" {
   Studio.match_take.answer_next([1, 0])
   expect chapter_of("Go on.", [spoken("a", "go on")]).readings.all(all => all[0].is_misread)
 }
+
+test "a spoken word is matched, and not the mark beside it that has its name" {
+  whole = chapter_of("Take a deep breath now.", [spoken("a", "take a deep [breath] breath now")])
+  expect whole.places == [[0, 1, 2, none, 3, 4]]
+}
+
+test "a mark is misread wherever Python puts it" {
+  Studio.match_take.answer_next([0])
+  expect chapter_of("Breath.", [spoken("a", "[breath]")]).readings[0][0].is_misread
+}
+
+test "words that the script has in brackets are spoken like any others" {
+  whole = chapter_of("He [the king] left (alone).", [spoken("a", "he the king left alone")])
+  expect whole.readings.all(all => not all[0].is_misread)
+}

@@ -20,3 +20,8 @@ test "sentences make one passage only if they're neighbors" {
   expect to_reread("one two three four five") == ["Four five six. Seven eight nine."]
   expect to_reread("three four five six seven") == ["One two three.", "Seven eight nine."]
 }
+
+test "a mark doesn't pass for the word that it names" {
+  mark = each("[five]", "<five>", "(five)", "[four-five-six]")
+  expect to_reread("one two three four {mark} six seven eight nine") == ["Four five six."]
+}

@@ -55,7 +55,9 @@ pub spec fn is_read_right(whole: Chapter, at: Int, source: Source) -> Bool {
   (take_index, word_index) = source else return false
   recording = whole.takes.get(take_index) else return false
   heard = recording.words.get(word_index) else return false
-  whole.script.get(at) is some(written) and spelling.key(heard.text) == written.key
+  whole.script.get(at) is some(written)
+    and not spelling.is_mark(heard.text)
+    and spelling.key(heard.text) == written.key
 }
 
 pub spec fn word_points(whole: Chapter, at: Int, source: Source) -> Int {

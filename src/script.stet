@@ -7,7 +7,7 @@ pub data Word {
   key: Text,
   line: Int,
   sentence: Int,  // the same number for all the words of a sentence
-}
+} where not key.is_empty()
 
 const titles: List<Text> = ["mr", "mrs", "ms", "dr", "st"]
 

@@ -16,6 +16,19 @@ pub fn key(word: Str) -> Text {
   kept
 }
 
+// A recognizer puts brackets around a sound that isn't speech, as in "[breath]", "<unk>" or
+// "(sighs)". One parenthesis alone is only punctuation. So are any brackets in the script.
+pub fn is_mark(heard: Str) -> Bool {
+  bare = unicode.trim_where(heard, c => c.is_space() or c is '.' | ',')
+  bare.chars.any(c => c is '[' | ']' | '<' | '>' | '{' | '}')
+    or (bare.starts_with("(") and bare.ends_with(")"))
+}
+
+// The key of a word in a take. A mark's is empty, as no script word's is.
+pub fn heard_key(heard: Str) -> Text {
+  if is_mark(heard) { "" } else { key(heard) }
+}
+
 fn is_separator(c: Char) -> Bool { c is '-' | '‐' | '‑' | '–' | '—' | '…' | '/' }
 
 // Splits text at spaces, and after dashes, since a recognizer may write "well-known" as one word or
@@ -41,6 +54,13 @@ test "a key ignores case, punctuation and how an accent was typed" {
   expect key("“Don’t!”") == "dont" and key("don't") == "dont"
   expect key("CAFE\u{301}") == key("café") and key("café") != key("cafe")
   expect key("***") == "" and key("&") == "and" and key("42,") == "42"
+}
+
+test "a word in brackets is a mark, and one with other punctuation isn't" {
+  expect is_mark(
+    each("[breath]", " [BREATH].", "[clears", "throat]", "<unk>", "\{cough}", "(sighs),")
+  )
+  expect not is_mark(each("breath", "“Breath!”", "(see", "below),", "friend(s)", ""))
 }
 
 test "text is split at spaces and after dashes" {

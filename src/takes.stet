@@ -68,8 +68,14 @@ fn split_compound(word: Word) -> List<Word> {
 
   claim if result.size == 1 { result[0].text == word.text.trim() }
 
+  // The middle of "[door slams shut]" would pass for speech.
+  claim if spelling.is_mark(word.text) { result.size == 1 }
+
   parts = spelling.split(word.text).filter(part => not spelling.key(part).is_empty())
-  if parts.size < 2 { return [Word { ..word, text: word.text.trim() }] }
+  if parts.size < 2 or spelling.is_mark(word.text) {
+    return [Word { ..word, text: word.text.trim() }]
+  }
+
   parts.map(part => Word { ..word, text: part.trim() })
 }
 
