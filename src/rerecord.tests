@@ -25,3 +25,9 @@ test "a mark doesn't pass for the word that it names" {
   mark = each("[five]", "<five>", "(five)", "[four-five-six]")
   expect to_reread("one two three four {mark} six seven eight nine") == ["Four five six."]
 }
+
+test "a number that's misread is listed" {
+  whole = chapter_of("It ran for 3.5 miles. We sat.", [spoken("a", "it ran for 35 miles we sat")])
+  expect passages_for(whole.script, search.best_path(whole.readings))
+    == [Passage { start: 0, end: 5 }]
+}

@@ -21,7 +21,9 @@ pub fn parse(text: Str) -> List<Word> {
   var words = List<Word>(), sentence = 0, is_new_paragraph = true
   for index, line in text.trim_prefix("\u{feff}").lines() {
     parts = spelling.split(line)
-    if parts.all(part => spelling.key(part).is_empty()) {
+
+    // A line of signs alone, such as "+ + +", is a break between scenes.
+    if parts.all(part => spelling.key(part).chars.all(c => spelling.is_sign(c))) {
       is_new_paragraph = true
       continue
     }
@@ -62,6 +64,11 @@ test "punctuation that stands alone is quoted, but isn't a word" {
   words = parse("— Wait – a well-known\nname !")
   expect words.map(word => word.key) == ["wait", "a", "well", "known", "name"]
   expect quote(words) == "— Wait – a well-known name !"
+}
+
+test "a sign is a word, unless its line has no others" {
+  words = parse("# Sums\n===\n2 + 2\n+ + +\nEnd")
+  expect words.map(word => word.key) == ["sums", "2", "+", "2", "end"]
 }
 
 test "any text can be read, and every word can be spoken" (text: Text) {

@@ -1,0 +1,116 @@
+import ./samples { spoken }
+import ./script
+import ./takes { Take }
+
+test "a key ignores case, punctuation and how an accent was typed" {
+  expect key("“Don’t!”") == "dont" and key("don't") == "dont"
+  expect key("CAFE\u{301}") == key("café") and key("café") != key("cafe")
+  expect key("***") == "" and key("&") == "and" and key("42,") == "42"
+}
+
+test "a word in brackets is a mark, and one with other punctuation isn't" {
+  expect is_mark(
+    each("[breath]", " [BREATH].", "[clears", "throat]", "<unk>", "\{cough}", "(sighs),")
+  )
+  expect not is_mark(each("breath", "“Breath!”", "(see", "below),", "friend(s)", ""))
+}
+
+test "text is split at spaces and after dashes" {
+  expect split(" A well-known\tman—or...not ") == ["A ", "well-", "known ", "man—", "or...", "not "]
+  expect split("") == [] and split("so—") == ["so— "]
+}
+
+// Goes through both readers, since a word may be split before its key is taken.
+fn passes_for(heard: Str, written: Str) -> Bool {
+  Take.new(spoken("a", heard)).words.map(word => heard_key(word.text))
+    == script.parse(written).map(word => word.key)
+}
+
+// The spellings on one line are read aloud alike, and those on different lines aren't.
+const spellings = """
+  35 | 35. | (35 | “35,” | 35—
+  3.5 | 3.5. | 3.5)
+  3,5
+  3:5
+  3/5
+  3 5 | 3-5 | 3–5 | 3...5 | 3--5
+  .35 | (.35
+  -35 | −35 | –35 | (-35
+  -.35
+  +35
+  $35 | $35.
+  -$35
+  £35
+  35€
+  35%
+  35°
+  #35
+  3500 | 3,500
+  3.500
+  35,00
+  3,5000
+  35000
+  2 + 2
+  2 × 2
+  2 2
+  C | c. | *C* | _C_
+  C#
+  C+
+  C++
+  No.5 | no5
+  and | & | AND
+  well-known | well known | Well–known | well/known
+  U.S. | US | us
+  resume
+  résumé | re\u{301}sume\u{301}
+  cooperate | co\u{ad}operate
+  """
+
+test "two spellings are the same word only if they're read aloud alike" {
+  groups = spellings.lines().map(line => line.split_text(" | ").list())
+  var mistakes = List<Text>()
+  for heard_line, heard_group in groups {
+    for written_line, written_group in groups {
+      for heard in heard_group {
+        for written in written_group {
+          if passes_for(heard, written) != (heard_line == written_line) {
+            mistakes.push("{heard} for {written}")
+          }
+        }
+      }
+    }
+  }
+
+  expect mistakes.join("; ") == ""
+}
+
+table Prefix | text: Str {
+  bare       | ""
+  minus      | "-"
+  dollars    | "$"
+  debt       | "-$"
+  pounds     | "£"
+}
+
+type Thousandths = Int where 0 <= it <= 999
+data Amount { prefix: Prefix, whole: u32, fraction: Thousandths?, is_percent: Bool }
+
+fn Amount.text(self, has_commas: Bool) -> Text {
+  whole = if has_commas { Int(@whole).with_commas() } else { "{@whole}" }
+  fraction = if @fraction is some(digits) { ".{digits}" } else { "" }
+  "{@prefix.text}{whole}{fraction}{if @is_percent { "%" } else { "" }}"
+}
+
+test "an amount passes for itself, and for no other" (said: Amount, other: Amount) {
+  expect passes_for(said.text(false), "({said.text(true)}),")
+  expect passes_for(said.text(false), other.text(true)) == (said == other)
+}
+
+test "no letter or digit of any alphabet is silent" {
+  for code in 0..0x20000 {
+    c = Char.of(u32(code)) else continue
+    if (unicode.is_letter(c) or unicode.is_digit(c)) and not unicode.is_default_ignorable(c) {
+      expect not is_silent([c], 0)
+    }
+  }
+}
