@@ -11,6 +11,8 @@ pub fn key(word: Str) -> Text {
       kept.add("and")
     } else if is_minus(chars, at) {
       kept.push('-')
+    } else if is_apostrophe(c) {
+      if changes_sound(chars, at) { kept.push('\'') }
     } else if not is_silent(chars, at) {
       kept.push_char(c)
     }
@@ -25,7 +27,7 @@ fn is_silent(chars: [Char], at: Size) -> Bool {
   if is_sign(c) { return false }
 
   follows_digit = is_digit_at(chars, at - 1)
-  follows_letter = chars.get(at - 1) is some(before) and unicode.is_letter(before)
+  follows_letter = is_letter_at(chars, at - 1)
   precedes_digit = is_digit_at(chars, at + 1)
   match c {
     '#' => not (follows_letter or precedes_digit)  // "C#" and "#1", but not a heading's "# ".
@@ -35,6 +37,15 @@ fn is_silent(chars: [Char], at: Size) -> Bool {
   }
 }
 
+fn is_apostrophe(c: Char) -> Bool { c is '\'' | '’' }
+
+// "We'll", "we're" and "she'd" are other words without it, and so is 5'1, but "it's" sounds as
+// "its".
+fn changes_sound(chars: [Char], at: Size) -> Bool {
+  if is_digit_at(chars, at - 1) and is_digit_at(chars, at + 1) { return true }
+  is_letter_at(chars, at - 1) and chars.get(at + 1) is some('d' | 'l' | 'r')
+}
+
 // These are read aloud as words.
 pub fn is_sign(c: Char) -> Bool {
   c is '%' | '‰' | '°' | '+' | '−' | '±' | '×' | '÷' | '=' | '@' | '§'
@@ -42,6 +53,10 @@ pub fn is_sign(c: Char) -> Bool {
 }
 
 fn is_digit_at(chars: [Char], at: Int) -> Bool { chars.get(at) is some(c) and unicode.is_digit(c) }
+
+fn is_letter_at(chars: [Char], at: Int) -> Bool {
+  chars.get(at) is some(c) and unicode.is_letter(c)
+}
 
 fn separates_thousands(chars: [Char], at: Size) -> Bool {
   [1, 2, 3].all(ahead => is_digit_at(chars, at + ahead)) and not is_digit_at(chars, at + 4)

@@ -32,6 +32,7 @@ const spellings = """
   3.5 | 3.5. | 3.5)
   3,5
   3:5
+  3'5 | 3’5
   3/5
   3 5 | 3-5 | 3–5 | 3...5 | 3--5
   .35 | (.35
@@ -61,6 +62,18 @@ const spellings = """
   and | & | AND
   well-known | well known | Well–known | well/known
   U.S. | US | us
+  we'll | We’ll
+  well | 'well' | ‘Well,’
+  we're
+  were
+  she'd | she’d
+  shed
+  I'd
+  id
+  it's | its | It’s
+  boy's | boys | boys'
+  don't | dont
+  o'clock | oclock
   resume
   résumé | re\u{301}sume\u{301}
   cooperate | co\u{ad}operate
@@ -106,11 +119,11 @@ test "an amount passes for itself, and for no other" (said: Amount, other: Amoun
   expect passes_for(said.text(false), other.text(true)) == (said == other)
 }
 
-test "no letter or digit of any alphabet is silent" {
+test "no letter or digit of any alphabet is dropped" {
   for code in 0..0x20000 {
     c = Char.of(u32(code)) else continue
     if (unicode.is_letter(c) or unicode.is_digit(c)) and not unicode.is_default_ignorable(c) {
-      expect not is_silent([c], 0)
+      expect key("{c}") == unicode.name_key("{c}")
     }
   }
 }
