@@ -1,15 +1,13 @@
 #!/usr/bin/env python3
-"""Runs the built program, $PROGRAM, on a long chapter, and plays back the edit list that it prints.
+"""Runs the built program, $PROGRAM, on a long chapter, and checks its report by playing it back.
 
 The simulated narrator misreads, skips, adds and repeats words, and one page is never recorded.
 """
 import itertools
-import json
-import os
 import random
-import re
-import subprocess
 import sys
+
+import playback
 
 WORD_COUNT = int(sys.argv[1]) if len(sys.argv) > 1 else 20_000  # over two hours of speech
 PAGE = 250
@@ -53,49 +51,10 @@ for page, top in enumerate(range(0, WORD_COUNT, PAGE)):
         end = bottom if number < 2 else min(start + rng.randint(10, 150), bottom)
         takes[f"p{page}t{number}"] = record(f"p{page}t{number}", start, end)
 
-with open("script", "w") as file:
-    file.write("".join(word + (".\n" if stop else " ") for word, stop in zip(script, has_stop)))
-with open("takes", "w") as file:
-    json.dump(list(takes.values()), file)
+chapter = playback.Chapter(script, has_stop, list(takes.values()))
+faulty, old_score, new_score = playback.check(chapter, playback.run(chapter))
 
-report = subprocess.run([os.environ["PROGRAM"], "script", "takes"], check=True, capture_output=True, text=True).stdout
-edit_list, scores, passages = report.split("\n\n")[:3]
-
-
-def word_range(text):
-    numbers = text.split("-")
-    return range(int(numbers[0]) - 1, int(numbers[-1]))
-
-
-def milliseconds(clock):
-    minutes, rest = clock.split(":")
-    return int(minutes) * 60_000 + int(rest.replace(".", ""))
-
-
-heard = []
-for row in edit_list.splitlines()[2:]:
-    numbers, name, *times = row.split()[:4]
-    assert word_range(numbers).start == len(heard), row
-    if name == "(rerecord)":
-        heard += [None] * len(word_range(numbers))
-        continue
-
-    take, (cut_in, cut_out) = takes[name], map(milliseconds, times)
-    assert not take["rejected"], row
-    for word in take["words"]:
-        assert not any(word["start_ms"] < cut < word["end_ms"] for cut in (cut_in, cut_out)), row
-        if cut_in <= word["start_ms"] < cut_out:
-            heard.append(word["text"])
-
-assert len(heard) == WORD_COUNT
-listed = {at for numbers in re.findall(r"^Words (\S+)", passages, re.M) for at in word_range(numbers)}
-faulty = {at for at, word in enumerate(script) if heard[at] != word}
-assert faulty <= listed
-
-# An edit that gave up would keep the rules above, so check that nearly all that was recorded is used.
+# An edit that gave up could be reported truly, so check that nearly all that was recorded is used.
 unrecorded = set(range(UNRECORDED_PAGE * PAGE, (UNRECORDED_PAGE + 1) * PAGE))
 assert unrecorded <= faulty and len(faulty - unrecorded) < WORD_COUNT / 100, len(faulty)
-
-old_score, new_score = map(int, re.search(r"^Score +(\d+) +(\d+)$", scores, re.M).groups())
-assert new_score < old_score, scores
-print(scores)
+assert new_score < old_score, (new_score, old_score)

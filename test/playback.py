@@ -1,0 +1,194 @@
+"""Plays back the edit list that the built program prints, and works out the rest of its report again.
+
+This is written from README.md and NOTES.md. It knows the two input files and the printed text, and
+asks the old module itself for the old edit. An edit is a list with a (take, word) pair of indexes
+for each script word, or None for a missing one.
+"""
+import itertools
+import json
+import os
+import re
+import subprocess
+import sys
+from typing import NamedTuple
+
+sys.path.append(os.path.join(os.path.dirname(os.path.abspath(__file__)), "..", "studio"))
+import latest_take
+
+
+class Chapter(NamedTuple):
+    script: list  # plain words, each its own key
+    has_stop: list  # whether each word ends its sentence, and with it its line
+    takes: list  # as in the takes file
+
+    def quote(self, numbers):
+        return " ".join(self.script[at] + "." * self.has_stop[at] for at in numbers)
+
+    def excerpt(self, numbers):
+        return self.quote(numbers) if len(numbers) <= 9 else f"{self.quote(numbers[:4])} … {self.quote(numbers[-4:])}"
+
+    def heard(self, source):
+        return self.takes[source[0]]["words"][source[1]]
+
+    def is_right(self, edit, at):
+        return edit[at] is not None and self.heard(edit[at])["text"] == self.script[at]
+
+    def pause_before(self, take, word):
+        words = self.takes[take]["words"]
+        end = words[word]["start_ms"] if word < len(words) else self.takes[take]["length_ms"]
+        return end - (words[word - 1]["end_ms"] if word > 0 else 0)
+
+
+def run(chapter):
+    """Returns the program's report on the chapter. Its files go in the working folder."""
+    with open("script", "w") as file:
+        file.write("".join(word + (".\n" if stop else " ") for word, stop in zip(chapter.script, chapter.has_stop)))
+    with open("takes", "w") as file:
+        json.dump(chapter.takes, file)
+    command = [os.environ["PROGRAM"], "script", "takes"]
+    return subprocess.run(command, check=True, capture_output=True, encoding="utf-8").stdout
+
+
+def runs(numbers, key):
+    return [list(group) for _, group in itertools.groupby(numbers, key)]
+
+
+def numbered(numbers):
+    return f"{numbers[0] + 1}-{numbers[-1] + 1}" if len(numbers) > 1 else f"{numbers[0] + 1}"
+
+
+def clock(ms):
+    return f"{ms // 60_000}:{ms % 60_000 / 1000:06.3f}"
+
+
+def milliseconds(text):
+    minutes, seconds, ms = re.fullmatch(r"(\d+):([0-5]\d)\.(\d\d\d)", text).groups()
+    return int(minutes) * 60_000 + int(seconds) * 1000 + int(ms)
+
+
+def cells(lines):
+    return [re.split(r" {2,}", line.strip()) for line in lines]
+
+
+def pieces(edit):
+    """Returns the script words of each clip or gap."""
+    return runs(range(len(edit)), lambda at: edit[at] and (edit[at][0], edit[at][1] - at))
+
+
+def play(chapter, rows):
+    """Returns the edit that's heard, going by each row's take and times alone."""
+    names = [take["name"] for take in chapter.takes]
+    edit, played = [], []
+    for row in rows:
+        numbers, name, cut_in, cut_out, text = row
+        if name == "(rerecord)":
+            assert cut_in == cut_out == "-", row
+            sources = [None] * (int(numbers.split("-")[-1]) - len(edit))
+        else:
+            sources = play_clip(chapter, names.index(name), milliseconds(cut_in), milliseconds(cut_out))
+
+        played.append(list(range(len(edit), len(edit) + len(sources))))
+        assert (numbers, text) == (numbered(played[-1]), chapter.excerpt(played[-1])), row
+        edit += sources
+
+    assert len(edit) == len(chapter.script)
+    assert played == pieces(edit), "a clip or a gap is printed in two rows"
+    return edit
+
+
+def play_clip(chapter, take, cut_in, cut_out):
+    words = chapter.takes[take]["words"]
+    clip = (chapter.takes[take]["name"], cut_in, cut_out)
+    assert not chapter.takes[take]["rejected"], clip
+    assert not any(word["start_ms"] < cut < word["end_ms"] for word in words for cut in (cut_in, cut_out)), clip
+
+    inside = [index for index, word in enumerate(words) if cut_in <= word["start_ms"] < cut_out]
+    assert words[inside[0]]["start_ms"] - cut_in == min(chapter.pause_before(take, inside[0]) // 2, 1000), clip
+    assert cut_out - words[inside[-1]]["end_ms"] == min(chapter.pause_before(take, inside[-1] + 1) // 2, 1000), clip
+    return [(take, index) for index in inside]
+
+
+def cuts(chapter, edit):
+    """Yields, for both ends of each clip, the script word that comes next and the take's pause."""
+    for piece in pieces(edit):
+        first, last = edit[piece[0]], edit[piece[-1]]
+        if first:
+            yield piece[0], chapter.pause_before(*first)
+            yield piece[-1] + 1, chapter.pause_before(last[0], last[1] + 1)
+
+
+def measures(chapter, edit):
+    joins = [(edit[piece[0] - 1], edit[piece[0]]) for piece in pieces(edit)[1:]]
+    splices = [(left, right) for left, right in joins if left and right]
+    day_changes = sum(chapter.takes[left[0]]["day"] != chapter.takes[right[0]]["day"] for left, right in splices)
+    missing = edit.count(None)
+    misread = sum(not chapter.is_right(edit, at) for at in range(len(edit))) - missing
+    short_pauses = sum(len(range(max(pause, 0), 300, 6)) for _, pause in cuts(chapter, edit))
+    return {
+        "Score": 1000 * missing + 200 * misread + 10 * len(splices) + 30 * day_changes + short_pauses,
+        "Splices": len(splices),
+        "Changes of day": day_changes,
+        "Misread words": misread,
+        "Missing words": missing,
+    }
+
+
+def flaw_lines(chapter, edit):
+    at = next((at for at, pause in cuts(chapter, edit) if pause < 0), None)
+    if at is None:
+        return []
+    cut = "its last cut" if at == len(edit) else f"the cut before word {at + 1}"
+    return [f"The old edit isn't valid: {cut} falls inside a word."]
+
+
+def passage_lines(chapter, edit):
+    everything = range(len(edit))
+    line_of = list(itertools.accumulate(chapter.has_stop, initial=1))
+    faulty = {line_of[at] for at in everything if not chapter.is_right(edit, at)}
+    lines = []
+    for passage in runs(everything, lambda at: line_of[at] in faulty):
+        if line_of[passage[0]] not in faulty:
+            continue
+
+        lines.append(f"Words {numbered(passage)} (line {line_of[passage[0]]}): {chapter.quote(passage)}")
+        for words in runs(passage, lambda at: edit[at]):
+            source = edit[words[0]]
+            if source is None:
+                lines.append(f'  missing: "{chapter.excerpt(words)}"')
+            elif not chapter.is_right(edit, words[0]):
+                name, heard = chapter.takes[source[0]]["name"], chapter.heard(source)
+                found = f'take {name} has "{heard["text"]}" at {clock(heard["start_ms"])}'
+                lines.append(f'  misread: "{chapter.quote(words)}" ({found})')
+    return lines or ["Nothing."]
+
+
+def expect_lines(printed, expected):
+    for got, wanted in itertools.zip_longest(printed, expected):
+        assert got == wanted, f"printed {got!r}, but expected {wanted!r}"
+
+
+def check(chapter, report):
+    """Checks each line of the report. Returns the words that the edit has wrong, and both scores."""
+    chapter = chapter._replace(takes=sorted(chapter.takes, key=lambda take: take["day"]))
+    places = [
+        None if take["rejected"] else latest_take.match(chapter.script, [word["text"] for word in take["words"]])
+        for take in chapter.takes
+    ]
+    edit_list, scores, passages, *rest = (section.splitlines() for section in report.split("\n\n"))
+
+    expect_lines(cells(edit_list[:2]), [["Edit list"], ["Words", "Take", "From", "To", "Text"]])
+    edit = play(chapter, cells(edit_list[2:]))
+    assert all(places[source[0]][source[1]] == at for at, source in enumerate(edit) if source)
+
+    old_edit = latest_take.latest_take_wins(len(edit), places)
+    old, new = measures(chapter, old_edit), measures(chapter, edit)
+    table = [["Scores (lower is better)"], ["Old", "New"]] + [[label, str(old[label]), str(new[label])] for label in new]
+    flaws = flaw_lines(chapter, old_edit)
+    expect_lines(cells(scores), table + cells(flaws))
+    assert flaws or new["Score"] <= old["Score"], scores
+
+    expect_lines(passages, ["To rerecord"] + passage_lines(chapter, edit))
+
+    strays = [take["name"] for take, row in zip(chapter.takes, places) if row is not None and set(row) <= {None}]
+    expect_lines(rest, [["Takes that match nothing in the script"] + strays] if strays else [])
+    return {at for at in range(len(edit)) if not chapter.is_right(edit, at)}, old["Score"], new["Score"]
