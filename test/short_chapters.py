@@ -1,0 +1,70 @@
+#!/usr/bin/env python3
+"""Runs the built program, $PROGRAM, on many short and messy chapters, and plays back each report.
+
+A long chapter has one start, one end and one old edit, so these are for what it seldom reaches.
+"""
+import random
+import re
+import sys
+
+import playback
+
+CHAPTER_COUNT = int(sys.argv[1]) if len(sys.argv) > 1 else 80
+
+# Overlaps, both sides of each limit in the score, and a wait that passes a minute.
+PAUSES_MS = [-50, -50, -1, 0, 0, 1, 7, 150, 294, 299, 300, 601, 2001, 59_000]
+DAYS = ["2026-12-31", "2027-01-04", "9999-01-01"]
+
+# Each of these has to be in some report, or the chapters are too tame to check it.
+KINDS_OF_LINE = [
+    r"^\d+ +t\d",
+    r"^\d+-\d+ +t\d.* … ",
+    r"^\d+-\d+ +\(rerecord\)",
+    r"^Changes of day +[1-9] +[1-9]",
+    r"^The old edit isn't valid: the cut before",
+    r"^The old edit isn't valid: its last cut",
+    r"^Nothing\.",
+    r"^Words \d+-\d+ \(line [2-9]",
+    r"^  misread: ",
+    r"^  missing: .* … ",
+    r"^Takes that match nothing",
+]
+
+
+def record(rng, name, script):
+    start = rng.choice([0, rng.randrange(len(script))])
+    end = rng.choice([len(script), rng.randint(start, len(script))])
+    said = []
+    for at in range(start, end):
+        right, misread, skipped = [script[at]], ["oops"], []
+        added, repeated = [script[at], "um"], script[max(at - 2, 0) : at + 1]
+        said += rng.choices([right, misread, skipped, added, repeated], weights=[30, 4, 1, 3, 1])[0]
+    if rng.random() < 0.4:
+        said.append("sorry")
+
+    words, now = [], rng.choice([0, 100, 500])
+    for text in said:
+        start_ms = now + rng.choice(PAUSES_MS) if words else now
+        now = start_ms + 200
+        words.append({"text": text, "start_ms": start_ms, "end_ms": now})
+
+    length_ms = now + rng.choice([0, 100, 500])
+    return {"name": name, "day": rng.choice(DAYS), "rejected": rng.random() < 0.15, "length_ms": length_ms, "words": words}
+
+
+reports = ""
+for seed in range(CHAPTER_COUNT):
+    rng = random.Random(seed)
+    script = [f"w{rng.randrange(40)}" for _ in range(rng.randint(1, 30))]
+    takes = [record(rng, f"t{number}", script) for number in range(rng.randint(0, 4))]
+    chapter = playback.Chapter(script, [rng.random() < 0.2 for _ in script], takes)
+    report = playback.run(chapter)
+    try:
+        playback.check(chapter, report)
+    except Exception:
+        print(f"The report on chapter {seed} is wrong.\n{chapter}\n{report}", file=sys.stderr)
+        raise
+    reports += report
+
+unseen = [kind for kind in KINDS_OF_LINE if not re.search(kind, reports, re.M)]
+assert not unseen, unseen
