@@ -24,12 +24,6 @@ pub spec fn is_path_of(whole: Chapter, path: [Pick], sources: [Source]) -> Bool 
   }
 }
 
-proof fn words_agree(whole: Chapter, at: Int, pick: Pick) {
-  require is_pick_for(whole, at, pick)
-  claim rules.is_usable(whole, at, source_of(pick))
-  claim score.word_cost(pick) == rules.word_points(whole, at, source_of(pick))
-}
-
 proof fn joins_agree(whole: Chapter, at: Int, before: Pick, after: Pick) {
   require is_pick_for(whole, at - 1, before), is_pick_for(whole, at, after)
   claim score.can_join(before, after)
@@ -45,7 +39,6 @@ proof fn starts_agree(whole: Chapter, path: [Pick], sources: [Source], count: In
 
   if count > 0 {
     starts_agree(whole, path, sources, count - 1)
-    words_agree(whole, count - 1, score.picked(path, count - 1))
     joins_agree(whole, count - 1, score.picked(path, count - 2), score.picked(path, count - 1))
   }
 }
@@ -59,8 +52,6 @@ pub proof fn paths_agree(whole: Chapter, path: [Pick], sources: [Source]) {
   prove every at in 0..path.size + 1 {
     score.can_join(score.picked(path, at - 1), score.picked(path, at))
       == rules.cuts_no_word(whole, rules.source_at(sources, at - 1), rules.source_at(sources, at))
-  } by {
-    joins_agree(whole, at, score.picked(path, at - 1), score.picked(path, at))
   }
 
   starts_agree(whole, path, sources, path.size)

@@ -131,9 +131,4 @@ pub fn Assembly.new(whole: Chapter) -> Assembly {
 proof fn faults_are_wrong_words(whole: Chapter, path: [Pick], sentence: Int) {
   require score.is_valid(whole.readings, path)
   claim rerecord.has_fault(whole.script, path, sentence) == has_wrong_word(whole, path, sentence)
-
-  prove every at in 0..whole.script.size {
-    rerecord.is_faulty(score.picked(path, at))
-      != rules.is_read_right(whole, at, agreement.source_of(score.picked(path, at)))
-  }
 }

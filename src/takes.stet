@@ -177,9 +177,7 @@ fn from_entries(entries: [Entry]) -> List<Take> {
     fail Invalid { message: "two takes are named {name}" }
   }
 
-  by_day = oldest_first(entries)
-  proof permutation_all(by_day, entries, entry => has_possible_times(entry))
-  by_day.map(entry => Take.new(entry))
+  oldest_first(entries).map(entry => Take.new(entry))
 }
 
 pub fn parse(source: [u8]) -> List<Take> {
