@@ -49,14 +49,22 @@ A take may also have `"rejected": true`. If the script has its passage more than
 **studio/latest_take.py is a stand-in,** since the studio's own module wasn't supplied. To use the real one, list it in requirements.txt and call it from the two functions in src/studio.py. It runs in a sandbox, with no access to your files or the network. The stand-in takes about 5 seconds to match a 20,000-word chapter with 470 takes, and its time grows with the square of the chapter's length. The rest takes 0.2 seconds.
 
 ## What's proved
-These hold whatever the Python answers (src/assembly.stet). They go by the takes' word lists, and can't know of a sound that a list leaves out or mistimes.
+These hold for every run that prints a report, whatever the Python answers. They go by the takes' word lists, and can't know of a sound that a list leaves out or mistimes. They begin at the script's words and the decoded takes file, and end at the edit that's handed to the printing code. The main claims are in src/assembly.stet, and src/rules.stet says what a valid edit and its score are.
 - The clips and gaps cover each script word exactly once and in order. A clip holds one reading of each of its words, and no part of any other.
-- Each word is either read as it's written or listed for rerecording. Only sentences with a missing or misread word are listed.
-- No cut falls inside a word, and no clip is from a rejected take.
-- No valid edit of the matched words scores better than the new one, so a valid old one doesn't.
+- Each word is either read as it's written or listed for rerecording. A sentence is listed, whole and once, if and only if the edit has a word of it missing or misread. Which spellings are the same word is only tested.
+- No cut falls inside a word, and no clip is from a rejected take. A cut is allowed wherever two words don't overlap, and keeps half of the take's pause there, up to a second.
+- Both scores follow the table above, from the takes' own times and days. No valid edit of the matched words scores better than the new one.
+- The old edit is the one that the old module chose, from all the takes that aren't rejected. It's called valid if and only if it is, and then it scores no better than the new one.
+- Each entry of the takes file becomes one take, with its name, day, length, `rejected` flag, words and times. The parts of a compound get its times. Entries with distinct names and possible times are accepted.
+- The old module is asked about every take, and its matches are used as it gave them.
+
+## What's checked on every run
+- A match that doesn't fit the take or the script stops the run.
+- It isn't proved that the program never panics. A failed index or sum stops it before anything is printed.
 
 ## What's only tested
-- Reading the two files, including the `rejected` flag, and what counts as a word, the same word or a sentence.
-- The Python's matching and its old rule. A match that points outside the script is refused on every run, and the old edit is checked on every run before it's called valid.
-- That the score has the weights above, and that cuts are allowed everywhere but between overlapping words. A slow model tries every edit of small chapters and compares.
-- Printing. test/long_chapter.py plays back the printed edit list of a 20,000-word chapter.
+- Decoding the JSON, and that one day's takes keep the file's order.
+- What counts as a word, a mark or a sentence, how a compound is split, and which spellings are the same word. src/spelling.tests has a table of those.
+- The Python's matching and its old rule. A word that it fails to match is listed for rerecording, though the narrator may have read it well.
+- That a tie goes to the newer take. A slow model tries every edit of small chapters and compares.
+- Printing, including the counts and the reason that an old edit is invalid. test/playback.py plays back the printed edit list, and works out every other line of the report from that and the old module's choices. It runs on a 20,000-word chapter and on 80 short ones, all of plain words.
