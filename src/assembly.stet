@@ -87,6 +87,7 @@ pub fn Assembly.new(whole: Chapter) -> Assembly {
 
   // The old edit is the one that the old module chose, and if that's valid, it scores no better.
   claim Studio.latest_take_wins.calls.size <= 1
+  claim before Studio.latest_take_wins(_, offered) { old_edit.is_fair_offer(whole, offered) }
   claim if succeeds {
     any Studio.latest_take_wins returned choices {
       old_edit.is_verdict_on(whole, choices, result.old_edit)

@@ -48,6 +48,7 @@ fn run(options: Options) {
     any Assembly.new(whole) returned made {
       read_script(options.script) returned whole.script
         and read_takes(options.takes) returned whole.takes
+        and Chapter.matched returned whole
         and io.printed() == report.text(made).bytes
     }
   }

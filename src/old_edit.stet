@@ -27,7 +27,7 @@ pub spec fn is_verdict_on(whole: Chapter, choices: [Source], verdict: OldEdit) -
 }
 
 // The old rule gets the places of every take that isn't rejected, and of no other.
-spec fn is_fair_offer(whole: Chapter, offered: [List<Int?>?]) -> Bool {
+pub spec fn is_fair_offer(whole: Chapter, offered: [List<Int?>?]) -> Bool {
   offered.size == whole.takes.size and every index, offer in offered {
     match offer {
       some(row) => not whole.takes[index].is_rejected and row == whole.places[index]

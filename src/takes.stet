@@ -157,11 +157,12 @@ fn find_repeated_name(entries: [Entry]) -> Text? {
   none
 }
 
-fn from_entries(entries: [Entry]) -> List<Take> {
-  claim if has_no_name_twice(entries) and entries.all(entry => has_possible_times(entry)) {
-    succeeds
-  }
+spec fn are_acceptable(entries: [Entry]) -> Bool {
+  has_no_name_twice(entries) and every entry in entries { has_possible_times(entry) }
+}
 
+fn from_entries(entries: [Entry]) -> List<Take> {
+  claim if are_acceptable(entries) { succeeds }
   claim if succeeds { are_takes_of(entries, result) }
 
   // The edit list goes by names, so a rejected entry's name mustn't be on a take that can be used.
@@ -183,6 +184,10 @@ fn from_entries(entries: [Entry]) -> List<Take> {
 pub fn parse(source: [u8]) -> List<Take> {
   claim if succeeds {
     json.decode_strict<List<Entry>>(source) returns entries and are_takes_of(entries, result)
+  }
+
+  claim if json.decode_strict<List<Entry>>(source) returns entries and are_acceptable(entries) {
+    succeeds
   }
 
   // This is strict so that a misspelled "rejected" can't let a take back in.
