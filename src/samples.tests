@@ -5,7 +5,8 @@ import ./script
 import ./takes { Entry, Take, Word }
 
 // Each word lasts 200 ms and touches the next, unless a mark stands between them: | is a pause of
-// 400 ms, and ~ is an overlap of 50 ms. The take begins and ends with 400 ms of silence.
+// 400 ms, and ~ is an overlap of 50 ms. A word that begins with ^ takes no time. The take begins
+// and ends with 400 ms of silence.
 pub fn spoken(name: Str, said: Str, day: Int = 1, rejected: Bool = false) -> Entry {
   var words = List<Word>(), now = 400
   for text in said.words() {
@@ -13,8 +14,9 @@ pub fn spoken(name: Str, said: Str, day: Int = 1, rejected: Bool = false) -> Ent
       "|" => now += 400
       "~" => now -= 50
       else => {
-        words.push(Word { text, start_ms: now, end_ms: now + 200 })
-        now += 200
+        end_ms = if text.starts_with("^") { now } else { now + 200 }
+        words.push(Word { text: text.trim_prefix("^"), start_ms: now, end_ms })
+        now = end_ms
       }
     }
   }

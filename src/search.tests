@@ -44,3 +44,21 @@ test "a rejected take isn't used, even when there's no other" {
   expect chosen(page, [spoken("a", fumbled, rejected: true)]) == "--------"
   expect chosen(page, []) == "--------" and chosen("", []) == ""
 }
+
+test "a word that takes no time isn't cut away from the words that it touches" {
+  retake = spoken("b", "we {each("do", "did")} ^not know there")
+  expect chosen("We did not go there.", [spoken("a", "we did go there"), retake]) == "bbbbb"
+}
+
+test "a compound that takes no time isn't cut apart" {
+  expect chosen("He is well and so am I.", [spoken("a", "he is | ^well-known | and so am I")])
+    == "aa-aaaa"
+}
+
+test "a word that takes no time is used inside a clip, or with silence beside it" {
+  expect chosen(page, [spoken("a", "^the cat ^sat down | the dog ran ^off")]) == "aaaaaaaa"
+}
+
+test "punctuation that takes no time is no reason to cut" {
+  expect chosen("Yes, sir, I did.", [spoken("a", "yes ^, sir ^, I did ^.")]) == "aaaa"
+}
