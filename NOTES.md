@@ -25,8 +25,9 @@
 - Anything in a take's list that isn't matched to the script is cut out, including a mark such as "[breath]". A mark that's matched in a word's place is a misreading. "Mid-breath" is judged only by the length of the pause.
 - A cut keeps half of the take's pause there, up to a second. The silence at a take's start or end counts as a pause.
 - Words in a take may overlap, but can't then be cut apart. Nor can the parts of one timed compound, such as "well-known".
+- A word that's listed as taking no time needs a pause of 300 ms for a cut beside it. Punctuation that takes no time is ignored.
 - The takes file is refused for an unknown or repeated field, two takes with one name, words out of order, or a word that ends after its take. A script with no words is refused.
 - Among equally good edits, the newer take is preferred, from the first word on.
-- The old rule isn't offered rejected takes. Its edit is invalid if it cuts between overlapping words. It's still scored, as if there were no pause there, and may then beat the new one.
+- The old rule isn't offered rejected takes. Its edit is invalid if it cuts where a take can't be cut. It's still scored, as if there were no pause there, and may then beat the new one.
 - The stand-in places a passage of a take if four of its words are right, or half of the take's. It follows slips of up to three words. A wrong word at a passage's very start or end counts as missing, and not as misread.
 - A take that isn't rejected and matches nothing is named at the end of the report.

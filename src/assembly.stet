@@ -48,11 +48,6 @@ pub type Assembly {
     if piece.clip is some(clip) { does_no_harm(@chapter, clip) }
   }
 
-  // Every clip has something to play, and its times alone say which words are in it.
-  claim every piece in @pieces {
-    if piece.clip is some(clip) { clip.from_ms < clip.to_ms and is_unambiguous(@chapter, clip) }
-  }
-
   // The edit is valid and has README.md's score, and no valid edit of the takes scores better.
   claim rules.is_valid(@chapter, sources_of(@path))
   claim score.cost(@path) == rules.points(@chapter, sources_of(@path))
@@ -84,14 +79,6 @@ spec fn does_no_harm(whole: Chapter, clip: Clip) -> Bool {
   not recording.is_rejected and every word in recording.words {
     not (word.start_ms < clip.from_ms < word.end_ms)
       and not (word.start_ms < clip.to_ms < word.end_ms)
-  }
-}
-
-// A word that starts and ends at a cut could be on either side of it.
-spec fn is_unambiguous(whole: Chapter, clip: Clip) -> Bool {
-  recording = whole.takes.get(clip.take_index) else return false
-  every word in recording.words {
-    if word.start_ms == word.end_ms { word.end_ms != clip.from_ms and word.end_ms != clip.to_ms }
   }
 }
 

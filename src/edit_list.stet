@@ -19,16 +19,19 @@ pub spec fn spans(pieces: [Piece], count: Int) -> Bool {
 }
 
 // Between the clip's times, a take that isn't rejected has one reading of each of the piece's
-// words, in order, and no part of any other word.
+// words, in order, and no part of any other word. There's something to play, and the times alone
+// say which words those are.
 pub spec fn supplies(whole: Chapter, piece: Piece, clip: Clip) -> Bool {
   recording = whole.takes.get(clip.take_index) else return false
   row = whole.places.get(clip.take_index) else return false
   end_word = clip.first_word + piece.end - piece.start
   not recording.is_rejected
     and end_word <= row.size
-    and clip.from_ms <= clip.to_ms <= recording.length_ms
+    and clip.from_ms < clip.to_ms <= recording.length_ms
     and readings.divides(recording.words, clip.first_word, clip.from_ms)
     and readings.divides(recording.words, end_word, clip.to_ms)
+    and readings.has_no_word_just_at(recording.words, clip.from_ms)
+    and readings.has_no_word_just_at(recording.words, clip.to_ms)
     and every at in piece.start..piece.end {
       row.get(clip.first_word + at - piece.start) is some(some(place)) and place == at
     }

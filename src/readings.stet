@@ -6,6 +6,9 @@ import ./takes { Milliseconds, Take, Word }
 // This limit leaves out most of a long wait, as for a page turn.
 const most_room_ms = 1000
 
+// A word that's listed as taking no time was said somewhere nearby, so it needs a clear pause.
+const least_pause_by_untimed_ms = 300
+
 pub data Cut { at_ms: Milliseconds, pause_ms: Milliseconds }
 
 pub data Reading {
@@ -13,7 +16,7 @@ pub data Reading {
   word_index: Size,  // within the take
   day: Date,
   is_misread: Bool,
-  cut_before: Cut?,  // none if the word overlaps its neighbor
+  cut_before: Cut?,  // none if a cut there could clip a word
   cut_after: Cut?,
 }
 
@@ -36,9 +39,19 @@ pub spec fn kept_ms(recording: Take, count: Int) -> Int {
   min(silence_ms(recording, count) / 2, 1000)
 }
 
+// The take can be cut after its first `count` words: the words there don't overlap, and if either
+// takes no time, they're at least 300 ms apart.
+pub spec fn can_cut(recording: Take, count: Int) -> Bool {
+  silence_ms(recording, count) >= 0 and every index in count - 1..count + 1 {
+    if recording.words.get(index) is some(word) and word.start_ms == word.end_ms {
+      silence_ms(recording, count) >= 300
+    }
+  }
+}
+
 data Pause { start_ms: Milliseconds, end_ms: Milliseconds } where start_ms <= end_ms
 
-// Returns the silence after the take's first `count` words, or none if the words there overlap.
+// Returns the silence after the take's first `count` words, or none if it can't be cut there.
 fn pause_after(recording: Take, count: Size) -> Pause? {
   require count <= recording.words.size
   claim if result is some(pause) {
@@ -47,25 +60,37 @@ fn pause_after(recording: Take, count: Size) -> Pause? {
       and pause.end_ms <= recording.length_ms
   }
 
-  // A cut is only refused where any time that's chosen would clip a word.
-  claim if result is none {
+  // Between words that have their times, a cut is only refused where any time would clip a word.
+  claim if result is none and not borders_untimed_word(recording.words, count) {
     every at_ms: Int { not divides(recording.words, count, at_ms) }
   }
 
   words = recording.words
   start_ms = if count == 0 { 0 } else { words[count - 1].end_ms }
   end_ms = if count == words.size { recording.length_ms } else { words[count].start_ms }
-  if start_ms <= end_ms { Pause { start_ms, end_ms } } else { none }
+  least_ms = if borders_untimed_word(words, count) { least_pause_by_untimed_ms } else { 0 }
+  if end_ms - start_ms >= least_ms { Pause { start_ms, end_ms } } else { none }
+}
+
+fn borders_untimed_word(words: [Word], count: Size) -> Bool {
+  words.get(count - 1)?.takes_no_time() == true or words.get(count)?.takes_no_time() == true
 }
 
 fn Pause.length_ms(self) -> Milliseconds { @end_ms - @start_ms }
 fn Pause.room_ms(self) -> Milliseconds { min(@length_ms() / 2, most_room_ms) }
 
-// There's a cut wherever the words don't overlap. It has the take's own pause, and is in no word.
+// A word that starts and ends at a cut could be on either side of it.
+pub spec fn has_no_word_just_at(words: [Word], at_ms: Int) -> Bool {
+  every word in words { word.start_ms != at_ms or word.end_ms != at_ms }
+}
+
+// There's a cut wherever there can be one. It has the take's own pause, and is in no word.
 pub spec fn is_cut(recording: Take, count: Int, cut: Cut?) -> Bool {
-  made = cut else return silence_ms(recording, count) < 0
-  made.pause_ms == silence_ms(recording, count)
+  made = cut else return not can_cut(recording, count)
+  can_cut(recording, count)
+    and made.pause_ms == silence_ms(recording, count)
     and divides(recording.words, count, made.at_ms)
+    and has_no_word_just_at(recording.words, made.at_ms)
     and made.at_ms <= recording.length_ms
 }
 

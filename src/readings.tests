@@ -19,3 +19,18 @@ test "there's no cut between words that overlap, or inside a compound" {
   recording = Take.new(spoken("a", each("one ~ two", "one-two")))
   expect cut_after(recording, 0) is none and cut_before(recording, 1) is none
 }
+
+test "a cut beside a word that takes no time needs a pause of 300 ms" {
+  pause_ms = each(0, 299, 300)
+  recording = Take.new(takes.Entry {
+    ..spoken("a", ""),
+    words: [
+      Word { text: "one", start_ms: 0, end_ms: 50 },
+      Word { text: "two", start_ms: 50 + pause_ms, end_ms: 50 + pause_ms },
+      Word { text: "three", start_ms: 50 + 2 * pause_ms, end_ms: 800 },
+    ],
+  })
+
+  expect (cut_before(recording, 1) is none) == (pause_ms < 300)
+  expect (cut_after(recording, 1) is none) == (pause_ms < 300)
+}

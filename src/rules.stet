@@ -2,7 +2,7 @@
 // straight from the takes' words and times, and shares no code with score.stet, which is proved to
 // agree.
 import ./chapter { Chapter }
-import ./readings { silence_ms }
+import ./readings { can_cut, silence_ms }
 import ./spelling
 
 // The indexes of a take and of a word in it, or none for a word that's left for rerecording. An
@@ -39,10 +39,14 @@ spec fn pause_beside(whole: Chapter, source: Source, side: Int) -> Int? {
   silence_ms(recording, word_index + side)
 }
 
+spec fn can_cut_beside(whole: Chapter, source: Source, side: Int) -> Bool {
+  (take_index, word_index) = source else return true
+  recording = whole.takes.get(take_index) else return true
+  can_cut(recording, word_index + side)
+}
+
 pub spec fn cuts_no_word(whole: Chapter, before: Source, after: Source) -> Bool {
-  plays_on(before, after)
-    or ((pause_beside(whole, before, 1) else 0) >= 0
-      and (pause_beside(whole, after, 0) else 0) >= 0)
+  plays_on(before, after) or (can_cut_beside(whole, before, 1) and can_cut_beside(whole, after, 0))
 }
 
 pub spec fn is_valid(whole: Chapter, sources: [Source]) -> Bool {
@@ -64,10 +68,12 @@ pub spec fn word_points(whole: Chapter, at: Int, source: Source) -> Int {
   if source is none { 1000 } else if is_read_right(whole, at, source) { 0 } else { 200 }
 }
 
-// A point for each 6 ms, rounded up, by which the pause is under 300 ms. An overlap has no pause.
+// A point for each 6 ms, rounded up, by which the pause is under 300 ms. A cut that isn't allowed
+// has no pause.
 spec fn cut_points(whole: Chapter, source: Source, side: Int) -> Int {
   pause_ms = pause_beside(whole, source, side) else return 0
-  if pause_ms >= 300 { 0 } else if pause_ms <= 0 { 50 } else { (305 - pause_ms) / 6 }
+  if not can_cut_beside(whole, source, side) { return 50 }
+  if pause_ms >= 300 { 0 } else { (305 - pause_ms) / 6 }
 }
 
 spec fn splice_points(whole: Chapter, before: Source, after: Source) -> Int {

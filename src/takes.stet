@@ -8,6 +8,8 @@ pub type Milliseconds = Int where it >= 0
 pub data Word { text: Text, start_ms: Milliseconds, end_ms: Milliseconds }
   where start_ms <= end_ms, "a word can't end before it starts"
 
+pub fn Word.takes_no_time(self) -> Bool { @start_ms == @end_ms }
+
 pub type Take {
   pub readonly name: Text,
   pub readonly day: Date,
@@ -58,10 +60,14 @@ fn find_disorder(words: [Word]) -> Size? {
   none
 }
 
-// The parts of "well-known" each get the whole word's times. They overlap, so they can't be cut
-// apart.
+fn is_punctuation(text: Str) -> Bool {
+  spelling.key(text).is_empty() and not spelling.is_mark(text)
+}
+
+// The parts of "well-known" each get the whole word's times. That leaves no pause between them, so
+// they can't be cut apart. Punctuation that takes no time isn't a sound, and has no parts.
 fn split_compound(word: Word) -> List<Word> {
-  claim result.size >= 1
+  claim result.is_empty() == (word.start_ms == word.end_ms and is_punctuation(word.text))
   claim every part in result {
     part.start_ms == word.start_ms and part.end_ms == word.end_ms
   }
@@ -71,6 +77,7 @@ fn split_compound(word: Word) -> List<Word> {
   // The middle of "[door slams shut]" would pass for speech.
   claim if spelling.is_mark(word.text) { result.size == 1 }
 
+  if word.takes_no_time() and is_punctuation(word.text) { return [] }
   parts = spelling.split(word.text).filter(part => not spelling.key(part).is_empty())
   if parts.size < 2 or spelling.is_mark(word.text) {
     return [Word { ..word, text: word.text.trim() }]
