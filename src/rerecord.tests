@@ -31,3 +31,28 @@ test "a number that's misread is listed" {
   expect passages_for(whole.script, search.best_path(whole.readings))
     == [Passage { start: 0, end: 5 }]
 }
+
+fn is_sent_back(written: Str, said: Str) -> Bool {
+  whole = chapter_of("We all know that {written} was the case.", [
+    spoken("a", "we all know that {said} was the case"),
+  ])
+
+  not passages_for(whole.script, search.best_path(whole.readings)).is_empty()
+}
+
+test "the words for a sign aren't cut out unnoticed" {
+  expect is_sent_back("x ≠ y", "x is not y")
+  expect is_sent_back("x < 5", "x less than 5")
+  expect is_sent_back("20℃", "20 degrees Celsius")
+  expect is_sent_back("© 2027", "copyright 2027")
+}
+
+test "the \"to\" of a range isn't cut out unnoticed" {
+  expect is_sent_back("1914–1918", "1914 to 1918")
+  expect is_sent_back("$3-$5", "$3 to $5")
+  expect not is_sent_back("1914–1918", "1914-1918")
+}
+
+test "a number that has lost its minus is listed" {
+  expect is_sent_back(each("\u{2011}5", "_-5_"), "5")
+}
