@@ -45,3 +45,8 @@ test "every word is read once and in order, whatever stands around it" (tokens: 
   words = parse(tokens.map(token => token.text).join(" "))
   expect words.map(word => (word.key, word.line)) == expected
 }
+
+test "a quotation's margin and a word's angle brackets aren't signs" {
+  words = parse("> He said <go on> now\n> > if x > 5")
+  expect words.map(word => word.key) == ["he", "said", "go", "on", "now", "if", "x", ">", "5"]
+}

@@ -28,15 +28,23 @@ fn passes_for(heard: Str, written: Str) -> Bool {
 
 // The spellings on one line are read aloud alike, and those on different lines aren't.
 const spellings = """
-  35 | 35. | (35 | “35,” | 35—
+  35 | 35. | (35 | “35,” | 35— | —35 | ...35 | --35
   3.5 | 3.5. | 3.5)
   3,5
   3:5
   3'5 | 3’5
   3/5
-  3 5 | 3-5 | 3–5 | 3...5 | 3--5
+  3 5 | 3...5 | 3--5 | 3—5
+  3-5 | 3–5 | (3-5
+  $3-$5
+  $3 $5
+  3%-5%
+  3% 5%
+  3-.5
+  3 .5
   .35 | (.35
-  -35 | −35 | –35 | (-35
+  -35 | −35 | –35 | (-35 | —-35
+  ~35
   -.35
   +35
   $35 | $35.
@@ -45,6 +53,12 @@ const spellings = """
   35€
   35%
   35°
+  35℃
+  35℉
+  35′
+  35\u{2033}
+  №35
+  © 35
   #35
   3500 | 3,500
   3.500
@@ -54,7 +68,7 @@ const spellings = """
   2 + 2
   2 × 2
   2 2
-  C | c. | *C* | _C_
+  C | c. | *C* | _C_ | C™ | C® | ~C~ | • C
   C#
   C+
   C++
@@ -62,7 +76,7 @@ const spellings = """
   and | & | AND
   well-known | well known | Well–known | well/known
   U.S. | US | us
-  we'll | We’ll
+  we'll | We’ll | we‘ll | we`ll | we´ll
   well | 'well' | ‘Well,’
   we're
   were
@@ -95,6 +109,54 @@ test "two spellings are the same word only if they're read aloud alike" {
   }
 
   expect mistakes.join("; ") == ""
+}
+
+fn chars_in(categories: [unicode.Category]) -> List<Char> {
+  var found = List<Char>()
+  for code in 0..0x20000 {
+    if Char.of(u32(code)) is some(c) and categories.has(unicode.category(c)) { found.push(c) }
+  }
+
+  found
+}
+
+test "no mathematical or currency sign can be left unsaid" {
+  unsaid = chars_in([:math_symbol, :currency_symbol])
+    .filter(c => passes_for("x 5", "x {c} 5") or passes_for("x 5", "x {c}5"))
+
+  // A bar only rules off a table. A lone tilde is an ornament, though "~5" is "about 5".
+  expect unsaid == ['|', '~']
+}
+
+test "every dash parts two words" {
+  expect chars_in([:dash_punctuation]).filter(c => not passes_for("man or", "man{c}or")) == []
+}
+
+test "a short dash before a number counts, whatever punctuation opens the word" {
+  openers = chars_in([:open_punctuation, :initial_punctuation]) + ['_', '*', '"', '\'', '=', '$']
+  dash = each('-', '\u{2010}', '\u{2011}', '\u{2012}', '\u{2013}', '\u{2212}')
+  expect not passes_for("3 5", "3{dash}5") and passes_for("3-5", "3{dash}5")
+  expect openers.filter(c => script.parse("{c}{dash}5").all(word => not word.key.has('-'))) == []
+}
+
+table Atom | text: Str {
+  letter   | "d"
+  digit    | "5"
+  stop     | "."
+  ellipsis | "..."
+  comma    | ","
+  hyphen   | "-"
+  em_dash  | "—"
+  slash    | "/"
+  quote    | "’"
+  dollar   | "$"
+  tilde    | "~"
+  hash     | "#"
+}
+
+test "a word that's listed just as the script has it passes for it" (atoms: List<Atom>) {
+  word = atoms.map(atom => atom.text).join("")
+  if not key(word).is_empty() { expect passes_for("so {word}", "so {word}") }
 }
 
 table Prefix | text: Str {
