@@ -4,7 +4,7 @@
 - **The studio's old Python module wasn't supplied.** studio/latest_take.py stands in for it, and was written from SPEC.md's description. Until the real one replaces it, the matching and the old score are the stand-in's.
 - **SPEC.md gives no weights.** The ones in README.md are a guess, and haven't been tried on an editor's ears.
 - **Does a misread word count as supplied?** Here the edit may keep one, since SPEC.md says to weigh misreadings. But it's then listed for rerecording as well, so that none goes out unnoticed.
-- **Which spellings are one word?** SPEC.md doesn't say, and the rules below haven't met the studio's recognizer. In doubt they list a word for rerecording, as when a take has "5 dollars" for "$5". But "US" passes for "us", and "3 5" for "3-5", where a spoken "to" between the two is cut out as an aside.
+- **Which spellings are one word?** SPEC.md doesn't say, and the rules below haven't met the studio's recognizer. In doubt they list a word for rerecording, as when a take has "5 dollars" for "$5". The same goes for "3 to 5" and "3-5". But "US" passes for "us".
 - **How does the studio's recognizer write a sound that isn't speech?** Here it's in brackets, and each listed word is judged alone. So a spoken word that a take lists as "(really)" counts as misread, while the middle of "[door", "slams", "shut]" counts as speech.
 
 ## Rules that must always hold
@@ -16,10 +16,10 @@
 
 ## Other rules
 - Words are compared without case or silent punctuation, and "&" is "and". Numbers aren't spelled out, so "42" differs from "forty-two".
-- A number's minus, its point and any punctuation between its digits count, so "3.5" isn't "35". A thousands comma doesn't.
+- A number's minus, its point, a range's dash and any punctuation between its digits count, so "3.5" isn't "35". A thousands comma doesn't.
 - An apostrophe counts between a letter and d, l or r. So "we'll" isn't "well", but "it's" is "its".
-- A currency symbol, any of `% ‰ ° + − ± × ÷ = @ §`, and the # of "C#" or "#1" count. A sign that stands alone is a word, unless its line has nothing but signs and punctuation.
-- Words are split at spaces, dashes, slashes and ellipses, but not at a minus or at a slash between digits.
+- A currency or mathematical symbol, any of `% ‰ ‱ ° ℃ ℉ ′ ″ @ § ¶ © №`, and the # of "C#" or "#1" count. But `|` doesn't, nor do angle brackets around words, a `>` in the margin, or a `~` with no number after it. A sign that stands alone is a word, unless its line has nothing but signs and punctuation.
+- Words are split at spaces, dashes, slashes and ellipses, but not at a minus, a range's dash or a slash between digits.
 - A take's word is a mark if it has one of `[ ] < > { }`, or is wholly in parentheses. A mark never passes for a script word. Words that the script has in brackets are to be spoken.
 - A sentence ends at `.`, `!` or `?`, apart from Mr., Mrs., Ms., Dr. and St., or at a line with no words. Whole sentences are listed for rerecording, and neighbors are listed together.
 - Anything in a take's list that isn't matched to the script is cut out, including a mark such as "[breath]". A mark that's matched in a word's place is a misreading. "Mid-breath" is judged only by the length of the pause.

@@ -20,7 +20,9 @@ fn ends_sentence(word: Word) -> Bool {
 pub fn parse(text: Str) -> List<Word> {
   var words = List<Word>(), sentence = 0, is_new_paragraph = true
   for index, line in text.trim_prefix("\u{feff}").lines() {
-    parts = spelling.split(line)
+    // A quotation may have ">" in its margin.
+    var parts = spelling.split(line)
+    parts.remove_range(0, parts.find_where(part => part != "> ") else parts.size)
 
     // A line of signs alone, such as "+ + +", is a break between scenes.
     if parts.all(part => spelling.key(part).chars.all(c => spelling.is_sign(c))) {

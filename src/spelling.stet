@@ -9,7 +9,7 @@ pub fn key(word: Str) -> Text {
   for at, c in chars {
     if c == '&' {
       kept.add("and")
-    } else if is_minus(chars, at) {
+    } else if is_number_dash(chars, at) {
       kept.push('-')
     } else if is_apostrophe(c) {
       if changes_sound(chars, at) { kept.push('\'') }
@@ -30,14 +30,19 @@ fn is_silent(chars: [Char], at: Size) -> Bool {
   follows_letter = is_letter_at(chars, at - 1)
   precedes_digit = is_digit_at(chars, at + 1)
   match c {
-    '#' => not (follows_letter or precedes_digit)  // "C#" and "#1", but not a heading's "# ".
-    '.' => not precedes_digit or follows_letter    // "3.5" and ".5", but not "No.5".
+    // "C#" and "#1", but not a heading's "# ".
+    '#' => not (follows_letter or precedes_digit)
+    // "3.5" and ".5", but not "No.5" or "...5".
+    '.' => not precedes_digit or follows_letter or chars.get(at - 1) == '.'
+    // "x < 5", "<5" and "~5", but not "<hello>" or "~ The End ~".
+    '<' | '>' => not (chars.size == 1 or precedes_digit or is_sign_at(chars, at + 1))
+    '~' => not begins_number(chars, at + 1)
     ',' => not (follows_digit and precedes_digit) or separates_thousands(chars, at)
     else => not (follows_digit and precedes_digit)
   }
 }
 
-fn is_apostrophe(c: Char) -> Bool { c is '\'' | '’' }
+fn is_apostrophe(c: Char) -> Bool { c is '\'' | '’' | '‘' | '`' | '´' }
 
 // "We'll", "we're" and "she'd" are other words without it, and so is 5'1, but "it's" sounds as
 // "its".
@@ -46,11 +51,14 @@ fn changes_sound(chars: [Char], at: Size) -> Bool {
   is_letter_at(chars, at - 1) and chars.get(at + 1) is some('d' | 'l' | 'r')
 }
 
-// These are read aloud as words.
+// These are read aloud as words, wherever they stand.
 pub fn is_sign(c: Char) -> Bool {
-  c is '%' | '‰' | '°' | '+' | '−' | '±' | '×' | '÷' | '=' | '@' | '§'
-    or unicode.category(c) is :currency_symbol
+  if c is '<' | '>' | '~' | '|' { return false }
+  c is '%' | '‰' | '‱' | '°' | '℃' | '℉' | '′' | '\u{2033}' | '@' | '§' | '¶' | '©' | '№'
+    or unicode.category(c) is :math_symbol | :currency_symbol
 }
+
+fn is_sign_at(chars: [Char], at: Int) -> Bool { chars.get(at) is some(c) and is_sign(c) }
 
 fn is_digit_at(chars: [Char], at: Int) -> Bool { chars.get(at) is some(c) and unicode.is_digit(c) }
 
@@ -62,12 +70,21 @@ fn separates_thousands(chars: [Char], at: Size) -> Bool {
   [1, 2, 3].all(ahead => is_digit_at(chars, at + ahead)) and not is_digit_at(chars, at + 4)
 }
 
-// The dash of "-5", "(-.5)" or "-$5", but not that of "3-5" or "so--5".
-fn is_minus(chars: [Char], at: Size) -> Bool {
-  if chars[at] is not '-' | '–' | '−' { return false }
-  has_prefix = chars.get(at + 1) is some(next) and (next == '.' or is_sign(next))
-  is_digit_at(chars, if has_prefix { at + 2 } else { at + 1 })
-    and chars[..at].all(c => c is '(' | '[' | '"' | '\'' | '“' | '‘' | '«')
+// As "5", ".5" and "$5" do.
+fn begins_number(chars: [Char], at: Int) -> Bool {
+  has_prefix = chars.get(at) == '.' or is_sign_at(chars, at)
+  is_digit_at(chars, if has_prefix { at + 1 } else { at })
+}
+
+// The hyphens, the figure dash, the en dash and the minus sign.
+fn is_short_dash(c: Char) -> Bool { c is '-' | '\u{2010}'..='\u{2013}' | '\u{2212}' }
+
+// The minus of "-5" or "(-$5)", or the "to" of "3-5", but not the dash of "B-52" or "so--5".
+fn is_number_dash(chars: [Char], at: Size) -> Bool {
+  if not (is_short_dash(chars[at]) and begins_number(chars, at + 1)) { return false }
+  before = chars.get(at - 1) else return true
+  unicode.is_digit(before)
+    or (unicode.is_punctuation_or_symbol(before) and not is_short_dash(before))
 }
 
 // A recognizer puts brackets around a sound that isn't speech, as in "[breath]", "<unk>" or
@@ -83,12 +100,12 @@ pub fn heard_key(heard: Str) -> Text {
   if is_mark(heard) { "" } else { key(heard) }
 }
 
-// A minus sign and a fraction's slash belong to their number.
+// A minus sign, a range's dash and a fraction's slash belong to their number.
 fn is_separator(chars: [Char], at: Size) -> Bool {
   match chars[at] {
-    '-' | '‐' | '‑' | '–' | '—' | '…' => not is_minus(chars, at)
+    '…' => true
     '/' => not (is_digit_at(chars, at - 1) and is_digit_at(chars, at + 1))
-    else => false
+    else => unicode.category(chars[at]) is :dash_punctuation and not is_number_dash(chars, at)
   }
 }
 
@@ -102,7 +119,8 @@ pub fn split(text: Str) -> List<Text> {
     var part = ""
     for at, c in chars {
       part.push_char(c)
-      if is_separator(chars, at) or part.ends_with("...") { parts.push(replace(edit part, "")) }
+      ends_ellipsis = part.ends_with("...") and chars.get(at + 1) != '.'
+      if is_separator(chars, at) or ends_ellipsis { parts.push(replace(edit part, "")) }
     }
 
     if not part.is_empty() { parts.push(part) }

@@ -18,6 +18,7 @@ test "a word in brackets is a mark, and one with other punctuation isn't" {
 test "text is split at spaces and after dashes" {
   expect split(" A well-known\tman—or...not ") == ["A ", "well-", "known ", "man—", "or...", "not "]
   expect split("") == [] and split("so—") == ["so— "]
+  expect split("so....5") == ["so....", "5 "]
 }
 
 // Goes through both readers, since a word may be split before its key is taken.
@@ -68,7 +69,7 @@ const spellings = """
   2 + 2
   2 × 2
   2 2
-  C | c. | *C* | _C_ | C™ | C® | ~C~ | • C
+  C | c. | *C* | _C_ | C™ | C® | ~C~ | •C
   C#
   C+
   C++
