@@ -56,3 +56,16 @@ test "the \"to\" of a range isn't cut out unnoticed" {
 test "a number that has lost its minus is listed" {
   expect is_sent_back(each("\u{2011}5", "_-5_"), "5")
 }
+
+test "a sentence that's right isn't listed with the next, however it's closed" {
+  page = each(
+    "_It was late._ We went home then.",
+    "„It was late.“ We went home then.",
+    "— It was late.\n— We went home then.",
+    "It was late. “…we went home then.”",
+  )
+
+  whole = chapter_of(page, [spoken("a", "it was late we want home then")])
+  expect passages_for(whole.script, search.best_path(whole.readings))
+    == [Passage { start: 3, end: 7 }]
+}
