@@ -50,3 +50,23 @@ test "a quotation's margin and a word's angle brackets aren't signs" {
   words = parse("> He said <go on> now\n> > if x > 5")
   expect words.map(word => word.key) == ["he", "said", "go", "on", "now", "if", "x", ">", "5"]
 }
+
+fn sentences(text: Str) -> List<Int> { parse(text).map(word => word.sentence) }
+
+test "no silent mark after a stop hides it, but for those that carry the sentence on" {
+  stop = each(".", "!", "?")
+  gap = each("", " ")
+  var hiding = ""
+  for code in 0..0x20000 {
+    c = Char.of(u32(code)) else continue
+    if not (unicode.is_punctuation_or_symbol(c) or c == '\u{200b}') { continue }
+    found = sentences("Go{stop}{gap}{c} On")
+    if spelling.key("{c}").is_empty() and found == [1, 1] { hiding.push_char(c) }
+  }
+
+  expect hiding == ",:;"
+}
+
+test "an abbreviation in a compound doesn't end its sentence" {
+  expect sentences("A U.S.-based firm") == [1, 1, 1, 1] and sentences("Go.--Then") == [1, 2]
+}
