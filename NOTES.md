@@ -21,7 +21,7 @@
 - A currency or mathematical symbol, any of `% ‰ ‱ ° ℃ ℉ ′ ″ @ § ¶ © №`, and the # of "C#" or "#1" count. But `|` doesn't, nor do angle brackets around words, a `>` in the margin, or a `~` with no number after it. A sign that stands alone is a word, unless its line has nothing but signs and punctuation.
 - Words are split at spaces, dashes, slashes and ellipses, but not at a minus, a range's dash or a slash between digits.
 - A take's word is a mark if it has one of `[ ] < > { }`, or is wholly in parentheses. A mark never passes for a script word. Words that the script has in brackets are to be spoken.
-- A sentence ends at `.`, `!` or `?`, apart from Mr., Mrs., Ms., Dr. and St., or at a line with no words. Whole sentences are listed for rerecording, and neighbors are listed together.
+- A sentence ends at `.`, `!` or `?`, apart from Mr., Mrs., Ms., Dr. and St., or at a line with no words. It goes on if a comma, a colon or a semicolon follows, and in "U.S.-based". Whole sentences are listed for rerecording, and neighbors are listed together.
 - Anything in a take's list that isn't matched to the script is cut out, including a mark such as "[breath]". A mark that's matched in a word's place is a misreading. "Mid-breath" is judged only by the length of the pause.
 - A cut keeps half of the take's pause there, up to a second. The silence at a take's start or end counts as a pause.
 - Words in a take may overlap, but can't then be cut apart. Nor can the parts of one timed compound, such as "well-known".

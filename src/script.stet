@@ -11,8 +11,15 @@ pub data Word {
 
 const titles: List<Text> = ["mr", "mrs", "ms", "dr", "st"]
 
+// A quote, a dash or an underscore, say, which may stand between a stop and the next sentence.
+fn may_follow_stop(c: Char) -> Bool {
+  if c is '.' | '!' | '?' | ',' | ';' | ':' { return false }
+  c == ' ' or unicode.is_punctuation_or_symbol(c) or unicode.is_default_ignorable(c)
+}
+
 fn ends_sentence(word: Word) -> Bool {
-  bare = unicode.trim_where(word.text, c => c is ' ' | '"' | '\'' | '”' | '’' | '»' | ')' | ']')
+  if word.text.ends_with(".-") { return false }  // As in "U.S.-based".
+  bare = unicode.trim_where(word.text, may_follow_stop)
   if bare.ends_with(".") { return not titles.has(word.key) }
   bare.ends_with("!") or bare.ends_with("?")
 }
