@@ -37,6 +37,15 @@ test "a passage that the script has twice is placed by its context, or else by t
   expect places("abcdxyabcdz", "abcd", near: 5) == "6 7 8 9"
 }
 
+test "a slate before the passage doesn't throw the hint off" {
+  expect places("abcdabcd", "12345abcd", near: 0) == "- - - - - 0 1 2 3"
+  expect places("xabcdyzabcd", "1xabcd", near: 7) == "- - 7 8 9 10"
+}
+
+test "a refrain is placed by the verses around it, though a word on each side is misread" {
+  expect places("abcdexyzpqrsabcdetuvw", "pqr?abcde?uvw") == "8 9 10 11 12 13 14 15 16 17 18 19 20"
+}
+
 test "a short take is placed though a slip breaks up its longest run" {
   expect places(alphabet, "abc?cde") == "0 1 2 - 2 3 4"
 }
