@@ -46,6 +46,25 @@ test "a refrain is placed by the verses around it, though a word on each side is
   expect places("abcdexyzpqrsabcdetuvw", "pqr?abcde?uvw") == "8 9 10 11 12 13 14 15 16 17 18 19 20"
 }
 
+// The refrain is at 2, 7 and 16.
+const song = "pqabcdeabcderstuabcdevwxy"
+
+test "a hinted passage goes where the hint says, whatever is said before and after it" {
+  near = each(2, 7, 16)
+  before = each("", "1", "q", "tu", "123456", "123456789012u")
+  after = each("", "1", "r", "vw")
+  found = Studio.match_take(letters(song), letters("{before}abcde{after}"), near)
+  expect found[before.size..before.size + 5] == List.filled_by(5, at => some(near + at))
+}
+
+test "a take that's found once in the script goes there, whichever two words it has wrong" {
+  var heard = letters(song[12..])
+  first = each(2..4)
+  heard[first] = "?"
+  heard[each(first + 3..11)] = "?"
+  expect Studio.match_take(letters(song), heard, none) == List.filled_by(13, at => some(12 + at))
+}
+
 test "a short take is placed though a slip breaks up its longest run" {
   expect places(alphabet, "abc?cde") == "0 1 2 - 2 3 4"
 }
