@@ -46,6 +46,11 @@ test "a refrain is placed by the verses around it, though a word on each side is
   expect places("abcdexyzpqrsabcdetuvw", "pqr?abcde?uvw") == "8 9 10 11 12 13 14 15 16 17 18 19 20"
 }
 
+test "a take that has its hinted words again isn't drawn back to them" {
+  expect places("abcdefghijabcdkl", "a?cdefghijabcdkl", near: 0)
+    == "0 1 2 3 4 5 6 7 8 9 10 11 12 13 14 15"
+}
+
 // The refrain is at 2, 7 and 16.
 const song = "pqabcdeabcderstuabcdevwxy"
 

@@ -20,31 +20,16 @@ def match(script, heard, near=None):
     """Returns, for each heard word, the index of the script word that it's a reading of, or None.
 
     A narrator may go back or skip ahead within a take, so the indexes needn't rise. If the script
-    has a passage twice, the take goes to the one that's nearest to the index `near`.
+    has a passage twice, the index `near` says where the one that's meant begins.
     """
-    places = [None] * len(heard)
-    finder = difflib.SequenceMatcher(None, heard, script, autojunk=False)
     fewest_right = min(FEWEST_RIGHT, (len(heard) + 1) // 2)
-    unplaced = [(0, len(heard), near or 0)]
-    while unplaced:
-        start, end, expected = unplaced.pop()
-        at, _, size = finder.find_longest_match(start, end, 0, len(script))
-        if size == 0:
-            continue
+    places = _place(script, heard, fewest_right, near or 0)
 
-        place = _nearest(script, heard[at : at + size], expected + at - start)
-        forward = _follow(heard[at:end], script[place:])
-        backward = _follow(heard[start:at][::-1], script[:place][::-1])
-        passage = {at + said: place + written for said, written in forward}
-        passage.update((at - 1 - said, place - 1 - written) for said, written in backward)
-        if sum(heard[said] == script[written] for said, written in passage.items()) < fewest_right:
-            continue
-
-        for said, written in passage.items():
-            places[said] = written
-        first, last = min(passage), max(passage)
-        unplaced.append((start, first, places[first] - (first - start)))
-        unplaced.append((last + 1, end, places[last] + 1))
+    # A slate or a stray word may have drawn the take to another repeat.
+    if near is not None and near + fewest_right <= len(script) and near + fewest_right - 1 not in places:
+        hinted = [(at, near) for at in _find_all(heard, script[near : near + fewest_right])]
+        if hinted:
+            return _place(script, heard, fewest_right, near, hinted)
     return places
 
 
@@ -61,10 +46,53 @@ def latest_take_wins(word_count, takes):
     return choices
 
 
-def _nearest(script, run, expected):
-    """Returns the place nearest to `expected` where the script has this run of words."""
-    found = (at for at, word in enumerate(script) if word == run[0] and script[at : at + len(run)] == run)
-    return min(found, key=lambda at: abs(at - expected))
+def _place(script, heard, fewest_right, near, first_anchors=None):
+    """Places the passage around the longest run of right words, and then what's left on each side.
+
+    An anchor is a (heard, script) pair of indexes. Of several, the one with the most right words
+    around it is used, and of equals the first.
+    """
+
+    def count_right(passage):
+        return sum(heard[said] == script[written] for said, written in passage.items())
+
+    places = [None] * len(heard)
+    finder = difflib.SequenceMatcher(None, heard, script, autojunk=False)
+    unplaced = [(0, len(heard), near, first_anchors)]
+    while unplaced:
+        start, end, expected, anchors = unplaced.pop()
+        if anchors is None:
+            at, _, size = finder.find_longest_match(start, end, 0, len(script))
+            found = _find_all(script, heard[at : at + size])
+            anchors = [(at, place) for place in sorted(found, key=lambda place: abs(place - expected - at + start))]
+
+        passage = max((_passage(script, heard, start, end, *anchor) for anchor in anchors), key=count_right, default={})
+        if not passage or count_right(passage) < fewest_right:
+            continue
+
+        for said, written in passage.items():
+            places[said] = written
+        first, last = min(passage), max(passage)
+        unplaced.append((start, first, places[first] - (first - start), None))
+        unplaced.append((last + 1, end, places[last] + 1, None))
+    return places
+
+
+def _find_all(words, run):
+    """Returns each index at which the words have this run, or none if the run is empty."""
+    if not run:
+        return []
+    return [at for at, word in enumerate(words) if word == run[0] and words[at : at + len(run)] == run]
+
+
+def _passage(script, heard, start, end, at, place):
+    """Follows heard[start:end] both ways from the word `at`, and maps its indexes to the script's."""
+    reach = (LONGEST_SLIP + 2) * (end - start)  # This is further than any slips can lead.
+    forward = _follow(heard[at:end], script[place : place + reach])
+    backward = _follow(heard[start:at][::-1], script[max(place - reach, 0) : place][::-1])
+    passage = {at + said: place + written for said, written in forward}
+    passage.update((at - 1 - said, place - 1 - written) for said, written in backward)
+    return passage
 
 
 def _follow(heard, script):
