@@ -62,3 +62,8 @@ test "a word that takes no time is used inside a clip, or with silence beside it
 test "punctuation that takes no time is no reason to cut" {
   expect chosen("Yes, sir, I did.", [spoken("a", "yes ^, sir ^, I did ^.")]) == "aaaa"
 }
+
+test "a slate doesn't supply a word of the script" {
+  entries = [spoken("a", "we | make | the boats out"), spoken("b", "take three")]
+  expect chosen("We take the boats out.", entries) == "aaaaa"
+}
