@@ -89,3 +89,23 @@ test "every heard word gets an answer, and every place is in the script" (
   expect found.size == heard.size
   expect found.all(place => place is not some(at) or 0 <= at < script.size)
 }
+
+test "one right word only places a take that says nothing else" (
+  script: List<Letter>,
+  heard: List<Letter?>,
+) {
+  written: List<Text> = script.map(word => word.name)
+  said: List<Text> = heard.map(word => word?.name else "")  // A mark's key is empty.
+  found = Studio.match_take(written, said, none)
+  var right = 0
+  for at, place in found {
+    if place is some(index) and written[index] == said[at] { right += 1 }
+  }
+
+  expect right != 1 or heard.count(word => word is not none) == 1
+}
+
+test "a take of one word is placed, even beside a mark" {
+  expect Studio.match_take(["go", "no"], ["no"], none) == [1]
+  expect Studio.match_take(["go", "no"], ["", "no"], none) == [none, 1]
+}
