@@ -29,6 +29,6 @@
 - The takes file is refused for an unknown or repeated field, two takes with one name, words out of order, or a word that ends after its take. A script with no words is refused.
 - Among equally good edits, the newer take is preferred, from the first word on.
 - The old rule isn't offered rejected takes. Its edit is invalid if it cuts where a take can't be cut. It's still scored, as if there were no pause there, and may then beat the new one.
-- The stand-in places a passage of a take if four of its words are right, or half of the take's. It follows slips of up to three words. A wrong word at a passage's very start or end counts as missing, and not as misread.
+- The stand-in places a passage of a take if four of its words are right, or half of the take's. One word is only enough if the take says nothing else. It follows slips of up to three words. A wrong word at a passage's very start or end counts as missing, and not as misread.
 - A repeated passage goes where more of the words around it are right, and then to the place that's nearest to `near_word`, or to the script's start. A take that misses its `near_word` is moved there if it has the first few words right.
 - A take that isn't rejected and matches nothing is named at the end of the report.

@@ -5,7 +5,7 @@ This stands in for the studio's old module, which wasn't supplied. It knows noth
 import difflib
 
 # How many words of a passage have to be right for it to be placed. Fewer may be a coincidence,
-# unless they're half of the take.
+# unless they're half of the take. One alone has to be all that was said, and not part of a slate.
 FEWEST_RIGHT = 4
 
 # How many words of the take and of the script a slip may cover, smallest slips first.
@@ -22,7 +22,8 @@ def match(script, heard, near=None):
     A narrator may go back or skip ahead within a take, so the indexes needn't rise. If the script
     has a passage twice, the index `near` says where the one that's meant begins.
     """
-    fewest_right = min(FEWEST_RIGHT, (len(heard) + 1) // 2)
+    spoken = sum(word != "" for word in heard)  # A sound that isn't speech is empty.
+    fewest_right = min(FEWEST_RIGHT, max((len(heard) + 1) // 2, min(spoken, 2)))
     places = _place(script, heard, fewest_right, near or 0)
 
     # A slate or a stray word may have drawn the take to another repeat.
