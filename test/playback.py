@@ -39,14 +39,14 @@ class Chapter(NamedTuple):
         return end - (words[word - 1]["end_ms"] if word > 0 else 0)
 
 
-def run(chapter):
+def run(chapter, timeout=None):
     """Returns the program's report on the chapter. Its files go in the working folder."""
     with open("script", "w") as file:
         file.write("".join(word + (".\n" if stop else " ") for word, stop in zip(chapter.script, chapter.has_stop)))
     with open("takes", "w") as file:
         json.dump(chapter.takes, file)
     command = [os.environ["PROGRAM"], "script", "takes"]
-    return subprocess.run(command, check=True, capture_output=True, encoding="utf-8").stdout
+    return subprocess.run(command, check=True, capture_output=True, encoding="utf-8", timeout=timeout).stdout
 
 
 def runs(numbers, key):

@@ -1,0 +1,30 @@
+#!/usr/bin/env python3
+"""Runs the built program, $PROGRAM, on a long chapter that's recorded in a single take.
+
+The narrator keeps rolling, and goes back a few words after each fumble.
+"""
+import itertools
+import random
+
+import playback
+
+rng = random.Random(1)
+vocabulary = [f"w{rank}" for rank in range(5000)]
+frequencies = list(itertools.accumulate(1 / rank for rank in range(1, 5001)))
+
+
+def prose(word_count):
+    return rng.choices(vocabulary, cum_weights=frequencies, k=word_count)
+
+
+def with_restarts(script, every):
+    return [word for at in range(0, len(script), every) for word in script[max(at - 6, 0) : at + every] + ["sorry"]]
+
+
+script = prose(20_000)
+said = with_restarts(script, 100)
+words = [{"text": text, "start_ms": 300 * at, "end_ms": 300 * at + 250} for at, text in enumerate(said)]
+take = {"name": "all", "day": "2027-01-04", "rejected": False, "length_ms": 300 * len(said), "words": words}
+
+report = playback.run(playback.Chapter(script, [False] * len(script), [take]), timeout=60)  # It needs a few seconds.
+assert report.endswith("To rerecord\nNothing.\n"), report
