@@ -5,8 +5,10 @@ The narrator keeps rolling, and goes back a few words after each fumble.
 """
 import itertools
 import random
+import time
 
 import playback
+from playback import latest_take
 
 rng = random.Random(1)
 vocabulary = [f"w{rank}" for rank in range(5000)]
@@ -28,3 +30,24 @@ take = {"name": "all", "day": "2027-01-04", "rejected": False, "length_ms": 300 
 
 report = playback.run(playback.Chapter(script, [False] * len(script), [take]), timeout=60)  # It needs a few seconds.
 assert report.endswith("To rerecord\nNothing.\n"), report
+
+
+def seconds_to_match(said):
+    began = time.process_time()
+    latest_take.match(script, said)
+    return time.process_time() - began
+
+
+# However a take is broken up, it's about as much work as a clean one of its length.
+script = prose(10_000)
+pages = [script[at : at + 100] for at in range(0, len(script), 100)]
+broken_takes = {
+    "restarts": with_restarts(script, 100),
+    "pages from last to first": [word for page in reversed(pages) for word in page],
+    "one page again and again": pages[0] * len(pages),
+    "another chapter": prose(len(script)),
+}
+
+clean = seconds_to_match(script)
+ratios = {name: round(seconds_to_match(said) / clean, 1) for name, said in broken_takes.items()}
+assert max(ratios.values()) < 8, ratios
