@@ -46,7 +46,7 @@ A take may also have `"rejected": true`. If the script has its passage more than
 | start or end of a clip | 1 for each 6 ms, rounded up, by which the take's pause there is under 300 ms. That's 50 in mid-breath |
 
 ## The old module
-**studio/latest_take.py is a stand-in,** since the studio's own module wasn't supplied. To use the real one, list it in requirements.txt and call it from the two functions in src/studio.py. It runs in a sandbox, with no access to your files or the network. The stand-in takes about 5 seconds to match a 20,000-word chapter with 470 takes, and its time grows with the square of the chapter's length. The rest takes 0.2 seconds.
+**studio/latest_take.py is a stand-in,** since the studio's own module wasn't supplied. To use the real one, list it in requirements.txt and call it from the two functions in src/studio.py. It runs in a sandbox, with no access to your files or the network. The stand-in takes 5 to 10 seconds to match a 20,000-word chapter with 470 takes, or 3 if it's all one take, and its time grows with the square of the chapter's length. The rest takes 0.2 seconds.
 
 ## What's proved
 These hold for every run that prints a report, whatever the Python answers. They go by the takes' word lists, and can't know of a sound that a list leaves out or mistimes. They begin at the script's words and the decoded takes file, and end at the edit that's handed to the printing code. The main claims are in src/assembly.stet, and src/rules.stet says what a valid edit and its score are.

@@ -2,7 +2,6 @@
 
 This stands in for the studio's old module, which wasn't supplied. It knows nothing of Stet.
 """
-import difflib
 
 # How many words of a passage have to be right for it to be placed. Fewer may be a coincidence,
 # unless they're half of the take. One alone has to be all that was said, and not part of a slate.
@@ -58,17 +57,20 @@ def _place(script, heard, fewest_right, near, first_anchors=None):
         return sum(heard[said] == script[written] for said, written in passage.items())
 
     places = [None] * len(heard)
-    finder = difflib.SequenceMatcher(None, heard, script, autojunk=False)
+    run_sizes = _run_sizes(script, heard)
     unplaced = [(0, len(heard), near, first_anchors)]
     while unplaced:
         start, end, expected, anchors = unplaced.pop()
+        if end - start < max(fewest_right, 1):
+            continue
+
         if anchors is None:
-            at, _, size = finder.find_longest_match(start, end, 0, len(script))
-            found = _find_all(script, heard[at : at + size])
+            at = max(range(start, end), key=lambda at: min(run_sizes[at], end - at))
+            found = _find_all(script, heard[at : min(at + run_sizes[at], end)])
             anchors = [(at, place) for place in sorted(found, key=lambda place: abs(place - expected - at + start))]
 
         passage = max((_passage(script, heard, start, end, *anchor) for anchor in anchors), key=count_right, default={})
-        if not passage or count_right(passage) < fewest_right:
+        if count_right(passage) < fewest_right:
             continue
 
         for said, written in passage.items():
@@ -77,6 +79,20 @@ def _place(script, heard, fewest_right, near, first_anchors=None):
         unplaced.append((start, first, places[first] - (first - start), None))
         unplaced.append((last + 1, end, places[last] + 1, None))
     return places
+
+
+def _run_sizes(script, heard):
+    """Returns, for each heard word, how many words from there on are found in a row in the script."""
+    places_of = {word: [] for word in heard}
+    for place, word in enumerate(script):
+        if word in places_of:
+            places_of[word].append(place)
+
+    sizes, runs = [], {}
+    for word in reversed(heard):
+        runs = {place: runs.get(place + 1, 0) + 1 for place in places_of[word]}
+        sizes.append(max(runs.values(), default=0))
+    return sizes[::-1]
 
 
 def _find_all(words, run):
