@@ -4,8 +4,12 @@
 - **The studio's old Python module wasn't supplied.** studio/latest_take.py stands in for it, and was written from SPEC.md's description. Until the real one replaces it, the matching and the old score are the stand-in's.
 - **SPEC.md gives no weights.** The ones in README.md are a guess, and haven't been tried on an editor's ears.
 - **Does a misread word count as supplied?** Here the edit may keep one, since SPEC.md says to weigh misreadings. But it's then listed for rerecording as well, so that none goes out unnoticed.
-- **Which spellings are one word?** SPEC.md doesn't say, and the rules below haven't met the studio's recognizer. In doubt they list a word for rerecording, as when a take has "5 dollars" for "$5". The same goes for "3 to 5" and "3-5". But "US" passes for "us".
-- **How does the studio's recognizer write a sound that isn't speech?** Here it's in brackets, and each listed word is judged alone. So a spoken word that a take lists as "(really)" counts as misread, while the middle of "[door", "slams", "shut]" counts as speech.
+- **Should the report warn where it cuts out speech?** Some punctuation may or may not be read aloud, and is taken to be silent. So "Monday–Friday" loses its spoken "to", "miles/hour" its "per", "5 - 3" its "minus" and `6' 2"` its "foot", and nothing is listed. A warning would catch those, but would also come with each "um".
+- **Which spellings are one word?** SPEC.md doesn't say, and the rules below haven't met the studio's recognizer. In doubt they list a word for rerecording. So "$5", "3-5" and "≠" are listed whenever a take has them in words, however well they're read, unless the script is spelled out too. But "US" passes for "us", and "won't" for "wont".
+- **How does the studio's recognizer write a sound that isn't speech?** Here it's in brackets, and each listed word is judged alone. So a spoken word that a take lists as "(really)" counts as misread. And "\*sighs\*", both of "(clears" and "throat)", and the middle of "[a", "door", "slams", "shut]" count as speech, and can stand in for those words of the script.
+- **Does it list punctuation as words, with times?** Here a "," that takes any time is cut out like a fumble. That adds a splice, and can leave the "sir" of "yes , sir , I did" unmatched.
+- **Should a long silence inside a clip count against it?** Here it doesn't, so a minute's wait in mid-sentence stays in the edit, and isn't reported.
+- **Should a doubtful placing be reported?** Here it isn't. With no `near_word`, a pickup of "He nodded." goes to the first place that has it. A `near_word` past the script's end picks the last.
 
 ## Rules that must always hold
 1. Every word of the script is in the edit exactly once and in order, or is listed for rerecording. Nothing else that the narrator said gets in.

@@ -50,9 +50,10 @@ A take may also have `"rejected": true`. If the script has its passage more than
 
 ## What's proved
 These hold for every run that prints a report, whatever the Python answers. They go by the takes' word lists, and can't know of a sound that a list leaves out or mistimes. They begin at the script's words and the decoded takes file, and end at the edit that's handed to the printing code. The main claims are in src/assembly.stet, and src/rules.stet says what a valid edit and its score are.
-- The clips and gaps cover each script word exactly once and in order. A clip holds one reading of each of its words, and no part of any other.
+- The clips and gaps cover each script word exactly once and in order. A clip holds one reading of each of its words, and no part of any other. Whatever else the narrator said is cut out without a warning, even the "to" of "Monday–Friday".
 - Each word is either read as it's written or listed for rerecording. A sentence is listed, whole and once, if and only if the edit has a word of it missing or misread. Which spellings are the same word is only tested.
-- No cut falls inside a word, and no clip is from a rejected take. No clip is empty. A cut is allowed wherever two words don't overlap, but beside a word that's listed as taking no time, it needs a pause of 300 ms. It keeps half of the take's pause there, up to a second.
+- No cut falls inside a word, and no clip is from a rejected take. A clip never lasts 0 ms.
+- A cut is allowed wherever two words don't overlap, but needs a pause of 300 ms beside a word that's listed as taking no time. It keeps half of the take's pause there, up to a second.
 - Both scores follow the table above, from the takes' own times and days. No valid edit of the matched words scores better than the new one.
 - The old edit is the one that the old module chose, from all the takes that aren't rejected. It's called valid if and only if it is, and then it scores no better than the new one.
 - Each entry of the takes file becomes one take, with its name, day, length, `rejected` flag, words and times. The parts of a compound get its times, and only punctuation that takes no time is left out. Entries with distinct names and possible times are accepted.
@@ -65,6 +66,6 @@ These hold for every run that prints a report, whatever the Python answers. They
 ## What's only tested
 - Decoding the JSON, and that one day's takes keep the file's order.
 - What counts as a word, a mark or a sentence, how a compound is split, and which spellings are the same word. src/spelling.tests has a table of those.
-- The Python's matching and its old rule. A word that it fails to match is listed for rerecording, though the narrator may have read it well.
+- The Python's matching and its old rule. A word that it fails to match is listed for rerecording, though the narrator may have read it well. A word that it matches in the wrong scene is used there, if it's the same word.
 - That a tie goes to the newer take. A slow model tries every edit of small chapters and compares.
 - Printing, including the counts and the reason that an old edit is invalid. test/playback.py plays back the printed edit list, and works out every other line of the report from that and the old module's choices. It runs on a 20,000-word chapter and on 80 short ones, all of plain words.
