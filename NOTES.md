@@ -1,25 +1,20 @@
 # Notes
 
 ## Open questions
-- **The studio's old Python module wasn't supplied.** studio/latest_take.py stands in for it, and was written from SPEC.md's description. Until the real one replaces it, the matching and the old score are the stand-in's.
-- **SPEC.md gives no weights.** The ones in README.md are a guess, and haven't been tried on an editor's ears.
-- **Does a misread word count as supplied?** Here the edit may keep one, since SPEC.md says to weigh misreadings. But it's then listed for rerecording as well, so that none goes out unnoticed.
 - **Should the report warn where it cuts out speech?** Some punctuation may or may not be read aloud, and is taken to be silent. So "Monday–Friday" loses its spoken "to", "miles/hour" its "per", "5 - 3" its "minus" and `6' 2"` its "foot", and nothing is listed. A warning would catch those, but would also come with each "um".
-- **Which spellings are one word?** SPEC.md doesn't say, and the rules below haven't met the studio's recognizer. In doubt they list a word for rerecording. So "$5", "3-5" and "≠" are listed whenever a take has them in words, however well they're read, unless the script is spelled out too. But "US" passes for "us", and "won't" for "wont".
-- **How does the studio's recognizer write a sound that isn't speech?** Here it's in brackets, and each listed word is judged alone. So a spoken word that a take lists as "(really)" counts as misread. And "\*sighs\*", both of "(clears" and "throat)", and the middle of "[a", "door", "slams", "shut]" count as speech, and can stand in for those words of the script.
 - **Does it list punctuation as words, with times?** Here a "," that takes any time is cut out like a fumble. That adds a splice, and can leave the "sir" of "yes , sir , I did" unmatched.
 - **Should a long silence inside a clip count against it?** Here it doesn't, so a minute's wait in mid-sentence stays in the edit, and isn't reported.
-- **Should a doubtful placing be reported?** Here it isn't. With no `near_word`, a pickup of "He nodded." goes to the first place that has it. A `near_word` past the script's end picks the last.
 
 ## Rules that must always hold
 1. Every word of the script is in the edit exactly once and in order, or is listed for rerecording. Nothing else that the narrator said gets in.
 2. No splice falls inside a word.
 3. A rejected take is never used.
 4. The new edit never scores worse than a valid old one.
-5. A misreading that stays in the edit is listed for rerecording, and the narrator is never asked to reread a sentence that the edit has right.
+5. A misreading may stay in the edit, but only if it's listed for rerecording. The narrator is never asked to reread a sentence that the edit has right.
 
 ## Other rules
 - Words are compared without case or silent punctuation, and "&" is "and". Numbers aren't spelled out, so "42" differs from "forty-two".
+- In doubt, a word is listed for rerecording. So "$5", "3-5" and "≠" are listed whenever a take has them in words, unless the script is spelled out too. But "US" passes for "us", and "won't" for "wont".
 - A number's minus, its point, a range's dash and any punctuation between its digits count, so "3.5" isn't "35". A thousands comma doesn't.
 - An apostrophe counts between a letter and d, l or r. So "we'll" isn't "well", but "it's" is "its".
 - A currency or mathematical symbol, any of `% ‰ ‱ ° ℃ ℉ ′ ″ @ § ¶ © №`, and the # of "C#" or "#1" count. But `|` doesn't, nor do angle brackets around words, a `>` in the margin, or a `~` with no number after it. A sign that stands alone is a word, unless its line has nothing but signs and punctuation.
@@ -35,4 +30,5 @@
 - The old rule isn't offered rejected takes. Its edit is invalid if it cuts where a take can't be cut. It's still scored, as if there were no pause there, and may then beat the new one.
 - The stand-in places a passage of a take if four of its words are right, or half of the take's. One word is only enough if the take says nothing else. It follows slips of up to three words. A wrong word at a passage's very start or end counts as missing, and not as misread.
 - A repeated passage goes where more of the words around it are right, and then to the place that's nearest to `near_word`, or to the script's start. A take that misses its `near_word` is moved there if it has the first few words right.
+- A `near_word` past the script's end picks the last repeat.
 - A take that isn't rejected and matches nothing is named at the end of the report.

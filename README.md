@@ -35,7 +35,9 @@ The script is UTF-8 text. The takes are a JSON list of objects like this one:
 {"name": "mon-1", "day": "2027-01-04", "length_ms": 1300,
  "words": [{"text": "the", "start_ms": 500, "end_ms": 750}]}
 ```
-A take may also have `"rejected": true`. If the script has its passage more than once, add `"near_word": 11` to say which one is meant, by the number that the report gives its first word. List one day's takes from the oldest to the newest.
+A take may also have `"rejected": true`. If the script has its passage more than once, add `"near_word": 11` to say which one is meant, by the number that the report gives its first word. A doubtful placing isn't reported, so without it a pickup of "He nodded." goes to the first place that has those words. List one day's takes from the oldest to the newest.
+
+Each listed word is judged alone, so a mark for a sound that isn't speech has to be one entry, in brackets, such as "[a door slams shut]" or "(sighs)". Otherwise it counts as speech and can stand in for a word of the script, as "\*sighs\*", both of "(clears" and "throat)", and the middle of "[a", "door", "slams", "shut]" do. A spoken word that's listed as "(really)" counts as a mark.
 
 ## The score
 | For each | Points |
@@ -46,7 +48,7 @@ A take may also have `"rejected": true`. If the script has its passage more than
 | start or end of a clip | 1 for each 6 ms, rounded up, by which the take's pause there is under 300 ms. That's 50 in mid-breath |
 
 ## The old module
-**studio/latest_take.py is a stand-in,** since the studio's own module wasn't supplied. To use the real one, list it in requirements.txt and call it from the two functions in src/studio.py. It runs in a sandbox, with no access to your files or the network. The stand-in takes 5 to 10 seconds to match a 20,000-word chapter with 470 takes, or 3 if it's all one take, and its time grows with the square of the chapter's length. The rest takes 0.2 seconds.
+**studio/latest_take.py stands in for the studio's own module,** so the matching and the old score are the stand-in's. To use another, list it in requirements.txt and call it from the two functions in src/studio.py. It runs in a sandbox, with no access to your files or the network. The stand-in takes 5 to 10 seconds to match a 20,000-word chapter with 470 takes, or 3 if it's all one take, and its time grows with the square of the chapter's length. The rest takes 0.2 seconds.
 
 ## What's proved
 These hold for every run that prints a report, whatever the Python answers. They go by the takes' word lists, and can't know of a sound that a list leaves out or mistimes. They begin at the script's words and the decoded takes file, and end at the edit that's handed to the printing code. The main claims are in src/assembly.stet, and src/rules.stet says what a valid edit and its score are.
