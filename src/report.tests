@@ -1,4 +1,4 @@
-import ./samples { chapter_of, spoken }
+import ./samples { chapter_of, paced, spoken }
 import ./studio { Studio }
 import ./takes { Entry }
 
@@ -80,4 +80,30 @@ test "a long clip shows its first and last words" {
 test "control characters in a name or the script aren't printed" {
   report = report_on("Go\u{1b}[2J on.", [spoken("a\u{1b}\nb", "on"), spoken("c\u{1b}\nd", "um")])
   expect not report.has(0x1b) and not report.contains("\nb") and not report.contains("\nd")
+}
+
+test "commas and stops that a take lists with times count as pause" {
+  report = report_on("Yes, sir, I did see it there. The tide was out.", [
+    paced("a", "yes , sir , I did see it there . +600 the time was out ."),
+    paced("b", "the tide was out ."),
+  ])
+
+  expect report == """
+    Edit list
+    Words  Take      From        To  Text
+    1-7    a     0:00.300  0:02.970  Yes, sir, I did see it there.
+    8-11   b     0:00.300  0:01.870  The tide was out.
+
+    Scores (lower is better)
+                    Old  New
+    Score            10   10
+    Splices           1    1
+    Changes of day    0    0
+    Misread words     0    0
+    Missing words     0    0
+
+    To rerecord
+    Nothing.
+
+    """
 }

@@ -25,6 +25,25 @@ pub fn spoken(name: Str, said: Str, day: Int = 1, rejected: Bool = false) -> Ent
   Entry { name, day: date, rejected, length_ms: now + 400, words }
 }
 
+// Each word lasts 200 ms and starts 20 ms after the last, unless a pause such as +600 stands
+// between them. The take has 600 ms of silence at its end, and at its start unless it begins with a
+// pause.
+pub fn paced(name: Str, said: Str) -> Entry {
+  var words = List<Word>(), now = 0, pause_ms = 600
+  for text in said.words() {
+    if text.strip_prefix("+")?.to_int() is some(ms) {
+      pause_ms = ms
+      continue
+    }
+
+    words.push(Word { text, start_ms: now + pause_ms, end_ms: now + pause_ms + 200 })
+    now += pause_ms + 200
+    pause_ms = 20
+  }
+
+  Entry { ..spoken(name, ""), length_ms: now + 600, words }
+}
+
 // The entries go from the oldest to the newest. This runs the real Python.
 pub fn chapter_of(text: Str, entries: [Entry]) -> Chapter {
   Chapter.matched(script.parse(text), entries.map(entry => Take.new(entry)))
