@@ -69,6 +69,55 @@ test "the parts of a compound share its times" {
   ]
 }
 
+table Punctuation | text: Str {
+  comma           | ","
+  period          | "."
+  semicolon       | ";"
+  colon           | ":"
+  exclamation     | "!"
+  question        | "?"
+}
+
+table Padding | text: Str {
+  bare        | ""
+  spaces      | "  "
+  tab         | `\t`
+  no_break    | "\u{a0}"
+}
+
+// The times may be negative, backward, out of order or past the take's end.
+type Item =
+  | word(pause_ms: u8, length_ms: u8)
+  | punctuation(Padding, Punctuation, Padding, start_ms: Int, end_ms: Int)
+
+// The report is made from the takes, so it's the same if they are.
+test "a take is the same with or without its lone punctuation, whatever times that has" (
+  items: List<Item>,
+) {
+  var listed = List<Text>(), said = List<Word>(), now = 0
+  for item in items {
+    match item {
+      :word(pause_ms, length_ms) => {
+        word = Word { text: "go", start_ms: now + pause_ms, end_ms: now + pause_ms + length_ms }
+        if word.end_ms > 1000 { continue }
+        listed.push(word_json(word.text, word.start_ms, word.end_ms))
+        said.push(word)
+        now = word.end_ms
+      }
+      :punctuation(before, sign, after, start_ms, end_ms) =>
+        listed.push(word_json("{before.text}{sign.text}{after.text}", start_ms, end_ms))
+    }
+  }
+
+  expect parse("[{entry_json("a", words: listed.join(","))}]")[0].words == said
+}
+
+test "any other entry that takes time is a sound" {
+  text = each("...", "…", "****", "?!", ", ,", ",,", "-", "”", "，", "[.]", "a,", "")
+  expect parse("[{entry_json("a", words: word_json(text, 100, 200))}]")[0].words
+    == [Word { text, start_ms: 100, end_ms: 200 }]
+}
+
 test "words may touch, overlap or take no time" {
   expect problem_with_times((0, 500), (500, 1000)) == "none"
   expect problem_with_times((0, 600), (500, 1000)) == "none"
