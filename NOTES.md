@@ -2,7 +2,6 @@
 
 ## Open questions
 - **Should the report warn where it cuts out speech?** Some punctuation may or may not be read aloud, and is taken to be silent. So "Monday–Friday" loses its spoken "to", "miles/hour" its "per", "5 - 3" its "minus" and `6' 2"` its "foot", and nothing is listed. A warning would catch those, but would also come with each "um".
-- **Does it list punctuation as words, with times?** Here a "," that takes any time is cut out like a fumble. That adds a splice, and can leave the "sir" of "yes , sir , I did" unmatched.
 - **Should a long silence inside a clip count against it?** Here it doesn't, so a minute's wait in mid-sentence stays in the edit, and isn't reported.
 
 ## Rules that must always hold
@@ -11,6 +10,7 @@
 3. A rejected take is never used.
 4. The new edit never scores worse than a valid old one.
 5. A misreading may stay in the edit, but only if it's listed for rerecording. The narrator is never asked to reread a sentence that the edit has right.
+6. A take gives the same report with or without its lone punctuation, which is any entry that's just one of `, . ; : ! ?`, spaces aside.
 
 ## Other rules
 - Words are compared without case or silent punctuation, and "&" is "and". Numbers aren't spelled out, so "42" differs from "forty-two".
@@ -24,7 +24,8 @@
 - Anything in a take's list that isn't matched to the script is cut out, including a mark such as "[breath]". A mark that's matched in a word's place is a misreading. "Mid-breath" is judged only by the length of the pause.
 - A cut keeps half of the take's pause there, up to a second. The silence at a take's start or end counts as a pause.
 - Words in a take may overlap, but can't then be cut apart. Nor can the parts of one timed compound, such as "well-known".
-- A word that's listed as taking no time needs a pause of 300 ms for a cut beside it. Punctuation that takes no time is ignored.
+- A word that's listed as taking no time needs a pause of 300 ms for a cut beside it.
+- Lone punctuation counts as pause. Its times can be any whole numbers, even ones that would be refused for a word. Other punctuation, such as "..." or "****", is only ignored if it takes no time.
 - The takes file is refused for an unknown or repeated field, two takes with one name, words out of order, or a word that ends after its take. A script with no words is refused.
 - Among equally good edits, the newer take is preferred, from the first word on.
 - The old rule isn't offered rejected takes. Its edit is invalid if it cuts where a take can't be cut. It's still scored, as if there were no pause there, and may then beat the new one.

@@ -58,7 +58,7 @@ These hold for every run that prints a report, whatever the Python answers. They
 - A cut is allowed wherever two words don't overlap, but needs a pause of 300 ms beside a word that's listed as taking no time. It keeps half of the take's pause there, up to a second.
 - Both scores follow the table above, from the takes' own times and days. No valid edit of the matched words scores better than the new one.
 - The old edit is the one that the old module chose, from all the takes that aren't rejected. It's called valid if and only if it is, and then it scores no better than the new one.
-- Each entry of the takes file becomes one take, with its name, day, length, `rejected` flag, words and times. The parts of a compound get its times, and only punctuation that takes no time is left out. Entries with distinct names and possible times are accepted.
+- Each entry of the takes file becomes one take, with its name, day, length, `rejected` flag, words and times. The parts of a compound get its times, and all that's left out is an entry that's just one of `, . ; : ! ?`, and other punctuation that takes no time. Entries with distinct names and possible times are accepted.
 - The old module is asked about every take, and its matches are used as it gave them.
 
 ## What's checked on every run

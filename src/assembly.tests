@@ -2,7 +2,7 @@
 // times. It tries every edit of a four-word script.
 import time { Date }
 import ./script
-import ./takes { Entry, Take, Word }
+import ./takes { Entry, ListedWord, Take }
 
 const script_words = ["one", "two", "three", "four"]
 
@@ -24,13 +24,13 @@ type Retakes = List<Retake> where it.size <= 4
 fn chapter_from(retakes: [Retake]) -> Chapter {
   var all = List<Take>(), places = chapter.Places()
   for index, retake in retakes.sorted_by(one => one.is_second_day) {
-    var words = List<Word>(), row = List<Int?>(), now = 60, next: Int = retake.start
+    var words = List<ListedWord>(), row = List<Int?>(), now = 60, next: Int = retake.start
     for (slip, gap) in retake.said {
       if slip is :skipped { next += 1 }
       if slip is :again { next = max(next - 1, 0) }
       place: Int? = if slip is :extra or next > 3 { none } else { next }
       text = if place is some(at) and slip is not :misread { script_words[at] } else { "um" }
-      words.push(Word { text, start_ms: now + gap.ms, end_ms: now + gap.ms + 200 })
+      words.push(ListedWord { text, start_ms: now + gap.ms, end_ms: now + gap.ms + 200 })
       row.push(place)
       now += gap.ms + 200
       if place is not none { next += 1 }

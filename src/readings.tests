@@ -25,9 +25,9 @@ test "a cut beside a word that takes no time needs a pause of 300 ms" {
   recording = Take.new(takes.Entry {
     ..spoken("a", ""),
     words: [
-      Word { text: "one", start_ms: 0, end_ms: 50 },
-      Word { text: "two", start_ms: 50 + pause_ms, end_ms: 50 + pause_ms },
-      Word { text: "three", start_ms: 50 + 2 * pause_ms, end_ms: 800 },
+      takes.ListedWord { text: "one", start_ms: 0, end_ms: 50 },
+      takes.ListedWord { text: "two", start_ms: 50 + pause_ms, end_ms: 50 + pause_ms },
+      takes.ListedWord { text: "three", start_ms: 50 + 2 * pause_ms, end_ms: 800 },
     ],
   })
 

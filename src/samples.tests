@@ -2,20 +2,20 @@
 import time { Date }
 import ./chapter { Chapter }
 import ./script
-import ./takes { Entry, Take, Word }
+import ./takes { Entry, ListedWord, Take }
 
 // Each word lasts 200 ms and touches the next, unless a mark stands between them: | is a pause of
 // 400 ms, and ~ is an overlap of 50 ms. A word that begins with ^ takes no time. The take begins
 // and ends with 400 ms of silence.
 pub fn spoken(name: Str, said: Str, day: Int = 1, rejected: Bool = false) -> Entry {
-  var words = List<Word>(), now = 400
+  var words = List<ListedWord>(), now = 400
   for text in said.words() {
     match text {
       "|" => now += 400
       "~" => now -= 50
       else => {
         end_ms = if text.starts_with("^") { now } else { now + 200 }
-        words.push(Word { text: text.trim_prefix("^"), start_ms: now, end_ms })
+        words.push(ListedWord { text: text.trim_prefix("^"), start_ms: now, end_ms })
         now = end_ms
       }
     }
@@ -29,14 +29,14 @@ pub fn spoken(name: Str, said: Str, day: Int = 1, rejected: Bool = false) -> Ent
 // between them. The take has 600 ms of silence at its end, and at its start unless it begins with a
 // pause.
 pub fn paced(name: Str, said: Str) -> Entry {
-  var words = List<Word>(), now = 0, pause_ms = 600
+  var words = List<ListedWord>(), now = 0, pause_ms = 600
   for text in said.words() {
     if text.strip_prefix("+")?.to_int() is some(ms) {
       pause_ms = ms
       continue
     }
 
-    words.push(Word { text, start_ms: now + pause_ms, end_ms: now + pause_ms + 200 })
+    words.push(ListedWord { text, start_ms: now + pause_ms, end_ms: now + pause_ms + 200 })
     now += pause_ms + 200
     pause_ms = 20
   }

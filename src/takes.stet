@@ -1,12 +1,12 @@
 // The recordings, each with the words that were heard in it and their times.
 import json { Json }
 import time { Date }
+import unicode
 import ./spelling
 
 pub type Milliseconds = Int where it >= 0
 
-pub data Word { text: Text, start_ms: Milliseconds, end_ms: Milliseconds }
-  where start_ms <= end_ms, "a word can't end before it starts"
+pub data Word { text: Text, start_ms: Milliseconds, end_ms: Milliseconds } where start_ms <= end_ms
 
 pub fn Word.takes_no_time(self) -> Bool { @start_ms == @end_ms }
 
@@ -34,6 +34,27 @@ pub spec fn are_in_order(words: [Word]) -> Bool {
 type Name = Text where not it.is_blank(), "can't be blank"
 type WordNumber = Size where it >= 1, "must be 1 or more"
 
+// A recognizer may list one of these by itself, and give it times, but it isn't a sound.
+fn is_lone_punctuation(text: Str) -> Bool {
+  unicode.trim(text) is "," | "." | ";" | ":" | "!" | "?"
+}
+
+// A word as the file has it. The times of lone punctuation mean nothing, so they can be anything.
+pub data ListedWord { text: Text, start_ms: Int, end_ms: Int }
+  where start_ms >= 0 or is_lone_punctuation(text), "start_ms must be at least 0",
+    end_ms >= 0 or is_lone_punctuation(text), "end_ms must be at least 0",
+    start_ms <= end_ms or is_lone_punctuation(text), "a word can't end before it starts"
+
+fn ListedWord.sound(self) -> Word? {
+  claim (result is none) == [",", ".", ";", ":", "!", "?"].has(unicode.trim(@text))
+  claim if result is some(word) {
+    word.text == @text and word.start_ms == @start_ms and word.end_ms == @end_ms
+  }
+
+  if is_lone_punctuation(@text) { return none }
+  Word { text: @text, start_ms: @start_ms, end_ms: @end_ms }
+}
+
 // A take as the file has it.
 pub data Entry {
   name: Name,
@@ -41,10 +62,12 @@ pub data Entry {
   rejected: Bool = false,
   length_ms: Milliseconds,
   near_word: WordNumber? = none,
-  words: List<Word>,
+  words: List<ListedWord>,
 }
 
 Entry is Json
+
+fn Entry.sounds(self) -> List<Word> { @words.filter_map(word => word.sound()) }
 
 pub data Invalid { message: Text }
 
@@ -93,19 +116,19 @@ spec fn is_take_of(entry: Entry, recording: Take) -> Bool {
     and recording.is_rejected == entry.rejected
     and recording.length_ms == entry.length_ms
     and recording.near_word.map(index => index + 1) == entry.near_word
-    and recording.words == entry.words.flat_map(split_compound)
+    and recording.words == entry.sounds().flat_map(split_compound)
 }
 
 spec fn has_possible_times(entry: Entry) -> Bool {
-  are_in_order(entry.words) and every word in entry.words { word.end_ms <= entry.length_ms }
+  are_in_order(entry.sounds()) and every word in entry.sounds() { word.end_ms <= entry.length_ms }
 }
 
 pub fn Take.new(entry: Entry) -> Take {
   claim if has_possible_times(entry) { succeeds }
   claim if succeeds { is_take_of(entry, result) }
 
-  words = entry.words.flat_map(split_compound)
-  proof parts_keep_order(entry.words)
+  words = entry.sounds().flat_map(split_compound)
+  proof parts_keep_order(entry.sounds())
   if find_disorder(words) is some(at) {
     fail invalid_word(entry.name, words[at], "is out of order")
   }

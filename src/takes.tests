@@ -130,6 +130,7 @@ test "impossible times are refused" {
   expect problem_with_times((0, 1), (2, 1001)) == `take a: "y" at 2 ms ends after the take does`
   expect problem_with_times((0, 1), (3, 2)).contains("a word can't end before it starts")
   expect problem_with_times((-1, 1), (2, 3)).contains("start_ms")
+  expect problem_with_times((0, -1), (2, 3)).contains("end_ms")
 }
 
 test "a mistake that could let a rejected take in is refused" {
