@@ -107,3 +107,141 @@ test "commas and stops that a take lists with times count as pause" {
 
     """
 }
+
+test "the word for a dash or a slash is listed where it's cut out" {
+  page =
+    "The ferry ran Monday–Friday in the summer. The wind blew ninety miles/hour all that night."
+  report = report_on(page, [
+    paced(
+      "a",
+      "the ferry ran Monday to Friday in the summer "
+        + "+600 the wind blew ninety miles per hour all that night",
+    ),
+  ])
+
+  expect report == """
+    Edit list
+    Words  Take      From        To  Text
+    1-4    a     0:00.300  0:01.470  The ferry ran Monday–
+    5-13   a     0:01.690  0:04.250  Friday in the summer. The wind blew ninety miles/
+    14-17  a     0:04.470  0:05.640  hour all that night.
+
+    Scores (lower is better)
+                    Old  New
+    Score           208  208
+    Splices           2    2
+    Changes of day    0    0
+    Misread words     0    0
+    Missing words     0    0
+
+    To rerecord
+    Nothing.
+
+    To check by ear
+    Before word 5: cut out "to" (take a at 0:01.480)
+    Before word 14: cut out "per" (take a at 0:04.260)
+
+    """
+}
+
+test "speech is listed on both sides of a splice, unless that's between sentences" {
+  page = "The tide was out. When the rain had stopped, Mara walked to the old pier."
+  report = report_on(page, [
+    paced(
+      "a",
+      "page one +600 the tide was out +600 um +600 when the rain had stopped +400 oh no sorry",
+    ),
+    paced("b", "pickup take two +600 Mara walked to the old pier"),
+    paced("c", "testing testing"),
+  ])
+
+  expect report == """
+    Edit list
+    Words  Take      From        To  Text
+    1-4    a     0:01.320  0:02.780  The tide was out.
+    5-9    a     0:03.580  0:05.160  When the rain had stopped,
+    10-15  b     0:01.540  0:03.440  Mara walked to the old pier.
+
+    Scores (lower is better)
+                    Old  New
+    Score            20   20
+    Splices           2    2
+    Changes of day    0    0
+    Misread words     0    0
+    Missing words     0    0
+
+    To rerecord
+    Nothing.
+
+    To check by ear
+    Before word 10: cut out "oh no sorry" (take a at 0:05.360)
+    Before word 10: cut out "pickup take two" (take b at 0:00.600)
+
+    Takes that match nothing in the script
+    c
+
+    """
+}
+
+test "marks that are cut out are only listed along with speech" {
+  page = "Nobody had seen the boat since the storm on Sunday night."
+  report = report_on(page, [
+    paced("a", "nobody had seen the [click] boat since the storm [breath] **** on Sunday night"),
+  ])
+
+  expect report == """
+    Edit list
+    Words  Take      From        To  Text
+    1-4    a     0:00.300  0:01.470  Nobody had seen the
+    5-8    a     0:01.690  0:02.570  boat since the storm
+    9-11   a     0:03.010  0:03.960  on Sunday night.
+
+    Scores (lower is better)
+                    Old  New
+    Score           208  208
+    Splices           2    2
+    Changes of day    0    0
+    Misread words     0    0
+    Missing words     0    0
+
+    To rerecord
+    Nothing.
+
+    To check by ear
+    Before word 9: cut out "[breath] ****" (take a at 0:02.580)
+
+    """
+}
+
+test "a long aside shows its first and last words" {
+  page = "Mara walked down to the old pier and sat on the wall."
+  report = report_on(page, [
+    paced(
+      "a",
+      "Mara walked down to the old pier +600 sorry could somebody please shut that door out there "
+        + "thank you +600 and sat on the wall",
+    ),
+  ])
+
+  expect report == """
+    Edit list
+    Words  Take      From        To  Text
+    1-7    a     0:00.300  0:02.420  Mara walked down to the old pier
+    8-12   a     0:05.420  0:07.100  and sat on the wall.
+
+    Scores (lower is better)
+                    Old  New
+    Score            10   10
+    Splices           1    1
+    Changes of day    0    0
+    Misread words     0    0
+    Missing words     0    0
+
+    To rerecord
+    Nothing.
+
+    To check by ear
+    Before word 8: cut out "sorry could somebody please … out there thank you" (take a at 0:02.720)
+
+    """
+}
