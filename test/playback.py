@@ -25,7 +25,7 @@ class Chapter(NamedTuple):
         return " ".join(self.script[at] + "." * self.has_stop[at] for at in numbers)
 
     def excerpt(self, numbers):
-        return self.quote(numbers) if len(numbers) <= 9 else f"{self.quote(numbers[:4])} … {self.quote(numbers[-4:])}"
+        return shorten([self.quote([at]) for at in numbers])
 
     def heard(self, source):
         return self.takes[source[0]]["words"][source[1]]
@@ -49,8 +49,17 @@ def run(chapter, timeout=None):
     return subprocess.run(command, check=True, capture_output=True, encoding="utf-8", timeout=timeout).stdout
 
 
-def runs(numbers, key):
-    return [list(group) for _, group in itertools.groupby(numbers, key)]
+def runs(numbers, kind):
+    return [list(group) for _, group in itertools.groupby(numbers, kind)]
+
+
+def shorten(words):
+    return " ".join(words if len(words) <= 9 else words[:4] + ["…"] + words[-4:])
+
+
+def key(word):
+    """A mark's key is empty, and a plain word is its own."""
+    return "" if word["text"].startswith("[") else word["text"]
 
 
 def numbered(numbers):
@@ -162,6 +171,27 @@ def passage_lines(chapter, edit):
     return lines or ["Nothing."]
 
 
+def ear_lines(chapter, places, edit):
+    # Each run of unmatched words in a take, by its first word and by its last.
+    starting, ending = {}, {}
+    for take, row in enumerate(places):
+        for words in runs(range(len(row or [])), lambda word: row[word] is None):
+            if row[words[0]] is None:
+                starting[take, words[0]] = ending[take, words[-1]] = tuple((take, word) for word in words)
+
+    lines = []
+    clip_starts = {piece[0] for piece in pieces(edit)}
+    for at, (left, right) in enumerate(zip(edit, edit[1:]), 1):
+        if left and right and at in clip_starts and not chapter.has_stop[at - 1]:
+            beside = [starting.get((left[0], left[1] + 1), ()), ending.get((right[0], right[1] - 1), ())]
+            for sources in dict.fromkeys(beside):
+                heard = [chapter.heard(source) for source in sources]
+                if any(map(key, heard)):
+                    place = f"take {chapter.takes[sources[0][0]]['name']} at {clock(heard[0]['start_ms'])}"
+                    lines.append(f'Before word {at + 1}: cut out "{shorten([word["text"] for word in heard])}" ({place})')
+    return lines
+
+
 def expect_lines(printed, expected):
     for got, wanted in itertools.zip_longest(printed, expected):
         assert got == wanted, f"printed {got!r}, but expected {wanted!r}"
@@ -171,7 +201,7 @@ def check(chapter, report):
     """Checks each line of the report. Returns the words that the edit has wrong, and both scores."""
     chapter = chapter._replace(takes=sorted(chapter.takes, key=lambda take: take["day"]))
     places = [
-        None if take["rejected"] else latest_take.match(chapter.script, [word["text"] for word in take["words"]])
+        None if take["rejected"] else latest_take.match(chapter.script, [key(word) for word in take["words"]])
         for take in chapter.takes
     ]
     edit_list, scores, passages, *rest = (section.splitlines() for section in report.split("\n\n"))
@@ -190,5 +220,6 @@ def check(chapter, report):
     expect_lines(passages, ["To rerecord"] + passage_lines(chapter, edit))
 
     strays = [take["name"] for take, row in zip(chapter.takes, places) if row is not None and set(row) <= {None}]
-    expect_lines(rest, [["Takes that match nothing in the script"] + strays] if strays else [])
+    sections = [("To check by ear", ear_lines(chapter, places, edit)), ("Takes that match nothing in the script", strays)]
+    expect_lines(rest, [[title] + lines for title, lines in sections if lines])
     return {at for at in range(len(edit)) if not chapter.is_right(edit, at)}, old["Score"], new["Score"]

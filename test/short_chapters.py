@@ -27,17 +27,24 @@ KINDS_OF_LINE = [
     r"^Words \d+-\d+ \(line [2-9]",
     r"^  misread: ",
     r"^  missing: .* … ",
+    r'^Before word \d+: cut out "um"',
+    r"^Before word \d+: cut out .*\[breath\]",
+    r"^Before word \d+: cut out .* … ",
+    r"^(Before word \d+:) cut out .*\n\1 cut out ",
     r"^Takes that match nothing",
 ]
+
+# What a take may have after a word. The long ones are on both sides of the limit for a whole quote.
+ASIDES = [["um"], ["[breath]"], ["[breath]", "um"], ["um", "[click]"], list("abcdefghi"), list("abcdefghij")]
 
 
 def record(rng, name, script):
     start = rng.choice([0, rng.randrange(len(script))])
     end = rng.choice([len(script), rng.randint(start, len(script))])
-    said = []
+    said = ["pickup"] if rng.random() < 0.4 else []
     for at in range(start, end):
         right, misread, skipped = [script[at]], ["oops"], []
-        added, repeated = [script[at], "um"], script[max(at - 2, 0) : at + 1]
+        added, repeated = [script[at]] + rng.choice(ASIDES), script[max(at - 2, 0) : at + 1]
         said += rng.choices([right, misread, skipped, added, repeated], weights=[30, 4, 1, 3, 1])[0]
     if rng.random() < 0.4:
         said.append("sorry")
