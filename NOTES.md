@@ -1,7 +1,6 @@
 # Notes
 
 ## Open questions
-- **Should the report warn where it cuts out speech?** Some punctuation may or may not be read aloud, and is taken to be silent. So "Monday–Friday" loses its spoken "to", "miles/hour" its "per", "5 - 3" its "minus" and `6' 2"` its "foot", and nothing is listed. A warning would catch those, but would also come with each "um".
 - **Should a long silence inside a clip count against it?** Here it doesn't, so a minute's wait in mid-sentence stays in the edit, and isn't reported.
 
 ## Rules that must always hold
@@ -11,6 +10,7 @@
 4. The new edit never scores worse than a valid old one.
 5. A misreading may stay in the edit, but only if it's listed for rerecording. The narrator is never asked to reread a sentence that the edit has right.
 6. A take gives the same report with or without its lone punctuation, which is any entry that's just one of `, . ; : ! ?`, spaces aside.
+7. Unmatched speech beside a splice in mid-sentence is always listed under "To check by ear", and nothing else is. That section changes no edit, no score and nothing under "To rerecord".
 
 ## Other rules
 - Words are compared without case or silent punctuation, and "&" is "and". Numbers aren't spelled out, so "42" differs from "forty-two".
@@ -32,4 +32,5 @@
 - The stand-in places a passage of a take if four of its words are right, or half of the take's. One word is only enough if the take says nothing else. It follows slips of up to three words. A wrong word at a passage's very start or end counts as missing, and not as misread.
 - A repeated passage goes where more of the words around it are right, and then to the place that's nearest to `near_word`, or to the script's start. A take that misses its `near_word` is moved there if it has the first few words right.
 - A `near_word` past the script's end picks the last repeat.
+- Where speech that's cut out is quoted, each part of a compound is a word, so "uh-oh" is shown as "uh- oh".
 - A take that isn't rejected and matches nothing is named at the end of the report.

@@ -1,5 +1,5 @@
 # Best Takes, Fewest Splices
-Assembles an audiobook chapter from overlapping retakes. Python matches each take's timed words to the script, and the command searches for the edit with the fewest misreadings and the cleanest joins. It prints the edit list, its score beside that of the old latest-take-wins rule, and the passages to record again. It doesn't touch audio.
+Assembles an audiobook chapter from overlapping retakes. Python matches each take's timed words to the script, and the command searches for the edit with the fewest misreadings and the cleanest joins. It prints the edit list, its score beside that of the old latest-take-wins rule, the passages to record again, and the places to check by ear. It doesn't touch audio.
 
 Build it with Python 3.11 or later installed, and ship the whole of out/.
 
@@ -47,12 +47,21 @@ Each listed word is judged alone, so a mark for a sound that isn't speech has to
 | splice between two clips | 10, or 40 if they're from different days |
 | start or end of a clip | 1 for each 6 ms, rounded up, by which the take's pause there is under 300 ms. That's 50 in mid-breath |
 
+## To check by ear
+This section follows "To rerecord" if it has any lines. They're in the script's order.
+```text
+Before word 5: cut out "to" (take a at 0:01.480)
+```
+Whatever isn't matched to the script is cut out, even the "to" of "Monday–Friday". So at a splice between two words of one sentence, the report quotes the unmatched words that directly follow the first clip in its take, and then those that directly precede the second. Each run reaches to the next matched word or the take's edge, and has the time when it starts. One that's all marks isn't listed, and one that's on both sides is listed once.
+
+**Nothing is listed for a splice between sentences, or for a cut beside a gap** or at either end of the chapter. Speech that's cut out there goes without a warning.
+
 ## The old module
 **studio/latest_take.py stands in for the studio's own module,** so the matching and the old score are the stand-in's. To use another, list it in requirements.txt and call it from the two functions in src/studio.py. It runs in a sandbox, with no access to your files or the network. The stand-in takes 5 to 10 seconds to match a 20,000-word chapter with 470 takes, or 3 if it's all one take, and its time grows with the square of the chapter's length. The rest takes 0.2 seconds.
 
 ## What's proved
 These hold for every run that prints a report, whatever the Python answers. They go by the takes' word lists, and can't know of a sound that a list leaves out or mistimes. They begin at the script's words and the decoded takes file, and end at the edit that's handed to the printing code. The main claims are in src/assembly.stet, and src/rules.stet says what a valid edit and its score are.
-- The clips and gaps cover each script word exactly once and in order. A clip holds one reading of each of its words, and no part of any other. Whatever else the narrator said is cut out without a warning, even the "to" of "Monday–Friday".
+- The clips and gaps cover each script word exactly once and in order. A clip holds one reading of each of its words, and no part of any other.
 - Each word is either read as it's written or listed for rerecording. A sentence is listed, whole and once, if and only if the edit has a word of it missing or misread. Which spellings are the same word is only tested.
 - No cut falls inside a word, and no clip is from a rejected take. A clip never lasts 0 ms.
 - A cut is allowed wherever two words don't overlap, but needs a pause of 300 ms beside a word that's listed as taking no time. It keeps half of the take's pause there, up to a second.

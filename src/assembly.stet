@@ -1,5 +1,6 @@
 // Everything that the command reports. The claims here are the rules in NOTES.md.
 import ./agreement { sources_of }
+import ./by_ear { Spot }
 import ./chapter { Chapter }
 import ./edit_list { Clip, Piece }
 import ./old_edit { OldEdit }
@@ -15,6 +16,7 @@ pub type Assembly {
   pub readonly path: List<Pick>,
   pub readonly pieces: List<Piece>,
   pub readonly passages: List<Passage>,
+  pub readonly spots: List<Spot>,
   pub readonly old_edit: OldEdit,
 }
   // Each script word is in exactly one piece, in order, and a clip has just its piece's words.
@@ -125,6 +127,7 @@ pub fn Assembly.new(whole: Chapter) -> Assembly {
     path,
     pieces,
     passages: rerecord.passages_for(whole.script, path),
+    spots: by_ear.spots_in(whole, path),
     old_edit: old_edit.of(whole),
   }
 }

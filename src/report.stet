@@ -2,6 +2,7 @@
 import printf
 import unicode
 import ./assembly { Assembly }
+import ./by_ear { Spot }
 import ./chapter { Chapter }
 import ./edit_list { Piece }
 import ./rerecord { Passage }
@@ -14,6 +15,11 @@ pub fn text(made: Assembly) -> Text {
   sections.push("Edit list\n" + edit_table(made))
   sections.push("Scores (lower is better)\n" + score_table(made))
   sections.push("To rerecord\n" + passage_list(made))
+
+  if not made.spots.is_empty() {
+    lines = made.spots.map(spot => describe_spot(made.chapter, spot))
+    sections.push("To check by ear\n" + lines.join(""))
+  }
 
   strays = unmatched_takes(made.chapter)
   if not strays.is_empty() {
@@ -37,10 +43,12 @@ fn word_range(start: Size, end: Size) -> Text {
 }
 
 // Shows how a long passage begins and ends, which is what an editor listens for.
-fn excerpt(words: [script.Word]) -> Text {
-  if words.size <= 9 { return script.quote(words) }
-  "{script.quote(words.first_items(4))} … {script.quote(words.last_items(4))}"
+fn shorten<T>(words: [T], quote: fn([T]) -> Text) -> Text {
+  if words.size <= 9 { return quote(words) }
+  "{quote(words.first_items(4))} … {quote(words.last_items(4))}"
 }
+
+fn excerpt(words: [script.Word]) -> Text { shorten(words, script.quote) }
 
 fn edit_table(made: Assembly) -> Text {
   header: List<Text> = ["Words", "Take", "From", "To", "Text"]
@@ -129,6 +137,15 @@ fn describe_passage(made: Assembly, passage: Passage) -> Text {
   }
 
   lines
+}
+
+fn describe_spot(whole: Chapter, spot: Spot) -> Text {
+  :cut_out(run) = spot.finding
+  recording = whole.takes[run.take_index]
+  heard = recording.words[run.start..run.end]
+  said = shorten(heard, words => words.map(word => word.text).join(" "))
+  place = "take {recording.name} at {clock(heard[0].start_ms)}"
+  line("Before word {spot.at + 1}: cut out \"{said}\" ({place})")
 }
 
 fn unmatched_takes(whole: Chapter) -> Text {

@@ -245,3 +245,11 @@ test "a long aside shows its first and last words" {
 
     """
 }
+
+test "speech that's cut out is quoted by its parts, and can't forge a line" {
+  var entry = paced("a", "one two three four uh-oh um five six")
+  entry.words[5].text = "\u{1b}[2J\nb"
+  report = report_on("One two three four five six.", [entry])
+  expect report.contains("\nBefore word 5: cut out \"uh- oh ")
+  expect not report.has(0x1b) and not report.contains("\nb")
+}

@@ -28,8 +28,10 @@ said = with_restarts(script, 100)
 words = [{"text": text, "start_ms": 300 * at, "end_ms": 300 * at + 250} for at, text in enumerate(said)]
 take = {"name": "all", "day": "2027-01-04", "rejected": False, "length_ms": 300 * len(said), "words": words}
 
-report = playback.run(playback.Chapter(script, [False] * len(script), [take]), timeout=60)  # It needs a few seconds.
-assert report.endswith("To rerecord\nNothing.\n"), report
+chapter = playback.Chapter(script, [False] * len(script), [take])
+report = playback.run(chapter, timeout=60)  # It needs a few seconds.
+assert "To rerecord\nNothing.\n" in report, report
+playback.check(chapter, report)
 
 
 def seconds_to_match(said):

@@ -1,0 +1,54 @@
+// Finds the places in an edit that the editor should listen to. They don't change the edit.
+import ./chapter { Chapter }
+import ./readings { Reading }
+import ./score { Pick }
+import ./spelling
+
+// A take's words from `start` up to `end`.
+pub data Run { take_index: Size, start: Size, end: Size }
+
+pub type Finding = cut_out(Run)
+
+// What there is to check just before the script's word `at`.
+pub data Spot { at: Size, finding: Finding }
+
+fn unmatched_after(whole: Chapter, reading: Reading) -> Run {
+  row = whole.places[reading.take_index]
+  start = reading.word_index + 1
+  var end = start
+  while end < row.size and row[end] is none { end += 1 }
+  Run { take_index: reading.take_index, start, end }
+}
+
+fn unmatched_before(whole: Chapter, reading: Reading) -> Run {
+  row = whole.places[reading.take_index]
+  var start = reading.word_index
+  while start > 0 and row[start - 1] is none { start -= 1 }
+  Run { take_index: reading.take_index, start, end: reading.word_index }
+}
+
+fn has_speech(whole: Chapter, run: Run) -> Bool {
+  whole.takes[run.take_index].words[run.start..run.end].any(word => not spelling.is_mark(word.text))
+}
+
+fn findings_before(whole: Chapter, path: [Pick], at: Size) -> List<Finding> {
+  (some(left), some(right)) = (path[at - 1], path[at]) else return []
+  if score.continues(left, right) { return [] }
+  if whole.script[at - 1].sentence != whole.script[at].sentence { return [] }
+
+  var findings = List<Finding>()
+  first = unmatched_after(whole, left)
+  second = unmatched_before(whole, right)
+  if has_speech(whole, first) { findings.push(:cut_out(first)) }
+  if has_speech(whole, second) and second != first { findings.push(:cut_out(second)) }
+  findings
+}
+
+pub fn spots_in(whole: Chapter, path: [Pick]) -> List<Spot> {
+  var spots = List<Spot>()
+  for at in 1..path.size {
+    for finding in findings_before(whole, path, at) { spots.push(Spot { at, finding }) }
+  }
+
+  spots
+}

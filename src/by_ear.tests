@@ -1,0 +1,36 @@
+import ./samples { chapter_of, paced }
+import ./search
+import ./takes { Entry }
+
+fn spots_for(page: Str, entries: [Entry]) -> List<Spot> {
+  whole = chapter_of(page, entries)
+  spots_in(whole, search.best_path(whole.readings))
+}
+
+fn cut_out(at: Size, take_index: Size, start: Size, end: Size) -> Spot {
+  Spot { at, finding: :cut_out(Run { take_index, start, end }) }
+}
+
+test "speech beside a gap or at either end of the chapter isn't listed" {
+  entries = [paced("a", "so one two three four um"), paced("b", "er six seven eight nine done")]
+  expect spots_for("One two three four five six seven eight nine.", entries) == []
+}
+
+test "a run stops at a matched word, even one that the edit doesn't use" {
+  said = "one two three four +600 um three four er +600 five six seven eight"
+  whole = chapter_of("One two three four five six seven eight.", [paced("a", said)])
+  path: List<Pick> = whole.readings.map(found => found[0])
+  expect spots_in(whole, path) == [cut_out(4, 0, 4, 5), cut_out(4, 0, 7, 8)]
+}
+
+test "a run reaches to the edge of its take" {
+  entries = [paced("a", "one two three four um"), paced("b", "a b c d um five six seven eight")]
+  expect spots_for("One two three four five six seven eight.", entries)
+    == [cut_out(4, 0, 4, 5), cut_out(4, 1, 0, 5)]
+}
+
+test "a splice after a title is in mid-sentence" {
+  expect spots_for("We all met Dr. Ash on the pier.", [
+    paced("a", "we all met Dr um Ash on the pier"),
+  ]) == [cut_out(4, 0, 4, 5)]
+}
