@@ -253,3 +253,36 @@ test "speech that's cut out is quoted by its parts, and can't forge a line" {
   expect report.contains("\nBefore word 5: cut out \"uh- oh ")
   expect not report.has(0x1b) and not report.contains("\nb")
 }
+
+test "a silence of over three seconds in a clip is listed, even between sentences" {
+  page = "Mara walked to the old pier. Nobody had seen the boat. She waited."
+  report = report_on(page, [
+    paced(
+      "a",
+      "+5000 Mara walked to +60000 the old pier +3000 nobody had seen the boat "
+        + "+3001 she waited",
+    ),
+  ])
+
+  expect report == """
+    Edit list
+    Words  Take      From        To  Text
+    1-13   a     0:04.000  1:14.081  Mara walked to the … the boat. She waited.
+
+    Scores (lower is better)
+                    Old  New
+    Score             0    0
+    Splices           0    0
+    Changes of day    0    0
+    Misread words     0    0
+    Missing words     0    0
+
+    To rerecord
+    Nothing.
+
+    To check by ear
+    Before word 4: silence of 1:00.000 (take a at 0:05.640)
+    Before word 12: silence of 0:03.001 (take a at 1:10.360)
+
+    """
+}
