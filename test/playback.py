@@ -182,7 +182,15 @@ def ear_lines(chapter, places, edit):
     lines = []
     clip_starts = {piece[0] for piece in pieces(edit)}
     for at, (left, right) in enumerate(zip(edit, edit[1:]), 1):
-        if left and right and at in clip_starts and not chapter.has_stop[at - 1]:
+        if not (left and right):
+            continue
+
+        if at not in clip_starts:
+            pause = chapter.pause_before(*right)
+            if pause > 3000:
+                place = f"take {chapter.takes[left[0]]['name']} at {clock(chapter.heard(left)['end_ms'])}"
+                lines.append(f"Before word {at + 1}: silence of {clock(pause)} ({place})")
+        elif not chapter.has_stop[at - 1]:
             beside = [starting.get((left[0], left[1] + 1), ()), ending.get((right[0], right[1] - 1), ())]
             for sources in dict.fromkeys(beside):
                 heard = [chapter.heard(source) for source in sources]

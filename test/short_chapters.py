@@ -11,8 +11,8 @@ import playback
 
 CHAPTER_COUNT = int(sys.argv[1]) if len(sys.argv) > 1 else 80
 
-# Overlaps, both sides of each limit in the score, and a wait that passes a minute.
-PAUSES_MS = [-50, -50, -1, 0, 0, 1, 7, 150, 294, 299, 300, 601, 2001, 59_000]
+# Overlaps, both sides of each limit in the score and of the one for a silence, and a wait that passes a minute.
+PAUSES_MS = [-50, -50, -1, 0, 0, 1, 7, 150, 294, 299, 300, 601, 2001, 3000, 3001, 59_000]
 DAYS = ["2026-12-31", "2027-01-04", "9999-01-01"]
 
 # Each of these has to be in some report, or the chapters are too tame to check it.
@@ -31,6 +31,8 @@ KINDS_OF_LINE = [
     r"^Before word \d+: cut out .*\[breath\]",
     r"^Before word \d+: cut out .* … ",
     r"^(Before word \d+:) cut out .*\n\1 cut out ",
+    r"^Before word \d+: silence of 0:03\.001",
+    r"^Before word \d+: cut out .*\n.*: silence of .*\n.*: cut out ",
     r"^Takes that match nothing",
 ]
 
