@@ -1,8 +1,5 @@
 # Notes
 
-## Open questions
-- **Should a long silence inside a clip count against it?** Here it doesn't, so a minute's wait in mid-sentence stays in the edit, and isn't reported.
-
 ## Rules that must always hold
 1. Every word of the script is in the edit exactly once and in order, or is listed for rerecording. Nothing else that the narrator said gets in.
 2. No splice falls inside a word.
@@ -10,7 +7,7 @@
 4. The new edit never scores worse than a valid old one.
 5. A misreading may stay in the edit, but only if it's listed for rerecording. The narrator is never asked to reread a sentence that the edit has right.
 6. A take gives the same report with or without its lone punctuation, which is any entry that's just one of `, . ; : ! ?`, spaces aside.
-7. Unmatched speech beside a splice in mid-sentence is always listed under "To check by ear", and nothing else is. That section changes no edit, no score and nothing under "To rerecord".
+7. Unmatched speech beside a splice in mid-sentence, and a silence of over three seconds in a clip, are always listed under "To check by ear", and nothing else is. That section changes no edit, no score and nothing under "To rerecord".
 
 ## Other rules
 - Words are compared without case or silent punctuation, and "&" is "and". Numbers aren't spelled out, so "42" differs from "forty-two".

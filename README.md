@@ -51,10 +51,13 @@ Each listed word is judged alone, so a mark for a sound that isn't speech has to
 This section follows "To rerecord" if it has any lines. They're in the script's order.
 ```text
 Before word 5: cut out "to" (take a at 0:01.480)
+Before word 9: silence of 1:00.000 (take a at 0:02.560)
 ```
 Whatever isn't matched to the script is cut out, even the "to" of "Monday–Friday". So at a splice between two words of one sentence, the report quotes the unmatched words that directly follow the first clip in its take, and then those that directly precede the second. Each run reaches to the next matched word or the take's edge, and has the time when it starts. One that's all marks isn't listed, and one that's on both sides is listed once.
 
 **Nothing is listed for a splice between sentences, or for a cut beside a gap** or at either end of the chapter. Speech that's cut out there goes without a warning.
+
+Each pause of more than 3,000 ms between two words of one clip is listed with its length and its start, whether or not a sentence ends there. It stays in the edit, and costs no points.
 
 ## The old module
 **studio/latest_take.py stands in for the studio's own module,** so the matching and the old score are the stand-in's. To use another, list it in requirements.txt and call it from the two functions in src/studio.py. It runs in a sandbox, with no access to your files or the network. The stand-in takes 5 to 10 seconds to match a 20,000-word chapter with 470 takes, or 3 if it's all one take, and its time grows with the square of the chapter's length. The rest takes 0.2 seconds.
@@ -79,4 +82,4 @@ These hold for every run that prints a report, whatever the Python answers. They
 - What counts as a word, a mark or a sentence, how a compound is split, and which spellings are the same word. src/spelling.tests has a table of those.
 - The Python's matching and its old rule. A word that it fails to match is listed for rerecording, though the narrator may have read it well. A word that it matches in the wrong scene is used there, if it's the same word.
 - That a tie goes to the newer take. A slow model tries every edit of small chapters and compares.
-- Printing, including the counts and the reason that an old edit is invalid. test/playback.py plays back the printed edit list, and works out every other line of the report from that and the old module's choices. It runs on a 20,000-word chapter and on 80 short ones, all of plain words.
+- Printing, including the counts and the reason that an old edit is invalid. test/playback.py plays back the printed edit list, and works out every other line of the report from that and the old module's choices. It runs on a 20,000-word chapter and on 300 short ones, all of plain words and marks.

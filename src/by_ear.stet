@@ -3,11 +3,16 @@ import ./chapter { Chapter }
 import ./readings { Reading }
 import ./score { Pick }
 import ./spelling
+import ./takes { Milliseconds }
+
+const longest_unlisted_pause_ms = 3000
 
 // A take's words from `start` up to `end`.
 pub data Run { take_index: Size, start: Size, end: Size }
 
-pub type Finding = cut_out(Run)
+pub data Silence { take_index: Size, start_ms: Milliseconds, length_ms: Milliseconds }
+
+pub type Finding = cut_out(Run) | silence(Silence)
 
 // What there is to check just before the script's word `at`.
 pub data Spot { at: Size, finding: Finding }
@@ -31,17 +36,28 @@ fn has_speech(whole: Chapter, run: Run) -> Bool {
   whole.takes[run.take_index].words[run.start..run.end].any(word => not spelling.is_mark(word.text))
 }
 
-fn findings_before(whole: Chapter, path: [Pick], at: Size) -> List<Finding> {
-  (some(left), some(right)) = (path[at - 1], path[at]) else return []
-  if score.continues(left, right) { return [] }
-  if whole.script[at - 1].sentence != whole.script[at].sentence { return [] }
-
+fn findings_at_splice(whole: Chapter, left: Reading, right: Reading) -> List<Finding> {
   var findings = List<Finding>()
   first = unmatched_after(whole, left)
   second = unmatched_before(whole, right)
   if has_speech(whole, first) { findings.push(:cut_out(first)) }
   if has_speech(whole, second) and second != first { findings.push(:cut_out(second)) }
   findings
+}
+
+fn findings_in_clip(whole: Chapter, left: Reading, right: Reading) -> List<Finding> {
+  words = whole.takes[left.take_index].words
+  start_ms = words[left.word_index].end_ms
+  length_ms = words[right.word_index].start_ms - start_ms
+  if length_ms <= longest_unlisted_pause_ms { return [] }
+  [:silence(Silence { take_index: left.take_index, start_ms, length_ms })]
+}
+
+fn findings_before(whole: Chapter, path: [Pick], at: Size) -> List<Finding> {
+  (some(left), some(right)) = (path[at - 1], path[at]) else return []
+  if score.continues(left, right) { return findings_in_clip(whole, left, right) }
+  if whole.script[at - 1].sentence != whole.script[at].sentence { return [] }
+  findings_at_splice(whole, left, right)
 }
 
 pub fn spots_in(whole: Chapter, path: [Pick]) -> List<Spot> {

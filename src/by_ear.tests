@@ -34,3 +34,14 @@ test "a splice after a title is in mid-sentence" {
     paced("a", "we all met Dr um Ash on the pier"),
   ]) == [cut_out(4, 0, 4, 5)]
 }
+
+test "a long pause that the edit cuts out isn't listed" {
+  said = each("one two three four +9000 [cough] five six", "+9000 one two three four five six")
+  expect spots_for("One two three four five six.", [paced("a", said)]) == []
+}
+
+test "a listed comma doesn't break up a silence" {
+  silence = Silence { take_index: 0, start_ms: 800, length_ms: 3200 }
+  expect spots_for("Yes, sir.", [paced("a", "yes +1500 , +1500 sir")])
+    == [Spot { at: 1, finding: :silence(silence) }]
+}

@@ -140,12 +140,17 @@ fn describe_passage(made: Assembly, passage: Passage) -> Text {
 }
 
 fn describe_spot(whole: Chapter, spot: Spot) -> Text {
-  :cut_out(run) = spot.finding
-  recording = whole.takes[run.take_index]
-  heard = recording.words[run.start..run.end]
-  said = shorten(heard, words => words.map(word => word.text).join(" "))
-  place = "take {recording.name} at {clock(heard[0].start_ms)}"
-  line("Before word {spot.at + 1}: cut out \"{said}\" ({place})")
+  (what, take_index, start_ms) = match spot.finding {
+    :cut_out(run) => {
+      heard = whole.takes[run.take_index].words[run.start..run.end]
+      said = shorten(heard, words => words.map(word => word.text).join(" "))
+      ("cut out \"{said}\"", run.take_index, heard[0].start_ms)
+    }
+    :silence(pause) => ("silence of {clock(pause.length_ms)}", pause.take_index, pause.start_ms)
+  }
+
+  place = "take {whole.takes[take_index].name} at {clock(start_ms)}"
+  line("Before word {spot.at + 1}: {what} ({place})")
 }
 
 fn unmatched_takes(whole: Chapter) -> Text {

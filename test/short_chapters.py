@@ -9,7 +9,7 @@ import sys
 
 import playback
 
-CHAPTER_COUNT = int(sys.argv[1]) if len(sys.argv) > 1 else 80
+CHAPTER_COUNT = int(sys.argv[1]) if len(sys.argv) > 1 else 300
 
 # Overlaps, both sides of each limit in the score and of the one for a silence, and a wait that passes a minute.
 PAUSES_MS = [-50, -50, -1, 0, 0, 1, 7, 150, 294, 299, 300, 601, 2001, 3000, 3001, 59_000]
