@@ -286,3 +286,29 @@ test "a silence of over three seconds in a clip is listed, even between sentence
 
     """
 }
+
+test "a sentence is listed whole, though it has titles" {
+  page = "Mrs. Hale met Ms. Grey and Dr. Ash on St. Anne's pier that night. She waited."
+  report = report_on(page, [
+    paced("a", "Mrs Hale met Ms Grey and Dr Ash on St Anne's beer that night +600 she waited"),
+  ])
+
+  expect report == """
+    Edit list
+    Words  Take      From        To  Text
+    1-16   a     0:00.300  0:04.980  Mrs. Hale met Ms. … that night. She waited.
+
+    Scores (lower is better)
+                    Old  New
+    Score           200  200
+    Splices           0    0
+    Changes of day    0    0
+    Misread words     1    1
+    Missing words     0    0
+
+    To rerecord
+    Words 1-14 (line 1): Mrs. Hale met Ms. Grey and Dr. Ash on St. Anne's pier that night.
+      misread: "pier" (take a has "beer" at 0:03.020)
+
+    """
+}

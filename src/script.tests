@@ -70,3 +70,8 @@ test "no silent mark after a stop hides it, but for those that carry the sentenc
 test "an abbreviation in a compound doesn't end its sentence" {
   expect sentences("A U.S.-based firm") == [1, 1, 1, 1] and sentences("Go.--Then") == [1, 2]
 }
+
+test "no title ends a sentence, though a word that only resembles one does" {
+  expect sentences("Ask {each("Mr", "Mrs", "Ms", "Dr", "St")}. Ash. Go") == [1, 1, 1, 2]
+  expect sentences("Ask {each("M", "Miss", "Drs", "1st")}. Go") == [1, 1, 2]
+}
