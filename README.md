@@ -63,9 +63,10 @@ Each pause of more than 3,000 ms between two words of one clip is listed with it
 **studio/latest_take.py stands in for the studio's own module,** so the matching and the old score are the stand-in's. To use another, list it in requirements.txt and call it from the two functions in src/studio.py. It runs in a sandbox, with no access to your files or the network. The stand-in takes 5 to 10 seconds to match a 20,000-word chapter with 470 takes, or 3 if it's all one take, and its time grows with the square of the chapter's length. The rest takes 0.2 seconds.
 
 ## What's proved
-These hold for every run that prints a report, whatever the Python answers. They go by the takes' word lists, and can't know of a sound that a list leaves out or mistimes. They begin at the script's words and the decoded takes file, and end at the edit that's handed to the printing code. The main claims are in src/assembly.stet, and src/rules.stet says what a valid edit and its score are.
+These hold for every run that prints a report, whatever the Python answers. They go by the takes' word lists, and can't know of a sound that a list leaves out or mistimes. They begin at the script's words and the decoded takes file, and end at the edit and the lists that are handed to the printing code. The main claims are in src/assembly.stet, src/rules.stet says what a valid edit and its score are, and src/by_ear.stet says what's to be checked by ear.
 - The clips and gaps cover each script word exactly once and in order. A clip holds one reading of each of its words, and no part of any other.
 - Each word is either read as it's written or listed for rerecording. A sentence is listed, whole and once, if and only if the edit has a word of it missing or misread. Which spellings are the same word is only tested.
+- "To check by ear" has each run of unmatched words beside a splice in mid-sentence, unless it's all marks, and each pause of over 3,000 ms in a clip. Each is there once for its place, in order, and nothing else is. Where a sentence ends and what's a mark are only tested.
 - No cut falls inside a word, and no clip is from a rejected take. A clip never lasts 0 ms.
 - A cut is allowed wherever two words don't overlap, but needs a pause of 300 ms beside a word that's listed as taking no time. It keeps half of the take's pause there, up to a second.
 - Both scores follow the table above, from the takes' own times and days. No valid edit of the matched words scores better than the new one.
@@ -78,7 +79,7 @@ These hold for every run that prints a report, whatever the Python answers. They
 - It isn't proved that the program never panics. A failed index or sum stops it before anything is printed.
 
 ## What's only tested
-- Decoding the JSON, and that one day's takes keep the file's order.
+- Decoding the JSON, which takes any times for a lone `, . ; : ! ?`, and that one day's takes keep the file's order.
 - What counts as a word, a mark or a sentence, how a compound is split, and which spellings are the same word. src/spelling.tests has a table of those.
 - The Python's matching and its old rule. A word that it fails to match is listed for rerecording, though the narrator may have read it well. A word that it matches in the wrong scene is used there, if it's the same word.
 - That a tie goes to the newer take. A slow model tries every edit of small chapters and compares.

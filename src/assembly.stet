@@ -45,6 +45,13 @@ pub type Assembly {
     rerecord.is_listed(@passages, at) == has_wrong_word(@chapter, @path, word.sentence)
   }
 
+  // All that's to be checked by ear is listed, once and in order, and nothing else is.
+  claim every spot: Spot {
+    @spots.has(spot) == by_ear.is_due(@chapter, @path, spot.at, spot.finding)
+  }
+
+  claim by_ear.are_in_order(@path, @spots)
+
   // No splice falls inside a word, and no rejected take is used.
   claim every piece in @pieces {
     if piece.clip is some(clip) { does_no_harm(@chapter, clip) }

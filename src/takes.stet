@@ -67,8 +67,6 @@ pub data Entry {
 
 Entry is Json
 
-fn Entry.sounds(self) -> List<Word> { @words.filter_map(word => word.sound()) }
-
 pub data Invalid { message: Text }
 
 fn find_disorder(words: [Word]) -> Size? {
@@ -116,19 +114,21 @@ spec fn is_take_of(entry: Entry, recording: Take) -> Bool {
     and recording.is_rejected == entry.rejected
     and recording.length_ms == entry.length_ms
     and recording.near_word.map(index => index + 1) == entry.near_word
-    and recording.words == entry.sounds().flat_map(split_compound)
+    and recording.words == entry.words.filter_map(word => word.sound()).flat_map(split_compound)
 }
 
 spec fn has_possible_times(entry: Entry) -> Bool {
-  are_in_order(entry.sounds()) and every word in entry.sounds() { word.end_ms <= entry.length_ms }
+  sounds = entry.words.filter_map(word => word.sound())
+  are_in_order(sounds) and every word in sounds { word.end_ms <= entry.length_ms }
 }
 
 pub fn Take.new(entry: Entry) -> Take {
   claim if has_possible_times(entry) { succeeds }
   claim if succeeds { is_take_of(entry, result) }
 
-  words = entry.sounds().flat_map(split_compound)
-  proof parts_keep_order(entry.sounds())
+  sounds = entry.words.filter_map(word => word.sound())
+  words = sounds.flat_map(split_compound)
+  proof parts_keep_order(sounds)
   if find_disorder(words) is some(at) {
     fail invalid_word(entry.name, words[at], "is out of order")
   }
