@@ -35,7 +35,7 @@ The script is UTF-8 text. The takes are a JSON list of objects like this one:
 {"name": "mon-1", "day": "2027-01-04", "length_ms": 1300,
  "words": [{"text": "the", "start_ms": 500, "end_ms": 750}]}
 ```
-A take may also have `"rejected": true`. If the script has its passage more than once, add `"near_word": 11` to say which one is meant, by the number that the report gives its first word. A doubtful placing isn't reported, so without it a pickup of "He nodded." goes to the first place that has those words. List one day's takes from the oldest to the newest.
+A take may also have `"rejected": true`. If the script has its passage more than once, add `"near_word": 11` to say which one is meant, by the number that the report gives its first word. A doubtful placing isn't reported, so with no `near_word` a pickup of "He nodded." goes to the first place that has those words. List one day's takes from the oldest to the newest.
 
 Each listed word is judged alone, so a mark for a sound that isn't speech has to be one entry, in brackets, such as "[a door slams shut]" or "(sighs)". Otherwise it counts as speech and can stand in for a word of the script, as "\*sighs\*", both of "(clears" and "throat)", and the middle of "[a", "door", "slams", "shut]" do. A spoken word that's listed as "(really)" counts as a mark.
 
