@@ -1,13 +1,19 @@
 # Notes
 
+## Open questions
+- Does a rejected stretch change which cuts are allowed beside a word that's listed as taking no time? The ticket only says that the shorter pause sets a cut's points and what the clip keeps. For now, a clip that starts or ends with such a word needs its 300 ms clear of the stretch. If that word is outside the clip, the 300 ms are measured to the word, as they are with no notes, so rejecting an untimed "[cough]" doesn't cost its neighbors.
+
 ## Rules that must always hold
 1. Every word of the script is in the edit exactly once and in order, or is listed for rerecording. Nothing else that the narrator said gets in.
 2. No splice falls inside a word.
-3. A rejected take is never used.
+3. A rejected take is never used, whatever the editor's notes say of it.
 4. The new edit never scores worse than a valid old one.
 5. A misreading may stay in the edit, but only if it's listed for rerecording. The narrator is never asked to reread a sentence that the edit has right.
 6. A take gives the same report with or without its lone punctuation, which is any entry that's just one of `, . ; : ! ?`, spaces aside.
 7. Unmatched speech beside a splice in mid-sentence, and a silence of over three seconds in a clip, are always listed under "To check by ear", and nothing else is. That section changes no edit, no score and nothing under "To rerecord".
+8. No clip holds any part of a rejected stretch, even in the pause that it keeps, and the new edit is the best that avoids them all.
+9. `fix` and `always` give the same report as a takes file that's corrected that way by hand, and all of these rules hold of the corrected takes.
+10. The order of the editor's notes never changes the report.
 
 ## Other rules
 - Words are compared without case or silent punctuation, and "&" is "and". Numbers aren't spelled out, so "42" differs from "forty-two".
@@ -19,15 +25,21 @@
 - A take's word is a mark if it has one of `[ ] < > { }`, or is wholly in parentheses. A mark never passes for a script word. Words that the script has in brackets are to be spoken.
 - A sentence ends at `.`, `!` or `?`, apart from Mr., Mrs., Ms., Dr. and St., or at a line with no words. It goes on if a comma, a colon or a semicolon follows, and in "U.S.-based". Whole sentences are listed for rerecording, and neighbors are listed together.
 - Anything in a take's list that isn't matched to the script is cut out, including a mark such as "[breath]". A mark that's matched in a word's place is a misreading. "Mid-breath" is judged only by the length of the pause.
-- A cut keeps half of the take's pause there, up to a second. The silence at a take's start or end counts as a pause.
+- A cut keeps half of the take's pause there, up to a second. The silence at a take's start or end counts as a pause. A pause stops at a rejected stretch.
 - Words in a take may overlap, but can't then be cut apart. Nor can the parts of one timed compound, such as "well-known".
 - A word that's listed as taking no time needs a pause of 300 ms for a cut beside it.
 - Lone punctuation counts as pause. Its times can be any whole numbers, even ones that would be refused for a word. Other punctuation, such as "..." or "****", is only ignored if it takes no time.
 - The takes file is refused for an unknown or repeated field, two takes with one name, words out of order, or a word that ends after its take. A script with no words is refused.
 - Among equally good edits, the newer take is preferred, from the first word on.
-- The old rule isn't offered rejected takes. Its edit is invalid if it cuts where a take can't be cut. It's still scored, as if there were no pause there, and may then beat the new one.
+- The old rule isn't offered rejected takes, or words that overlap a rejected stretch. Its edit is invalid if it cuts where a take can't be cut. It's still scored, as if there were no pause there, and may then beat the new one.
 - The stand-in places a passage of a take if four of its words are right, or half of the take's. One word is only enough if the take says nothing else. It follows slips of up to three words. A wrong word at a passage's very start or end counts as missing, and not as misread.
 - A repeated passage goes where more of the words around it are right, and then to the place that's nearest to `near_word`, or to the script's start. A take that misses its `near_word` is moved there if it has the first few words right.
 - A `near_word` past the script's end picks the last repeat.
 - Where speech that's cut out is quoted, each part of a compound is a word, so "uh-oh" is shown as "uh- oh".
 - A take that isn't rejected and matches nothing is named at the end of the report.
+- The editor's notes don't see punctuation that's ignored. A `fix` doesn't find it or take its times, and it doesn't break up a run or a pause. Punctuation that is a sound, such as a timed "****", can be fixed, and breaks up a run.
+- A fix finds its entries in the takes file as it's written, and that file has to be acceptable before any correction.
+- Space around a line of the notes, and a byte-order mark, are ignored. A take's name has to be exact, with one space on each side. A time has to be just as the report would print it, so "00:04.260" and "0:04.26" are refused.
+- An `always` is refused if the script has its words in a row, even across the end of a sentence or a paragraph.
+- If several notes are wrong, the first is reported. Of two that clash, that's the later one.
+- A word in a rejected stretch is still matched or unmatched, as it was. So unmatched speech there is listed under "To check by ear" like any other, and a take whose words are all barred isn't said to match nothing.
