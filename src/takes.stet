@@ -6,7 +6,12 @@ import ./spelling
 
 pub type Milliseconds = Int where it >= 0
 
-pub data Word { text: Text, start_ms: Milliseconds, end_ms: Milliseconds } where start_ms <= end_ms
+pub data Word {
+  text: Text,
+  start_ms: Milliseconds,
+  end_ms: Milliseconds,
+  is_later_part: Bool = false,  // as "known" is, if the file lists "well-known" as one word
+} where start_ms <= end_ms
 
 pub fn Word.takes_no_time(self) -> Bool { @start_ms == @end_ms }
 
@@ -104,7 +109,7 @@ fn split_compound(word: Word) -> List<Word> {
     return [Word { ..word, text: word.text.trim() }]
   }
 
-  parts.map(part => Word { ..word, text: part.trim() })
+  List.filled_by(parts.size, at => Word { ..word, text: parts[at].trim(), is_later_part: at > 0 })
 }
 
 // The take says all that its entry does, and nothing else.
@@ -149,6 +154,38 @@ pub fn Take.new(entry: Entry) -> Take {
 
 fn invalid_word(name: Str, word: Word, problem: Str) -> Invalid {
   Invalid { message: "take {name}: \"{word.text}\" at {word.start_ms} ms {problem}" }
+}
+
+// What the editor heard in place of a take's words from `start` up to `end`.
+pub data Correction { start: Size, end: Size, text: Text } where start < end
+
+// The corrections are in order among the first `count` words, and no two share a word.
+pub fn are_apart(corrections: [Correction], count: Int) -> Bool {
+  every index, correction in corrections {
+    correction.end <= count and (index == 0 or corrections[index - 1].end <= correction.start)
+  }
+}
+
+// Each correction's words give way to one listed word, which lasts as long as they all did.
+pub fn Take.corrected(self, corrections: [Correction]) -> Take {
+  require are_apart(corrections, @words.size)
+  claim identical(result, Take { ..self, words: result.words })
+  claim if corrections.is_empty() { result.words == @words }
+
+  var words = List<Word>(), done: Size = 0
+  for correction in corrections {
+    words.extend(@words[done..correction.start])
+    words.append(split_compound(Word {
+      text: correction.text,
+      start_ms: @words[correction.start].start_ms,
+      end_ms: @words[correction.end - 1].end_ms,
+    }))
+
+    done = correction.end
+  }
+
+  words.extend(@words[done..])
+  Take { ..self, words }
 }
 
 // Those of one day keep the file's order.

@@ -1,3 +1,5 @@
+import ./samples { paced }
+
 fn entry_json(name: Str, day: Str = "2027-01-04", words: Str = "", more: Str = "") -> Text {
   "\{\"name\": \"{name}\", \"day\": \"{day}\", \"length_ms\": 1000, \"words\": [{words}]{more}}"
 }
@@ -65,7 +67,7 @@ test "the parts of a compound share its times" {
   all = parse("[{entry_json("a", words: word_json(" well-known", 100, 700))}]")
   expect all[0].words == [
     Word { text: "well-", start_ms: 100, end_ms: 700 },
-    Word { text: "known", start_ms: 100, end_ms: 700 },
+    Word { text: "known", start_ms: 100, end_ms: 700, is_later_part: true },
   ]
 }
 
@@ -145,4 +147,20 @@ test "a damaged file is read or refused, and never panics" (position: u16, new_b
   at = Int(position) % source.size
   if new_byte is some(byte) { source[at] = byte } else { source.truncate(at) }
   _ = parse(source) catch _ {}
+}
+
+test "a correction takes the place of its words, from the first's start to the last's end" {
+  recording = Take.new(paced("a", "from Monday to Friday in may"))
+  corrections = [
+    Correction { start: 1, end: 4, text: "Monday–Friday" },
+    Correction { start: 5, end: 6, text: " [a door slams] " },
+  ]
+
+  expect recording.corrected(corrections).words == [
+    Word { text: "from", start_ms: 600, end_ms: 800 },
+    Word { text: "Monday–", start_ms: 820, end_ms: 1460 },
+    Word { text: "Friday", start_ms: 820, end_ms: 1460, is_later_part: true },
+    Word { text: "in", start_ms: 1480, end_ms: 1680 },
+    Word { text: "[a door slams]", start_ms: 1700, end_ms: 1900 },
+  ]
 }
