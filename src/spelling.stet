@@ -100,6 +100,11 @@ pub fn heard_key(heard: Str) -> Text {
   if is_mark(heard) { "" } else { key(heard) }
 }
 
+// The key of each word that the text has.
+pub fn keys(text: Str) -> List<Text> {
+  split(text).map(part => key(part)).filter(found => not found.is_empty())
+}
+
 // A minus sign, a range's dash and a fraction's slash belong to their number.
 fn is_separator(chars: [Char], at: Size) -> Bool {
   match chars[at] {

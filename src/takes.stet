@@ -15,6 +15,8 @@ pub data Word {
 
 pub fn Word.takes_no_time(self) -> Bool { @start_ms == @end_ms }
 
+pub data Stretch { start_ms: Milliseconds, end_ms: Milliseconds } where start_ms < end_ms
+
 pub type Take {
   pub readonly name: Text,
   pub readonly day: Date,

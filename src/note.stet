@@ -1,0 +1,66 @@
+// One line of the editor's notes, as it's written.
+import unicode
+import ./spelling
+import ./takes { Milliseconds, Stretch }
+
+// Says where the entries that a fix replaces start.
+pub type Target = at(Milliseconds) | within(Stretch)
+
+pub type Note = fix(name: Text, target: Target, text: Text)
+
+// Why the notes are refused.
+pub table Problem | message: Str {
+  no_form         | "expected a note such as: fix mon-1 0:04.260 = harbour"
+  bad_time        | "expected a time such as 0:04.260, or a stretch such as 0:05.000-0:05.400"
+  empty_stretch   | "the stretch doesn't end after it starts"
+  no_new_text     | "the new text has no word or mark"
+}
+
+// Reads a time as the report prints it, such as 61:01.005.
+fn parse_time(text: Str) -> Milliseconds? {
+  (minutes, some(rest)) = text.cut(':') else return none
+  (seconds, some(thousandths)) = rest.cut('.') else return none
+  if minutes.size > 1 and minutes.starts_with("0") { return none }
+  if seconds.size != 2 or thousandths.size != 3 { return none }
+
+  within_minute_ms = 1000 * (try seconds.parse_digits(10)) + (try thousandths.parse_digits(10))
+  if within_minute_ms >= 60_000 { return none }
+  minutes.parse_digits(10)?.checked_mul(60_000)?.checked_add(within_minute_ms)
+}
+
+fn parse_target(text: Str) -> Target {
+  (start, rest) = text.cut('-')
+  start_ms = parse_time(start) else fail Problem.bad_time
+  end = rest else return :at(start_ms)
+  end_ms = parse_time(end) else fail Problem.bad_time
+  if end_ms <= start_ms { fail Problem.empty_stretch }
+  :within(Stretch { start_ms, end_ms })
+}
+
+// A take's name may have spaces, so the time is what follows the last one.
+fn parse_place(text: Str) -> (Text, Target) {
+  (name, some(times)) = text.cut_last(' ') else fail Problem.no_form
+  (name, parse_target(times))
+}
+
+// Returns what's before the first " = ", and the new text.
+fn parse_change(text: Str) -> (Text, Text) {
+  (left, some(right)) = text.cut_text(" = ") else fail Problem.no_form
+  if spelling.keys(right).is_empty() and not spelling.is_mark(right) { fail Problem.no_new_text }
+  (left, right)
+}
+
+// Returns none for a blank line or a comment.
+pub fn parse(line: Str) -> Note? {
+  content = unicode.trim(line)
+  if content.is_empty() or content.starts_with("#") { return none }
+  (verb, some(rest)) = content.cut(' ') else fail Problem.no_form
+  match verb {
+    "fix" => {
+      (place, text) = parse_change(rest)
+      (name, target) = parse_place(place)
+      :fix(name, target, text)
+    }
+    else => fail Problem.no_form
+  }
+}

@@ -1,0 +1,60 @@
+test "blank lines and comments aren't notes" {
+  expect parse(each("", " \t", "#", "# fix a 0:01.000 = x", "  # heard on Tuesday")) is none
+}
+
+test "a fix names a take, which may have spaces, and a time or a stretch" {
+  expect parse("fix mon-1 0:04.260 = harbour") == :fix("mon-1", :at(4260), "harbour")
+  expect parse("fix mon  0:01.000 0:01.260-1:01.920 = Monday–Friday ")
+    == :fix("mon  0:01.000", :within(Stretch { start_ms: 1260, end_ms: 61_920 }), "Monday–Friday")
+}
+
+test "the new text is all that follows the first equals sign, and has a word or a mark" {
+  text = each("x = y", "=", "[cough]", "[...]", "(?)", "$", "# 1")
+  expect parse("fix a 0:00.000 = {text}") == :fix("a", :at(0), text)
+  expect parse("fix a 0:00.000 = {each(",", "...", "****", "— —", "#")}") fails :no_new_text
+}
+
+test "a line in no known form is refused" {
+  line = each(
+    "fix",
+    "fix a 0:01.000",
+    "fix a 0:01.000 =",
+    "fix a 0:01.000 = ",
+    "fix a 0:01.000=x",
+    "fix 0:01.000 = x",
+    "Fix a 0:01.000 = x",
+    "mend a 0:01.000 = x",
+  )
+
+  expect parse(line) fails :no_form
+}
+
+test "a time is written as the report prints it" {
+  expect parse_time("0:00.000") == 0 and parse_time("61:59.005") == 3_719_005
+  expect parse_time("153722867280912:55.807") == Int.max_value()
+  time = each(
+    "4.260",
+    ":04.260",
+    "0:4.260",
+    "0:04.26",
+    "0:04.2600",
+    "0:04,260",
+    "0:60.000",
+    "00:04.260",
+    "+0:04.260",
+    "0:+4.260",
+    "1:00:04.260",
+    "153722867280912:55.808",
+    "99999999999999999999:00.000",
+    "0:01.000-",
+    "-0:01.000",
+    "0:01.000–0:02.000",
+    "0:01.000-0:02.000-0:03.000",
+  )
+
+  expect parse("fix a {time} = x") fails :bad_time
+}
+
+test "a stretch has to end after it starts" {
+  expect parse("fix a 0:01.000-{each("0:01.000", "0:00.999")} = x") fails :empty_stretch
+}
