@@ -12,8 +12,13 @@ pub type Note = fix(name: Text, target: Target, text: Text)
 pub table Problem | message: Str {
   no_form         | "expected a note such as: fix mon-1 0:04.260 = harbour"
   bad_time        | "expected a time such as 0:04.260, or a stretch such as 0:05.000-0:05.400"
+  unknown_take    | "there's no take with that name"
   empty_stretch   | "the stretch doesn't end after it starts"
+  late_stretch    | "the stretch ends after the take does"
   no_new_text     | "the new text has no word or mark"
+  no_entry        | "no word of the take starts there"
+  long_pause      | "the fix spans a pause of over 3,000 ms"
+  fixed_twice     | "the fix shares a word with an earlier one"
 }
 
 // Reads a time as the report prints it, such as 61:01.005.

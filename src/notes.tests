@@ -1,0 +1,83 @@
+import ./samples { paced, spoken }
+import ./takes { Entry }
+
+fn noted(text: Str, entries: [Entry]) -> List<Take> {
+  apply(text, entries.map(entry => Take.new(entry)))
+}
+
+// Shows each word of the first take, with its times.
+fn words_after(text: Str, entry: Entry) -> Text {
+  noted(text, [entry])[0].words.map(word => "{word.text} {word.start_ms}-{word.end_ms}").join(", ")
+}
+
+fn refusal(line: Int, problem: Problem) -> Refusal { Refusal { line, problem } }
+
+fn refusal_of(text: Str, entry: Entry) -> Refusal? {
+  _ = noted(text, [entry]) catch Refusal(e) { return e }
+  none
+}
+
+test "notes that say nothing change nothing" {
+  entry = paced("a", "one well-known , ^two [cough]")
+  expect noted(each("", "\u{feff}# Tuesday\r\n\r\n"), [entry])[0].words == Take.new(entry).words
+}
+
+test "a fix replaces all that starts at its time, and only in its own take" {
+  entries = [spoken("a", "one ^two well-known three"), spoken("a b", "one two")]
+  all = noted("fix a 0:00.600 = too", entries)
+  expect all[0].words == Take.new(spoken("a", "one too three")).words
+  expect all[1].words == Take.new(entries[1]).words
+}
+
+test "a fix's stretch takes what starts at its start, and not what starts at its end" {
+  entry = spoken("a", "one two three four")
+  expect words_after("fix a {each("0:00.600-0:01.000", "0:00.401-0:00.801")} = x", entry)
+    == "one 400-600, x 600-1000, four 1000-1200"
+}
+
+test "fixes may be neighbors, in either order" {
+  lines = ["fix a 0:00.400 = [cough]", "fix a 0:00.600-0:01.000 = x y"]
+  first = each(0, 1)
+  expect words_after("{lines[first]}\n{lines[1 - first]}", spoken("a", "one two three"))
+    == "[cough] 400-600, x 600-1000, y 600-1000"
+}
+
+test "a fix doesn't see punctuation that's ignored" {
+  entry = spoken("a", ", one ^... two , | ^... | ****")
+  expect words_after("fix a 0:00.000-0:02.000 = x\nfix a 0:02.000 = y", entry)
+    == "x 600-1000, y 2000-2200"
+  expect refusal_of("fix a {each("0:00.400", "0:01.600")} = x", entry) == refusal(1, :no_entry)
+}
+
+test "a fix has to find a word, in a take that exists" {
+  entry = spoken("a", "one two")
+  place = each("0:00.399", "0:00.401", "0:00.401-0:00.600", "0:00.800", "9:00.000")
+  expect refusal_of("# Tuesday\n\nfix a {place} = x", entry) == refusal(3, :no_entry)
+  expect refusal_of("fix {each("A", "b", " a")} 0:00.400 = x", entry) == refusal(1, :unknown_take)
+}
+
+test "a fix's stretch may end with its take, and no later" {
+  entry = spoken("a", "one two")
+  expect refusal_of("fix a 0:00.000-0:01.200 = x", entry) is none
+  expect refusal_of("fix a 0:00.000-0:01.201 = x", entry) == refusal(1, :late_stretch)
+}
+
+test "a fix may span a pause of 3,000 ms, and no more, even with a comma in it" {
+  line = "fix a 0:03.000-0:09.000 = x"
+  expect refusal_of(line, paced("a", "+5000 one +3000 two +5000 three")) is none
+  said = each("+5000 one +3001 two", "+5000 one +1500 , +1500 two")
+  expect refusal_of(line, paced("a", said)) == refusal(1, :long_pause)
+}
+
+test "a fix that shares a word with an earlier one is refused" {
+  second =
+    each("0:00.600", "0:00.800", "0:00.000-0:00.601", "0:00.800-0:01.200", "0:00.000-0:01.400")
+  text = "fix a 0:00.600-0:01.000 = x\nfix a {second} = x\nnonsense"
+  expect refusal_of(text, spoken("a", "one two three four")) == refusal(2, :fixed_twice)
+}
+
+test "notes on a rejected take are checked, and don't bring it back" {
+  entry = spoken("a", "one two", rejected: true)
+  expect noted("fix a 0:00.400 = x", [entry])[0].is_rejected
+  expect refusal_of("fix a 0:00.401 = x", entry) == refusal(1, :no_entry)
+}
