@@ -1,4 +1,4 @@
-// best-takes SCRIPT TAKES
+// best-takes SCRIPT TAKES [--notes FILE]
 //
 // Prints an edit list, its score beside the old rule's, and the passages to rerecord.
 import cli
@@ -7,6 +7,7 @@ import io
 import system
 import ./assembly { Assembly }
 import ./chapter { Chapter }
+import ./notes
 import ./report
 import ./script
 import ./takes { Take }
@@ -15,9 +16,12 @@ import ./takes { Take }
 data Options {
   script: cli.File,  // the chapter's text
   takes: cli.File,   // the takes and their timed words, as JSON
+  notes: cli.File?,  // what the editor heard, which overrules the takes' words
 }
 
-Options is cli.Cli { script as "SCRIPT", takes as "TAKES" }
+Options is cli.Cli {
+  script as "SCRIPT", takes as "TAKES", notes as "--notes FILE"
+}
 
 // The ways that a run can fail. Each one holds the message for the user.
 type Failure = bad_input(Text) | python_failed(Text) | write_failed(Text)
@@ -42,19 +46,38 @@ fn read_takes(file: cli.File) -> List<Take> {
   takes.parse(source) catch e { fail Failure.bad_input("{file}: {e.message}") }
 }
 
+// Returns the takes as the editor heard them.
+fn read_notes(notes_file: cli.File?, recorded: [Take]) -> List<Take> {
+  claim if notes_file is none { succeeds and identical(result, recorded) }
+  claim if succeeds and notes_file is some(file) {
+    any io.read_text(path, _) returned text {
+      path == file.path() and identical(result, notes.apply(text, recorded))
+    }
+  }
+
+  file = notes_file else return recorded
+  text = io.read_text(file.path()) catch e { fail Failure.bad_input(e.unquoted()) }
+  notes.apply(text, recorded) catch e {
+    fail Failure.bad_input("{file}: line {e.line}: {e.problem.message}")
+  }
+}
+
 fn run(options: Options) {
-  // What's printed is the report on all of the script's words and all of the takes.
+  // What's printed is the report on all of the script's words and all of the takes, as the notes
+  // leave them.
   claim if succeeds {
     any Assembly.new(whole) returned made {
       read_script(options.script) returned whole.script
-        and read_takes(options.takes) returned whole.takes
+        and (any read_takes(file) returned listed {
+          file == options.takes and read_notes(options.notes, listed) returned whole.takes
+        })
         and Chapter.matched returned whole
         and io.printed() == report.text(made).bytes
     }
   }
 
   words = read_script(options.script)
-  recorded = read_takes(options.takes)
+  recorded = read_notes(options.notes, read_takes(options.takes))
   made = Assembly.new(Chapter.matched(words, recorded)) catch e {
     fail Failure.python_failed(match e {
       chapter.BadMatch(_) => "its match doesn't fit the take or the script"

@@ -1,7 +1,10 @@
 // These tests run the real main on a simulated machine.
+import json
 import system { FakeDisk, FakeEnv, FakeLog, FakeStdout }
 import server/scenarios { CommandResult, run_command, start_command, write_file }
+import ./samples { paced }
 import ./studio { Studio }
+import ./takes { Entry }
 
 fn with_tool(scene: fn()) {
   scenarios.run(
@@ -66,4 +69,78 @@ test "a wrong answer from Python stops the run, and no edit is printed"
   Studio.match_take.answer_next([0])
   expect main() == 1 and Stdout.out == ""
   expect Log.lines.any(line => line.contains("the old module failed: its match doesn't fit"))
+}
+
+test "notes that are missing or aren't UTF-8 are refused" with scenarios {
+  with_tool(() => {
+    expect run_command("script takes --notes x") == refusal("x: no such file or folder")
+    write_file("notes", [u8('#'), 0xff])
+    result = run_command("script takes --notes notes")
+    expect result.exit_code == 2 and result.stdout == "" and result.stderr.contains("UTF-8")
+  })
+}
+
+fn expect_result(page: Str, entries: [Entry], heard: Str, expected: CommandResult) {
+  with_tool(() => {
+    write_file("script", page)
+    write_file("takes", json.encode(copy entries))
+    write_file("notes", heard)
+    expect run_command("script takes --notes notes") == expected
+  })
+}
+
+fn expect_report(page: Str, entries: [Entry], heard: Str, printed: Str) {
+  expect_result(page, entries, heard, CommandResult { stdout: printed })
+}
+
+const tide_page = "The tide was out. Mara walked to the old pier. Nobody had seen the boat."
+const tide_said = "the tide was out +600 Mara walked to the old pier +600 nobody had seen the boat"
+
+test "a fix can clear a word, join several, or show up a misreading" with scenarios {
+  page = "The ferry ran Monday–Friday in the summer. It left the old harbour at dawn. "
+    + "She never saw it go out."
+  entries = [
+    paced(
+      "mon 1",
+      "the ferry ran Monday to Friday in the summer +600 it left the old harbor at dawn "
+        + "+600 she never saw it go out",
+    ),
+  ]
+  heard = """
+    # Heard on Tuesday
+    fix mon 1 0:04.040 = harbour
+
+    fix mon 1 0:01.260-0:01.920 = Monday–Friday
+    fix mon 1 0:05.500 = ever
+    """
+
+  expect_report(page, entries, heard, """
+    Edit list
+    Words  Take       From        To  Text
+    1-21   mon 1  0:00.300  0:06.880  The ferry ran Monday– … saw it go out.
+
+    Scores (lower is better)
+                    Old  New
+    Score           200  200
+    Splices           0    0
+    Changes of day    0    0
+    Misread words     1    1
+    Missing words     0    0
+
+    To rerecord
+    Words 16-21 (line 1): She never saw it go out.
+      misread: "never" (take mon 1 has "ever" at 0:05.500)
+
+    """)
+}
+
+test "a note that's refused is named by its line, and there's no report" with scenarios {
+  entries = [paced("a", tide_said.replace("tide", "time"))]
+  heard = "# Tuesday\nfix a 0:00.821 = tide\n"
+  expect_result(
+    tide_page,
+    entries,
+    heard,
+    refusal("notes: line 2: no word of the take starts there"),
+  )
 }
