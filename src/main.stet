@@ -47,17 +47,17 @@ fn read_takes(file: cli.File) -> List<Take> {
 }
 
 // Returns the takes as the editor heard them.
-fn read_notes(notes_file: cli.File?, recorded: [Take]) -> List<Take> {
+fn read_notes(notes_file: cli.File?, words: [script.Word], recorded: [Take]) -> List<Take> {
   claim if notes_file is none { succeeds and identical(result, recorded) }
   claim if succeeds and notes_file is some(file) {
     any io.read_text(path, _) returned text {
-      path == file.path() and identical(result, notes.apply(text, recorded))
+      path == file.path() and identical(result, notes.apply(text, words, recorded))
     }
   }
 
   file = notes_file else return recorded
   text = io.read_text(file.path()) catch e { fail Failure.bad_input(e.unquoted()) }
-  notes.apply(text, recorded) catch e {
+  notes.apply(text, words, recorded) catch e {
     fail Failure.bad_input("{file}: line {e.line}: {e.problem.message}")
   }
 }
@@ -69,7 +69,8 @@ fn run(options: Options) {
     any Assembly.new(whole) returned made {
       read_script(options.script) returned whole.script
         and (any read_takes(file) returned listed {
-          file == options.takes and read_notes(options.notes, listed) returned whole.takes
+          file == options.takes
+            and read_notes(options.notes, whole.script, listed) returned whole.takes
         })
         and Chapter.matched returned whole
         and io.printed() == report.text(made).bytes
@@ -77,7 +78,7 @@ fn run(options: Options) {
   }
 
   words = read_script(options.script)
-  recorded = read_notes(options.notes, read_takes(options.takes))
+  recorded = read_notes(options.notes, words, read_takes(options.takes))
   made = Assembly.new(Chapter.matched(words, recorded)) catch e {
     fail Failure.python_failed(match e {
       chapter.BadMatch(_) => "its match doesn't fit the take or the script"

@@ -144,3 +144,59 @@ test "a note that's refused is named by its line, and there's no report" with sc
     refusal("notes: line 2: no word of the take starts there"),
   )
 }
+
+test "an always clears a number or a name in every take, after the fixes" with scenarios {
+  page = "Chapter 19\n\nIn 1984 Siobhan paid $5 to Dr. Grey. Then Siobhan went home to Shevaun."
+  entries = [
+    paced(
+      "a",
+      "chapter nineteen +600 in nineteen , Eighty-four shivawn paid five dollars to doctor gray",
+    ),
+    paced("b", "then shivawn went home to shivawn", day: 2),
+  ]
+  heard = """
+    always nineteen = 19
+    always nineteen eighty four = 1984
+    always Shivawn = Siobhan
+    always five dollars = $5
+    always doctor gray = Dr. Grey
+    always mister = Mr.
+    fix b 0:01.700 = Shevaun
+    """
+
+  expect_report(page, entries, heard, """
+    Edit list
+    Words  Take      From        To  Text
+    1-10   a     0:00.300  0:04.320  Chapter 19 In 1984 … $5 to Dr. Grey.
+    11-16  b     0:00.300  0:02.200  Then Siobhan went home to Shevaun.
+
+    Scores (lower is better)
+                    Old  New
+    Score            40   40
+    Splices           1    1
+    Changes of day    1    1
+    Misread words     0    0
+    Missing words     0    0
+
+    To rerecord
+    Nothing.
+
+    """)
+}
+
+test "an always that would spoil a right reading is refused" with scenarios {
+  page = "Dr. Grey was the only doctor on the island."
+  entries = [paced("a", "doctor Grey was the only doctor on the island")]
+  heard = """
+    # The book's names
+    always mister = Mr.
+    always doctor = Dr.
+    """
+
+  expect_result(
+    page,
+    entries,
+    heard,
+    refusal("notes: line 3: the script itself has those words, so this would spoil right readings"),
+  )
+}

@@ -6,11 +6,14 @@ import ./takes { Milliseconds, Stretch }
 // Says where the entries that a fix replaces start.
 pub type Target = at(Milliseconds) | within(Stretch)
 
-pub type Note = fix(name: Text, target: Target, text: Text)
+// The keys of the words that a recognizer gives, and what's really said wherever it does.
+pub data Phrase { keys: List<Text>, text: Text } where not keys.is_empty()
+
+pub type Note = fix(name: Text, target: Target, text: Text) | always(Phrase)
 
 // Why the notes are refused.
 pub table Problem | message: Str {
-  no_form         | "expected a note such as: fix mon-1 0:04.260 = harbour"
+  no_form         | "expected fix TAKE TIME = TEXT or always WORDS = TEXT"
   bad_time        | "expected a time such as 0:04.260, or a stretch such as 0:05.000-0:05.400"
   unknown_take    | "there's no take with that name"
   empty_stretch   | "the stretch doesn't end after it starts"
@@ -19,6 +22,10 @@ pub table Problem | message: Str {
   no_entry        | "no word of the take starts there"
   long_pause      | "the fix spans a pause of over 3,000 ms"
   fixed_twice     | "the fix shares a word with an earlier one"
+  no_old_words    | "the left side has no words"
+  old_mark        | "the left side has a mark"
+  phrase_twice    | "an earlier always has the same words"
+  in_script       | "the script itself has those words, so this would spoil right readings"
 }
 
 // Reads a time as the report prints it, such as 61:01.005.
@@ -55,6 +62,17 @@ fn parse_change(text: Str) -> (Text, Text) {
   (left, right)
 }
 
+fn parse_phrase(change: Str) -> Phrase {
+  (left, text) = parse_change(change)
+  if spelling.is_mark(left) or spelling.split(left).any(part => spelling.is_mark(part)) {
+    fail Problem.old_mark
+  }
+
+  keys = spelling.keys(left)
+  if keys.is_empty() { fail Problem.no_old_words }
+  Phrase { keys, text }
+}
+
 // Returns none for a blank line or a comment.
 pub fn parse(line: Str) -> Note? {
   content = unicode.trim(line)
@@ -66,6 +84,7 @@ pub fn parse(line: Str) -> Note? {
       (name, target) = parse_place(place)
       :fix(name, target, text)
     }
+    "always" => :always(parse_phrase(rest))
     else => fail Problem.no_form
   }
 }

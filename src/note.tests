@@ -22,6 +22,9 @@ test "a line in no known form is refused" {
     "fix a 0:01.000 = ",
     "fix a 0:01.000=x",
     "fix 0:01.000 = x",
+    "always",
+    "always a",
+    "always = x",
     "Fix a 0:01.000 = x",
     "mend a 0:01.000 = x",
   )
@@ -57,4 +60,13 @@ test "a time is written as the report prints it" {
 
 test "a stretch has to end after it starts" {
   expect parse("fix a 0:01.000-{each("0:01.000", "0:00.999")} = x") fails :empty_stretch
+}
+
+test "an always has the keys of its left side, which needs a word and can't have a mark" {
+  expect parse("always Nineteen, eighty-four — = 1984 = x")
+    == :always(Phrase { keys: ["nineteen", "eighty", "four"], text: "1984 = x" })
+  expect parse("always {each("", "...", "— ****")} = x") fails :no_old_words
+  left = each("[cough]", "a <unk> b", "a (sighs) b", "(clears throat)", "a [", "a (?)")
+  expect parse("always {left} = x") fails :old_mark
+  expect parse("always a = ...") fails :no_new_text
 }

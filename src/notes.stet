@@ -1,10 +1,11 @@
 // Checks the editor's notes against the takes, and gives the takes as the editor heard them.
-import ./corrections
+import ./corrections { Phrases }
 import ./note { Note, Problem }
+import ./script
 import ./takes { Correction, Stretch, Take }
 
 // All of the notes so far. Each list has an item for each take.
-data Notes { fixes: List<List<Correction>> }
+data Notes { fixes: List<List<Correction>>, phrases: Phrases }
 
 pub data Refusal { line: Int, problem: Problem }
 
@@ -16,7 +17,7 @@ fn check_within(recording: Take, stretch: Stretch) {
   if stretch.end_ms > recording.length_ms { fail Problem.late_stretch }
 }
 
-fn Notes.add(edit self, line: Str, all: [Take]) {
+fn Notes.add(edit self, line: Str, written: [script.Word], all: [Take]) {
   heard: Note = note.parse(line) else return
   match heard {
     :fix(name, target, text) => {
@@ -24,15 +25,19 @@ fn Notes.add(edit self, line: Str, all: [Take]) {
       if target is :within(stretch) { check_within(all[index], stretch) }
       corrections.add_fix(edit @fixes[index], all[index].words, target, text)
     }
+    :always(phrase) => corrections.add_phrase(edit @phrases, phrase, written)
   }
 }
 
 // Nothing is changed until all of the notes have been read, so their order can't matter.
-pub fn apply(text: Str, all: [Take]) -> List<Take> {
-  var notes = Notes { fixes: List.filled(all.size, []) }
+pub fn apply(text: Str, written: [script.Word], all: [Take]) -> List<Take> {
+  var notes = Notes { fixes: List.filled(all.size, []), phrases: Map() }
   for index, line in text.lines() {
-    notes.add(line, all) catch problem { fail Refusal { line: index + 1, problem } }
+    notes.add(line, written, all) catch problem { fail Refusal { line: index + 1, problem } }
   }
 
-  List.filled_by(all.size, index => all[index].corrected(notes.fixes[index]))
+  List.filled_by(all.size, index => {
+    recording = all[index]
+    recording.corrected(corrections.all_for(recording.words, notes.fixes[index], notes.phrases))
+  })
 }

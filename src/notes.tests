@@ -2,7 +2,11 @@ import ./samples { paced, spoken }
 import ./takes { Entry }
 
 fn noted(text: Str, entries: [Entry]) -> List<Take> {
-  apply(text, entries.map(entry => Take.new(entry)))
+  apply(
+    text,
+    script.parse("We saw Dr. Grey.\n\nHe was well-known."),
+    entries.map(entry => Take.new(entry)),
+  )
 }
 
 // Shows each word of the first take, with its times.
@@ -80,4 +84,54 @@ test "notes on a rejected take are checked, and don't bring it back" {
   entry = spoken("a", "one two", rejected: true)
   expect noted("fix a 0:00.400 = x", [entry])[0].is_rejected
   expect refusal_of("fix a 0:00.401 = x", entry) == refusal(1, :no_entry)
+}
+
+fn said_after(text: Str, said: Str) -> Text {
+  noted(text, [paced("a", said)])[0].words.map(word => word.text).join(" ")
+}
+
+test "an always replaces each run that has its words, in every take" {
+  all = noted("always Eighty-four = 84", [
+    spoken("a", "eighty four | EIGHTY-FOUR!"),
+    spoken("b", "eighty , ^... four", rejected: true),
+  ])
+
+  expect all.map(one => one.words.map(word => "{word.text} {word.start_ms}-{word.end_ms}"))
+    == [["84 400-800", "84 1200-1400"], ["84 400-1000"]]
+}
+
+test "a run is made of whole entries" {
+  text = "always eighty = 80\nalways four = 4\nalways one eighty = 180"
+  expect said_after(text, "one-eighty four") == "180 4"
+  expect said_after(text, "one eighty-four") == "one eighty- four"
+  expect said_after(text, "four-one eighty") == "four- one 80"
+}
+
+test "runs are taken from the start, and the longest that begins at a word wins" {
+  lines = ["always a = 1", "always a b = 2", "always b c d = 3", "always a b c d e = 4"]
+  text = if each(true, false) { lines.join("\n") } else { lines.reversed().join("\n") }
+  expect said_after(text, "a a b c d b c d a b c d e a b-c") == "1 2 c d 3 4 1 b- c"
+  expect said_after("always a a = x", "a a a") == "x a"
+}
+
+test "a run has no mark, no other sound and no pause of over 3,000 ms" {
+  expect said_after("always a b = x", "a [b] a [cough] b a **** b") == "a [b] a [cough] b a **** b"
+  expect said_after("always a b = x\nalways a = y", "a +3000 b a +3001 b") == "x y b"
+}
+
+test "every fix goes first, and what one note replaced is left alone by the others" {
+  expect said_after("always a b = x\nalways b = y\nfix a 0:00.820 = b", "a b a b") == "a b x"
+  expect said_after("always a = b\nalways b = a\nalways b b = x", "a b a a") == "b a b b"
+}
+
+test "an always with the words of an earlier one is refused, even if it finds nothing" {
+  text = "always eighty four = 84\nalways eighty = 80\nalways Eighty-four! = 84"
+  expect refusal_of(text, spoken("a", "")) == refusal(3, :phrase_twice)
+}
+
+test "an always is refused if the script has its words in a row" {
+  left = each("we", "dr grey", "Grey he", "well known", "we saw dr grey he was well-known")
+  expect refusal_of("always {left} = x", spoken("a", "")) == refusal(1, :in_script)
+  text = "always we dr = x\nalways known as = x\nalways we saw dr grey he was well known too = x"
+  expect refusal_of(text, spoken("a", "")) is none
 }

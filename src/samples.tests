@@ -28,7 +28,7 @@ pub fn spoken(name: Str, said: Str, day: Int = 1, rejected: Bool = false) -> Ent
 // Each word lasts 200 ms and starts 20 ms after the last, unless a pause such as +600 stands
 // between them. The take has 600 ms of silence at its end, and at its start unless it begins with a
 // pause.
-pub fn paced(name: Str, said: Str) -> Entry {
+pub fn paced(name: Str, said: Str, day: Int = 1) -> Entry {
   var words = List<ListedWord>(), now = 0, pause_ms = 600
   for text in said.words() {
     if text.strip_prefix("+")?.to_int() is some(ms) {
@@ -41,7 +41,7 @@ pub fn paced(name: Str, said: Str) -> Entry {
     pause_ms = 20
   }
 
-  Entry { ..spoken(name, ""), length_ms: now + 600, words }
+  Entry { ..spoken(name, "", day), length_ms: now + 600, words }
 }
 
 // The entries go from the oldest to the newest. This runs the real Python.
