@@ -22,7 +22,9 @@ pub type Chapter {
   // No reading is overlooked.
   claim every take_index, row in @places {
     every word_index, place in row {
-      if place is some(at) and not @takes[take_index].is_rejected {
+      if place is some(at)
+          and not @takes[take_index].is_rejected
+          and readings.is_word_clear(@takes[take_index], word_index) {
         has_reading(@readings[at], take_index, word_index)
       }
     }
@@ -36,8 +38,8 @@ pub spec fn fits(words: [script.Word], all: [Take], places: [List<Int?>]) -> Boo
   }
 }
 
-// The reading is a word of a take that isn't rejected, it was matched to the script word `at`, and
-// all that it says of itself is true.
+// The reading is a word of a take, and neither is rejected. It was matched to the script word `at`,
+// and all that it says of itself is true.
 pub spec fn is_reading_of(
   words: [script.Word],
   all: [Take],
@@ -50,6 +52,7 @@ pub spec fn is_reading_of(
   written = words.get(at) else return false
   row = places.get(reading.take_index) else return false
   not recording.is_rejected
+    and readings.is_word_clear(recording, reading.word_index)
     and row.get(reading.word_index) is some(some(place))
     and place == at
     and reading.day == recording.day
@@ -87,6 +90,7 @@ pub fn Chapter.new(words: [script.Word], all: [Take], places: [List<Int?>]) -> C
     if recording.is_rejected { continue }
     for word_index, heard in recording.words {
       at = places[take_index][word_index] else continue
+      if recording.bars(heard.start_ms, heard.end_ms) { continue }
       found[at].push(Reading {
         take_index,
         word_index,

@@ -1,9 +1,11 @@
 // The edit that the old module would have made. Nothing is assumed of it, so it's checked.
 import ./agreement
 import ./chapter { Chapter }
+import ./readings
 import ./rules { Source }
 import ./score { Flaw, Pick }
 import ./studio { Studio }
+import ./takes { Take }
 
 pub type OldEdit =
   | valid(List<Pick>)
@@ -26,11 +28,19 @@ pub spec fn is_verdict_on(whole: Chapter, choices: [Source], verdict: OldEdit) -
   }
 }
 
-// The old rule gets the places of every take that isn't rejected, and of no other.
+spec fn are_clear_places(recording: Take, places: [Int?], offered: [Int?]) -> Bool {
+  offered.size == places.size and every index, place in offered {
+    if readings.is_word_clear(recording, index) { place == places[index] } else { place is none }
+  }
+}
+
+// The old rule gets the places of every take that isn't rejected, and of no other. It gets none for
+// a word that overlaps a barred stretch.
 pub spec fn is_fair_offer(whole: Chapter, offered: [List<Int?>?]) -> Bool {
   offered.size == whole.takes.size and every index, offer in offered {
     match offer {
-      some(row) => not whole.takes[index].is_rejected and row == whole.places[index]
+      some(row) => not whole.takes[index].is_rejected
+        and are_clear_places(whole.takes[index], whole.places[index], row)
       none => whole.takes[index].is_rejected
     }
   }
@@ -60,6 +70,18 @@ fn judge(whole: Chapter, choices: [Source]) -> OldEdit {
   }
 }
 
+fn clear_places(recording: Take, places: [Int?]) -> List<Int?> {
+  require places.size == recording.words.size
+  claim are_clear_places(recording, places, result)
+
+  var offered = List<Int?>()
+  for index, word in recording.words {
+    offered.push(if recording.bars(word.start_ms, word.end_ms) { none } else { places[index] })
+  }
+
+  offered
+}
+
 pub fn of(whole: Chapter) -> OldEdit {
   claim Studio.latest_take_wins.calls.size <= 1
   claim before Studio.latest_take_wins(word_count, offered) {
@@ -72,7 +94,8 @@ pub fn of(whole: Chapter) -> OldEdit {
 
   var usable = List<List<Int?>?>()
   for index, recording in whole.takes {
-    usable.push(if recording.is_rejected { none } else { whole.places[index] })
+    places = whole.places[index]
+    usable.push(if recording.is_rejected { none } else { clear_places(recording, places) })
   }
 
   judge(whole, Studio.latest_take_wins(whole.script.size, usable))

@@ -27,6 +27,15 @@ pub spec fn divides(words: [Word], count: Int, at_ms: Int) -> Bool {
   }
 }
 
+// Each barred stretch is over by the first time, or hasn't begun by the second.
+pub spec fn is_clear(recording: Take, from_ms: Int, to_ms: Int) -> Bool {
+  every stretch in recording.barred { stretch.end_ms <= from_ms or to_ms <= stretch.start_ms }
+}
+
+pub spec fn is_word_clear(recording: Take, index: Int) -> Bool {
+  recording.words.get(index) is some(word) and is_clear(recording, word.start_ms, word.end_ms)
+}
+
 // How long the take is silent after its first `count` words. It's negative if two words overlap.
 pub spec fn silence_ms(recording: Take, count: Int) -> Int {
   from_ms = recording.words.get(count - 1)?.end_ms else 0

@@ -2,7 +2,7 @@
 // straight from the takes' words and times, and shares no code with score.stet, which is proved to
 // agree.
 import ./chapter { Chapter }
-import ./readings { can_cut, silence_ms }
+import ./readings { can_cut, is_word_clear, silence_ms }
 import ./spelling
 
 // The indexes of a take and of a word in it, or none for a word that's left for rerecording. An
@@ -14,12 +14,16 @@ pub spec fn source_at(sources: [Source], at: Int) -> Source {
   if 0 <= at < sources.size { sources[at] } else { none }
 }
 
-// The word is in a take that isn't rejected, and was matched to the script word `at`.
+// The word is in a take that isn't rejected, overlaps no barred stretch, and was matched to the
+// script word `at`.
 pub spec fn is_usable(whole: Chapter, at: Int, source: Source) -> Bool {
   (take_index, word_index) = source else return true
   recording = whole.takes.get(take_index) else return false
   row = whole.places.get(take_index) else return false
-  not recording.is_rejected and row.get(word_index) is some(some(place)) and place == at
+  not recording.is_rejected
+    and is_word_clear(recording, word_index)
+    and row.get(word_index) is some(some(place))
+    and place == at
 }
 
 pub spec fn has_usable_words(whole: Chapter, sources: [Source]) -> Bool {

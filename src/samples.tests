@@ -2,7 +2,7 @@
 import time { Date }
 import ./chapter { Chapter }
 import ./script
-import ./takes { Entry, ListedWord, Take }
+import ./takes { Entry, ListedWord, Milliseconds, Stretch, Take }
 
 // Each word lasts 200 ms and touches the next, unless a mark stands between them: | is a pause of
 // 400 ms, and ~ is an overlap of 50 ms. A word that begins with ^ takes no time. The take begins
@@ -42,6 +42,10 @@ pub fn paced(name: Str, said: Str, day: Int = 1) -> Entry {
   }
 
   Entry { ..spoken(name, "", day), length_ms: now + 600, words }
+}
+
+pub fn barred(entry: Entry, times: [(Milliseconds, Milliseconds)]) -> Take {
+  Take.new(entry).barring(times.map(((start_ms, end_ms)) => Stretch { start_ms, end_ms }))
 }
 
 // The entries go from the oldest to the newest. This runs the real Python.

@@ -24,9 +24,17 @@ pub type Take {
   pub readonly length_ms: Milliseconds,
   pub readonly near_word: Size?,  // an index into the script, for a passage that it has twice
   pub readonly words: List<Word>,
+  pub readonly barred: List<Stretch> = [],  // what the editor rejected, in any order
 }
   claim are_in_order(@words)
   claim every word in @words { word.end_ms <= @length_ms }
+
+pub fn Take.barring(self, stretches: [Stretch]) -> Take { Take { ..self, barred: stretches } }
+
+// A barred stretch overlaps the time between these two. Touching at an edge isn't overlapping.
+pub fn Take.bars(self, from_ms: Milliseconds, to_ms: Milliseconds) -> Bool {
+  @barred.any(stretch => stretch.start_ms < to_ms and from_ms < stretch.end_ms)
+}
 
 // Words may overlap, but a later one never starts or ends before an earlier one does.
 pub spec fn are_in_order(words: [Word]) -> Bool {
@@ -121,6 +129,7 @@ spec fn is_take_of(entry: Entry, recording: Take) -> Bool {
     and recording.is_rejected == entry.rejected
     and recording.length_ms == entry.length_ms
     and recording.near_word.map(index => index + 1) == entry.near_word
+    and recording.barred.is_empty()
     and recording.words == entry.words.filter_map(word => word.sound()).flat_map(split_compound)
 }
 
