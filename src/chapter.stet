@@ -60,6 +60,7 @@ pub spec fn is_reading_of(
       == (spelling.is_mark(heard.text) or spelling.key(heard.text) != written.key)
     and readings.is_cut_before(recording, reading.word_index, reading.cut_before)
     and readings.is_cut_after(recording, reading.word_index, reading.cut_after)
+    and reading.precedes_bar != readings.is_clear_after(recording, reading.word_index)
 }
 
 pub spec fn has_reading(found: [Reading], take_index: Int, word_index: Int) -> Bool {
@@ -98,6 +99,7 @@ pub fn Chapter.new(words: [script.Word], all: [Take], places: [List<Int?>]) -> C
         is_misread: spelling.heard_key(heard.text) != words[at].key,
         cut_before: readings.cut_before(recording, word_index),
         cut_after: readings.cut_after(recording, word_index),
+        precedes_bar: readings.precedes_bar(recording, word_index),
       })
     }
   }

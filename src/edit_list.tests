@@ -1,4 +1,5 @@
-import ./samples { chapter_of, spoken }
+import ./samples { barred, chapter_of, spoken }
+import ./script
 import ./search
 import ./takes { Entry }
 
@@ -27,3 +28,11 @@ test "a false start is cut out of a take, at the pause" {
 }
 
 test "an empty path has no pieces" { expect pieces_of([]) == [] }
+
+test "no clip plays through a barred stretch, so going on beyond it is a splice" {
+  recording = barred(spoken("a", "one two | three four"), [(each(800, 1000), each(1001, 1200))])
+  whole = Chapter.matched(script.parse("One two three four."), [recording])
+  path = search.best_path(whole.readings)
+  expect pieces_of(path).map(piece => piece.clip?.first_word) == [0, 2]
+  expect score.is_splice(path[1], path[2]) and not score.changes_day(path[1], path[2])
+}

@@ -18,6 +18,7 @@ pub data Reading {
   is_misread: Bool,
   cut_before: Cut?,  // none if a cut there could clip a word
   cut_after: Cut?,
+  precedes_bar: Bool,  // a barred stretch keeps a clip from playing on to the take's next word
 }
 
 // The first `count` words are over by this time, and none of the others has begun.
@@ -34,6 +35,21 @@ pub spec fn is_clear(recording: Take, from_ms: Int, to_ms: Int) -> Bool {
 
 pub spec fn is_word_clear(recording: Take, index: Int) -> Bool {
   recording.words.get(index) is some(word) and is_clear(recording, word.start_ms, word.end_ms)
+}
+
+// No barred stretch lies between this word and the next, if there is one.
+pub spec fn is_clear_after(recording: Take, index: Int) -> Bool {
+  if recording.words.get(index) is some(word) and recording.words.get(index + 1) is some(next) {
+    is_clear(recording, word.end_ms, next.start_ms)
+  }
+}
+
+pub fn precedes_bar(recording: Take, index: Size) -> Bool {
+  require index < recording.words.size
+  claim result == not is_clear_after(recording, index)
+
+  next = recording.words.get(index + 1) else return false
+  recording.bars(recording.words[index].end_ms, next.start_ms)
 }
 
 // How long the take is silent after its first `count` words. It's negative if two words overlap.

@@ -2,7 +2,7 @@
 // straight from the takes' words and times, and shares no code with score.stet, which is proved to
 // agree.
 import ./chapter { Chapter }
-import ./readings { can_cut, is_word_clear, silence_ms }
+import ./readings { can_cut, is_clear_after, is_word_clear, silence_ms }
 import ./spelling
 
 // The indexes of a take and of a word in it, or none for a word that's left for rerecording. An
@@ -31,8 +31,10 @@ pub spec fn has_usable_words(whole: Chapter, sources: [Source]) -> Bool {
 }
 
 // One clip plays straight through both words.
-pub spec fn plays_on(before: Source, after: Source) -> Bool {
-  before is some(left) and after is some(right) and right.0 == left.0 and right.1 == left.1 + 1
+pub spec fn plays_on(whole: Chapter, before: Source, after: Source) -> Bool {
+  (some(left), some(right)) = (before, after) else return false
+  recording = whole.takes.get(left.0) else return false
+  right.0 == left.0 and right.1 == left.1 + 1 and is_clear_after(recording, left.1)
 }
 
 // The pause at the word's start if `side` is 0, or at its end if that's 1. It's negative where two
@@ -50,7 +52,8 @@ spec fn can_cut_beside(whole: Chapter, source: Source, side: Int) -> Bool {
 }
 
 pub spec fn cuts_no_word(whole: Chapter, before: Source, after: Source) -> Bool {
-  plays_on(before, after) or (can_cut_beside(whole, before, 1) and can_cut_beside(whole, after, 0))
+  plays_on(whole, before, after)
+    or (can_cut_beside(whole, before, 1) and can_cut_beside(whole, after, 0))
 }
 
 pub spec fn is_valid(whole: Chapter, sources: [Source]) -> Bool {
@@ -86,7 +89,7 @@ spec fn splice_points(whole: Chapter, before: Source, after: Source) -> Int {
 }
 
 pub spec fn join_points(whole: Chapter, before: Source, after: Source) -> Int {
-  if plays_on(before, after) { return 0 }
+  if plays_on(whole, before, after) { return 0 }
   cut_points(whole, before, 1) + cut_points(whole, after, 0) + splice_points(whole, before, after)
 }
 
