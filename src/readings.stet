@@ -1,6 +1,6 @@
 // One reading of one word, and where the take can be cut around it.
 import time { Date }
-import ./takes { Milliseconds, Take, Word }
+import ./takes { Milliseconds, Stretch, Take, Word }
 
 // A clip keeps half of the pause at each end, so that a splice has a pause of the usual length.
 // This limit leaves out most of a long wait, as for a page turn.
@@ -59,19 +59,41 @@ pub spec fn silence_ms(recording: Take, count: Int) -> Int {
   to_ms - from_ms
 }
 
-// How much of that silence a clip keeps: half, and at most a second.
-pub spec fn kept_ms(recording: Take, count: Int) -> Int {
-  min(silence_ms(recording, count) / 2, 1000)
+// How far the stretch is before the word if `side` is 0, or after it if that's 1. It's negative if
+// the stretch isn't wholly on that side.
+spec fn distance_ms(word: Word, side: Int, stretch: Stretch) -> Int {
+  if side == 0 { word.start_ms - stretch.end_ms } else { stretch.start_ms - word.end_ms }
+}
+
+// The silence on that side of a word, as far as the nearest barred stretch.
+pub spec fn pause_ms(recording: Take, index: Int, side: Int) -> Int {
+  word = recording.words.get(index) else return 0
+  silent_ms = silence_ms(recording, index + side)
+  distances = recording.barred.map(stretch => distance_ms(word, side, stretch))
+  min(silent_ms, distances.filter(ms => ms >= 0).min() else silent_ms)
+}
+
+// How much of that pause a clip keeps: half, and at most a second.
+pub spec fn kept_ms(recording: Take, index: Int, side: Int) -> Int {
+  min(pause_ms(recording, index, side) / 2, 1000)
 }
 
 // The take can be cut after its first `count` words: the words there don't overlap, and if either
 // takes no time, they're at least 300 ms apart.
-pub spec fn can_cut(recording: Take, count: Int) -> Bool {
+spec fn can_cut(recording: Take, count: Int) -> Bool {
   silence_ms(recording, count) >= 0 and every index in count - 1..count + 1 {
     if recording.words.get(index) is some(word) and word.start_ms == word.end_ms {
       silence_ms(recording, count) >= 300
     }
   }
+}
+
+// A clip can start at this word if `side` is 0, or end with it if that's 1. If the word takes no
+// time, its 300 ms have to be clear of any barred stretch too.
+pub spec fn can_cut_at(recording: Take, index: Int, side: Int) -> Bool {
+  word = recording.words.get(index) else return false
+  can_cut(recording, index + side)
+    and if word.start_ms == word.end_ms { pause_ms(recording, index, side) >= 300 }
 }
 
 data Pause { start_ms: Milliseconds, end_ms: Milliseconds } where start_ms <= end_ms
@@ -104,38 +126,47 @@ fn borders_untimed_word(words: [Word], count: Size) -> Bool {
 fn Pause.length_ms(self) -> Milliseconds { @end_ms - @start_ms }
 fn Pause.room_ms(self) -> Milliseconds { min(@length_ms() / 2, most_room_ms) }
 
+fn Pause.is_enough_for(self, word: Word) -> Bool {
+  not word.takes_no_time() or @length_ms() >= least_pause_by_untimed_ms
+}
+
 // A word that starts and ends at a cut could be on either side of it.
 pub spec fn has_no_word_just_at(words: [Word], at_ms: Int) -> Bool {
   every word in words { word.start_ms != at_ms or word.end_ms != at_ms }
 }
 
 // There's a cut wherever there can be one. It has the take's own pause, and is in no word.
-pub spec fn is_cut(recording: Take, count: Int, cut: Cut?) -> Bool {
-  made = cut else return not can_cut(recording, count)
-  can_cut(recording, count)
-    and made.pause_ms == silence_ms(recording, count)
-    and divides(recording.words, count, made.at_ms)
+pub spec fn is_cut(recording: Take, index: Int, side: Int, cut: Cut?) -> Bool {
+  made = cut else return not can_cut_at(recording, index, side)
+  can_cut_at(recording, index, side)
+    and made.pause_ms == pause_ms(recording, index, side)
+    and divides(recording.words, index + side, made.at_ms)
     and has_no_word_just_at(recording.words, made.at_ms)
     and made.at_ms <= recording.length_ms
 }
 
 pub spec fn is_cut_before(recording: Take, index: Int, cut: Cut?) -> Bool {
   word = recording.words.get(index) else return false
-  is_cut(recording, index, cut)
-    and if cut is some(made) { made.at_ms == word.start_ms - kept_ms(recording, index) }
+  is_cut(recording, index, 0, cut)
+    and if cut is some(made) { made.at_ms == word.start_ms - kept_ms(recording, index, 0) }
 }
 
 pub spec fn is_cut_after(recording: Take, index: Int, cut: Cut?) -> Bool {
   word = recording.words.get(index) else return false
-  is_cut(recording, index + 1, cut)
-    and if cut is some(made) { made.at_ms == word.end_ms + kept_ms(recording, index + 1) }
+  is_cut(recording, index, 1, cut)
+    and if cut is some(made) { made.at_ms == word.end_ms + kept_ms(recording, index, 1) }
 }
 
 pub fn cut_before(recording: Take, index: Size) -> Cut? {
   require index < recording.words.size
   claim is_cut_before(recording, index, result)
 
-  pause = try pause_after(recording, index)
+  var pause = try pause_after(recording, index)
+  for stretch in recording.barred {
+    if pause.start_ms < stretch.end_ms <= pause.end_ms { pause.start_ms = stretch.end_ms }
+  }
+
+  if not pause.is_enough_for(recording.words[index]) { return none }
   Cut { at_ms: pause.end_ms - pause.room_ms(), pause_ms: pause.length_ms() }
 }
 
@@ -143,6 +174,11 @@ pub fn cut_after(recording: Take, index: Size) -> Cut? {
   require index < recording.words.size
   claim is_cut_after(recording, index, result)
 
-  pause = try pause_after(recording, index + 1)
+  var pause = try pause_after(recording, index + 1)
+  for stretch in recording.barred {
+    if pause.start_ms <= stretch.start_ms < pause.end_ms { pause.end_ms = stretch.start_ms }
+  }
+
+  if not pause.is_enough_for(recording.words[index]) { return none }
   Cut { at_ms: pause.start_ms + pause.room_ms(), pause_ms: pause.length_ms() }
 }

@@ -2,7 +2,7 @@
 // straight from the takes' words and times, and shares no code with score.stet, which is proved to
 // agree.
 import ./chapter { Chapter }
-import ./readings { can_cut, is_clear_after, is_word_clear, silence_ms }
+import ./readings { can_cut_at, is_clear_after, is_word_clear }
 import ./spelling
 
 // The indexes of a take and of a word in it, or none for a word that's left for rerecording. An
@@ -42,13 +42,13 @@ pub spec fn plays_on(whole: Chapter, before: Source, after: Source) -> Bool {
 spec fn pause_beside(whole: Chapter, source: Source, side: Int) -> Int? {
   (take_index, word_index) = source else return none
   recording = whole.takes.get(take_index) else return none
-  silence_ms(recording, word_index + side)
+  readings.pause_ms(recording, word_index, side)
 }
 
 spec fn can_cut_beside(whole: Chapter, source: Source, side: Int) -> Bool {
   (take_index, word_index) = source else return true
   recording = whole.takes.get(take_index) else return true
-  can_cut(recording, word_index + side)
+  can_cut_at(recording, word_index, side)
 }
 
 pub spec fn cuts_no_word(whole: Chapter, before: Source, after: Source) -> Bool {
