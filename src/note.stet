@@ -9,11 +9,14 @@ pub type Target = at(Milliseconds) | within(Stretch)
 // The keys of the words that a recognizer gives, and what's really said wherever it does.
 pub data Phrase { keys: List<Text>, text: Text } where not keys.is_empty()
 
-pub type Note = fix(name: Text, target: Target, text: Text) | always(Phrase)
+pub type Note =
+  | fix(name: Text, target: Target, text: Text)
+  | always(Phrase)
+  | reject(name: Text, stretch: Stretch)
 
 // Why the notes are refused.
 pub table Problem | message: Str {
-  no_form         | "expected fix TAKE TIME = TEXT or always WORDS = TEXT"
+  no_form         | "expected fix TAKE TIME = TEXT, always WORDS = TEXT or reject TAKE FROM-TO"
   bad_time        | "expected a time such as 0:04.260, or a stretch such as 0:05.000-0:05.400"
   unknown_take    | "there's no take with that name"
   empty_stretch   | "the stretch doesn't end after it starts"
@@ -85,6 +88,10 @@ pub fn parse(line: Str) -> Note? {
       :fix(name, target, text)
     }
     "always" => :always(parse_phrase(rest))
+    "reject" => {
+      (name, :within(stretch)) = parse_place(rest) else fail Problem.no_form
+      :reject(name, stretch)
+    }
     else => fail Problem.no_form
   }
 }

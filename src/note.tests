@@ -25,6 +25,8 @@ test "a line in no known form is refused" {
     "always",
     "always a",
     "always = x",
+    "reject a 0:01.000",
+    "reject 0:01.000-0:02.000",
     "Fix a 0:01.000 = x",
     "mend a 0:01.000 = x",
   )
@@ -60,6 +62,7 @@ test "a time is written as the report prints it" {
 
 test "a stretch has to end after it starts" {
   expect parse("fix a 0:01.000-{each("0:01.000", "0:00.999")} = x") fails :empty_stretch
+  expect parse("reject a 0:01.000-{each("0:01.000", "0:00.999")}") fails :empty_stretch
 }
 
 test "an always has the keys of its left side, which needs a word and can't have a mark" {
@@ -69,4 +72,10 @@ test "an always has the keys of its left side, which needs a word and can't have
   left = each("[cough]", "a <unk> b", "a (sighs) b", "(clears throat)", "a [", "a (?)")
   expect parse("always {left} = x") fails :old_mark
   expect parse("always a = ...") fails :no_new_text
+}
+
+test "a reject names a take and a stretch, and has no new text" {
+  expect parse("reject a = b 0:05.000-0:05.400")
+    == :reject("a = b", Stretch { start_ms: 5000, end_ms: 5400 })
+  expect parse("reject a 0:05.000-0:05.400 = x") fails :bad_time
 }

@@ -5,7 +5,7 @@ import ./script
 import ./takes { Correction, Stretch, Take }
 
 // All of the notes so far. Each list has an item for each take.
-data Notes { fixes: List<List<Correction>>, phrases: Phrases }
+data Notes { fixes: List<List<Correction>>, barred: List<List<Stretch>>, phrases: Phrases }
 
 pub data Refusal { line: Int, problem: Problem }
 
@@ -26,18 +26,28 @@ fn Notes.add(edit self, line: Str, written: [script.Word], all: [Take]) {
       corrections.add_fix(edit @fixes[index], all[index].words, target, text)
     }
     :always(phrase) => corrections.add_phrase(edit @phrases, phrase, written)
+    :reject(name, stretch) => {
+      index = find_take(all, name)
+      check_within(all[index], stretch)
+      @barred[index].push(stretch)
+    }
   }
 }
 
 // Nothing is changed until all of the notes have been read, so their order can't matter.
 pub fn apply(text: Str, written: [script.Word], all: [Take]) -> List<Take> {
-  var notes = Notes { fixes: List.filled(all.size, []), phrases: Map() }
+  var notes = Notes {
+    fixes: List.filled(all.size, []),
+    barred: List.filled(all.size, []),
+    phrases: Map(),
+  }
+
   for index, line in text.lines() {
     notes.add(line, written, all) catch problem { fail Refusal { line: index + 1, problem } }
   }
 
   List.filled_by(all.size, index => {
-    recording = all[index]
-    recording.corrected(corrections.all_for(recording.words, notes.fixes[index], notes.phrases))
+    found = corrections.all_for(all[index].words, notes.fixes[index], notes.phrases)
+    all[index].corrected(found).barring(notes.barred[index])
   })
 }

@@ -135,3 +135,16 @@ test "an always is refused if the script has its words in a row" {
   text = "always we dr = x\nalways known as = x\nalways we saw dr grey he was well known too = x"
   expect refusal_of(text, spoken("a", "")) is none
 }
+
+test "a reject bars a stretch of its own take, and changes no word" {
+  entries = [spoken("a", "one two"), spoken("b", "one two")]
+  all = noted("reject b 0:00.500-0:01.200\nreject b 0:00.000-0:00.600", entries)
+  expect all[0].barred == [] and all[1].words == all[0].words
+  expect all[1].barred.map(stretch => (stretch.start_ms, stretch.end_ms)) == [(500, 1200), (0, 600)]
+}
+
+test "a reject has to be within a take that exists, even a rejected one" {
+  entry = spoken("a", "one two", rejected: each(false, true))
+  expect refusal_of("reject a 0:00.000-0:01.201", entry) == refusal(1, :late_stretch)
+  expect refusal_of("reject b 0:00.000-0:01.200", entry) == refusal(1, :unknown_take)
+}
