@@ -1,6 +1,6 @@
 """Plays back the edit list that the built program prints, and works out the rest of its report again.
 
-This is written from README.md and NOTES.md. It knows the two input files and the printed text, and
+This is written from README.md and NOTES.md. It knows the input files and the printed text, and
 asks the old module itself for the old edit. An edit is a list with a (take, word) pair of indexes
 for each script word, or None for a missing one.
 """
@@ -20,6 +20,7 @@ class Chapter(NamedTuple):
     script: list  # plain words, each its own key
     has_stop: list  # whether each word ends its sentence, and with it its line
     takes: list  # as in the takes file
+    barred: dict = {}  # for a take's name, the (start, end) of each stretch that the notes reject
 
     def quote(self, numbers):
         return " ".join(self.script[at] + "." * self.has_stop[at] for at in numbers)
@@ -38,14 +39,39 @@ class Chapter(NamedTuple):
         end = words[word]["start_ms"] if word < len(words) else self.takes[take]["length_ms"]
         return end - (words[word - 1]["end_ms"] if word > 0 else 0)
 
+    def bars(self, take):
+        return self.barred.get(self.takes[take]["name"], [])
 
-def run(chapter, timeout=None):
+    def is_barred(self, take, start, end):
+        return any(max(start, bar[0]) < min(end, bar[1]) for bar in self.bars(take))
+
+    def opening_pause(self, take, word):
+        start = self.heard((take, word))["start_ms"]
+        return min([self.pause_before(take, word)] + [start - end for _, end in self.bars(take) if end <= start])
+
+    def closing_pause(self, take, word):
+        end = self.heard((take, word))["end_ms"]
+        return min([self.pause_before(take, word + 1)] + [start - end for start, _ in self.bars(take) if start >= end])
+
+    def plays_on(self, left, right):
+        if not (left and right):
+            return left == right
+        if right != (left[0], left[1] + 1):
+            return False
+        return not self.is_barred(left[0], self.heard(left)["end_ms"], self.heard(right)["start_ms"])
+
+
+def run(chapter, notes=None, timeout=None):
     """Returns the program's report on the chapter. Its files go in the working folder."""
     with open("script", "w") as file:
         file.write("".join(word + (".\n" if stop else " ") for word, stop in zip(chapter.script, chapter.has_stop)))
     with open("takes", "w") as file:
         json.dump(chapter.takes, file)
     command = [os.environ["PROGRAM"], "script", "takes"]
+    if notes is not None:
+        with open("notes", "w") as file:
+            file.write("\n".join(notes))
+        command += ["--notes", "notes"]
     return subprocess.run(command, check=True, capture_output=True, encoding="utf-8", timeout=timeout).stdout
 
 
@@ -79,9 +105,11 @@ def cells(lines):
     return [re.split(r" {2,}", line.strip()) for line in lines]
 
 
-def pieces(edit):
+def pieces(chapter, edit):
     """Returns the script words of each clip or gap."""
-    return runs(range(len(edit)), lambda at: edit[at] and (edit[at][0], edit[at][1] - at))
+    breaks = [not chapter.plays_on(left, right) for left, right in zip(edit, edit[1:])]
+    piece_of = list(itertools.accumulate(breaks, initial=0))
+    return runs(range(len(edit)), lambda at: piece_of[at])
 
 
 def play(chapter, rows):
@@ -101,33 +129,33 @@ def play(chapter, rows):
         edit += sources
 
     assert len(edit) == len(chapter.script)
-    assert played == pieces(edit), "a clip or a gap is printed in two rows"
+    assert played == pieces(chapter, edit), "a clip or a gap is printed in two rows"
     return edit
 
 
 def play_clip(chapter, take, cut_in, cut_out):
     words = chapter.takes[take]["words"]
     clip = (chapter.takes[take]["name"], cut_in, cut_out)
-    assert not chapter.takes[take]["rejected"], clip
+    assert not chapter.takes[take]["rejected"] and not chapter.is_barred(take, cut_in, cut_out), clip
     assert not any(word["start_ms"] < cut < word["end_ms"] for word in words for cut in (cut_in, cut_out)), clip
 
     inside = [index for index, word in enumerate(words) if cut_in <= word["start_ms"] < cut_out]
-    assert words[inside[0]]["start_ms"] - cut_in == min(chapter.pause_before(take, inside[0]) // 2, 1000), clip
-    assert cut_out - words[inside[-1]]["end_ms"] == min(chapter.pause_before(take, inside[-1] + 1) // 2, 1000), clip
+    assert words[inside[0]]["start_ms"] - cut_in == min(chapter.opening_pause(take, inside[0]) // 2, 1000), clip
+    assert cut_out - words[inside[-1]]["end_ms"] == min(chapter.closing_pause(take, inside[-1]) // 2, 1000), clip
     return [(take, index) for index in inside]
 
 
 def cuts(chapter, edit):
     """Yields, for both ends of each clip, the script word that comes next and the take's pause."""
-    for piece in pieces(edit):
+    for piece in pieces(chapter, edit):
         first, last = edit[piece[0]], edit[piece[-1]]
         if first:
-            yield piece[0], chapter.pause_before(*first)
-            yield piece[-1] + 1, chapter.pause_before(last[0], last[1] + 1)
+            yield piece[0], chapter.opening_pause(*first)
+            yield piece[-1] + 1, chapter.closing_pause(*last)
 
 
 def measures(chapter, edit):
-    joins = [(edit[piece[0] - 1], edit[piece[0]]) for piece in pieces(edit)[1:]]
+    joins = [(edit[piece[0] - 1], edit[piece[0]]) for piece in pieces(chapter, edit)[1:]]
     splices = [(left, right) for left, right in joins if left and right]
     day_changes = sum(chapter.takes[left[0]]["day"] != chapter.takes[right[0]]["day"] for left, right in splices)
     missing = edit.count(None)
@@ -180,7 +208,7 @@ def ear_lines(chapter, places, edit):
                 starting[take, words[0]] = ending[take, words[-1]] = tuple((take, word) for word in words)
 
     lines = []
-    clip_starts = {piece[0] for piece in pieces(edit)}
+    clip_starts = {piece[0] for piece in pieces(chapter, edit)}
     for at, (left, right) in enumerate(zip(edit, edit[1:]), 1):
         if not (left and right):
             continue
@@ -198,6 +226,11 @@ def ear_lines(chapter, places, edit):
                     place = f"take {chapter.takes[sources[0][0]]['name']} at {clock(heard[0]['start_ms'])}"
                     lines.append(f'Before word {at + 1}: cut out "{shorten([word["text"] for word in heard])}" ({place})')
     return lines
+
+
+def without_barred(chapter, take, row):
+    words = chapter.takes[take]["words"]
+    return [None if chapter.is_barred(take, word["start_ms"], word["end_ms"]) else at for word, at in zip(words, row)]
 
 
 def expect_lines(printed, expected):
@@ -218,7 +251,8 @@ def check(chapter, report):
     edit = play(chapter, cells(edit_list[2:]))
     assert all(places[source[0]][source[1]] == at for at, source in enumerate(edit) if source)
 
-    old_edit = latest_take.latest_take_wins(len(edit), places)
+    offered = [row and without_barred(chapter, take, row) for take, row in enumerate(places)]
+    old_edit = latest_take.latest_take_wins(len(edit), offered)
     old, new = measures(chapter, old_edit), measures(chapter, edit)
     table = [["Scores (lower is better)"], ["Old", "New"]] + [[label, str(old[label]), str(new[label])] for label in new]
     flaws = flaw_lines(chapter, old_edit)

@@ -61,19 +61,23 @@ def record(rng, name, script):
     return {"name": name, "day": rng.choice(DAYS), "rejected": rng.random() < 0.15, "length_ms": length_ms, "words": words}
 
 
-reports = ""
-for seed in range(CHAPTER_COUNT):
-    rng = random.Random(seed)
+def messy_chapter(rng):
     script = [f"w{rng.randrange(40)}" for _ in range(rng.randint(1, 30))]
     takes = [record(rng, f"t{number}", script) for number in range(rng.randint(0, 4))]
-    chapter = playback.Chapter(script, [rng.random() < 0.2 for _ in script], takes)
-    report = playback.run(chapter)
-    try:
-        playback.check(chapter, report)
-    except Exception:
-        print(f"The report on chapter {seed} is wrong.\n{chapter}\n{report}", file=sys.stderr)
-        raise
-    reports += report
+    return playback.Chapter(script, [rng.random() < 0.2 for _ in script], takes)
 
-unseen = [kind for kind in KINDS_OF_LINE if not re.search(kind, reports, re.M)]
-assert not unseen, unseen
+
+if __name__ == "__main__":
+    reports = ""
+    for seed in range(CHAPTER_COUNT):
+        chapter = messy_chapter(random.Random(seed))
+        report = playback.run(chapter)
+        try:
+            playback.check(chapter, report)
+        except Exception:
+            print(f"The report on chapter {seed} is wrong.\n{chapter}\n{report}", file=sys.stderr)
+            raise
+        reports += report
+
+    unseen = [kind for kind in KINDS_OF_LINE if not re.search(kind, reports, re.M)]
+    assert not unseen, unseen
