@@ -1,5 +1,10 @@
 #!/usr/bin/env python3
-"""Runs the built program, $PROGRAM, on short and messy chapters that have an editor's notes."""
+"""Runs the built program, $PROGRAM, on short and messy chapters that have an editor's notes.
+
+Each take is also corrected by hand, as README.md says. That has to give the same report, which is
+then played back.
+"""
+import collections
 import random
 import re
 import sys
@@ -17,21 +22,128 @@ def stretches(rng, take):
     return [(times[at], rng.choice(times[at + 1 : at + 8])) for at in starts]
 
 
-reports = ""
+def joined(entries, text):
+    return {"text": text, "start_ms": entries[0]["start_ms"], "end_ms": entries[-1]["end_ms"]}
+
+
+def said(entries):
+    return tuple(word for entry in entries for word in entry["text"].split())
+
+
+def has_long_pause(entries):
+    return any(right["start_ms"] - left["end_ms"] > 3000 for left, right in zip(entries, entries[1:]))
+
+
+def has_mark(entries):
+    return any("[" in entry["text"] for entry in entries)
+
+
+def batches(rng, entries, sizes):
+    at = 0
+    while at < len(entries):
+        size = rng.choice(sizes)
+        yield entries[at : at + size]
+        at += size
+
+
+def with_compounds(rng, entries):
+    listed = []
+    for batch in batches(rng, entries, [1] * 9 + [2]):
+        listed += batch if has_mark(batch) else [joined(batch, " ".join(said(batch)))]
+    return listed
+
+
+def with_commas(rng, entries):
+    listed = list(entries)
+    for _ in entries[::5]:
+        times = {edge: rng.choice(entries)[edge] for edge in ("start_ms", "end_ms")}
+        listed.insert(rng.randint(0, len(listed)), {"text": ",", **times})
+    return listed
+
+
+def split_up(entries):
+    return [{**entry, "text": word} for entry in entries for word in entry["text"].split()]
+
+
+def new_text(rng, script):
+    at = rng.randrange(len(script))
+    return rng.choice([script[at], " ".join(script[at : at + 2]), "oops", "[cough]"])
+
+
+def choose_phrases(rng, chapter):
+    """Returns the new text for some runs of words, which often overlap, or end inside an entry."""
+    phrases = {}
+    for take in chapter.takes:
+        words = split_up(take["words"])
+        for at in range(len(words)):
+            run = words[at : at + rng.randint(1, 3)]
+            is_in_script = f" {' '.join(said(run))} " in f" {' '.join(chapter.script)} "
+            if not has_mark(run) and not is_in_script and rng.random() < 0.2:
+                phrases[said(run)] = new_text(rng, chapter.script)
+    return phrases
+
+
+def fix_some(rng, script, take, notes):
+    """Adds some fixes to the notes. Returns each entry after them, and whether it's a fix's."""
+    entries = []
+    for batch in batches(rng, take["words"], [1, 1, 2, 3]):
+        if has_long_pause(batch) or rng.random() < 0.9:
+            entries += [(entry, False) for entry in batch]
+            continue
+
+        text, place = new_text(rng, script), clock(batch[0]["start_ms"])
+        if len(batch) > 1:
+            later = [word["start_ms"] for word in take["words"] if word["start_ms"] > batch[-1]["start_ms"]]
+            next_ms = min(later, default=take["length_ms"])
+            place += "-" + clock(rng.choice([batch[-1]["start_ms"] + 1, next_ms]))
+        notes.append(f"fix {take['name']} {place} = {text}")
+        entries.append((joined(batch, text), True))
+        used["fix", len(batch)] += 1
+    return entries
+
+
+def replace_phrases(entries, phrases):
+    def is_run(size):
+        run = [entry for entry, _ in entries[:size]]
+        is_fixed = any(is_fixed for _, is_fixed in entries[:size])
+        return said(run) in phrases and not (is_fixed or has_mark(run) or has_long_pause(run))
+
+    corrected = []
+    while entries:
+        size = max(filter(is_run, range(1, len(entries) + 1)), default=0)
+        run = [entry for entry, _ in entries[:size]]
+        corrected.append(joined(run, phrases[said(run)]) if run else entries[0][0])
+        entries = entries[max(size, 1) :]
+        used["always", size] += 1
+    return corrected
+
+
+def with_words(chapter, words_of):
+    return chapter._replace(takes=[{**take, "words": words_of(take)} for take in chapter.takes])
+
+
+reports, used = "", collections.Counter()
 for seed in range(CHAPTER_COUNT):
     rng = random.Random(seed)
-    chapter = messy_chapter(rng)
+    chapter = with_words(messy_chapter(rng), lambda take: with_compounds(rng, take["words"]))
     chapter = chapter._replace(barred={take["name"]: stretches(rng, take) for take in chapter.takes})
-    notes = [f"reject {name} {clock(start)}-{clock(end)}" for name, bars in chapter.barred.items() for start, end in bars]
-    report = playback.run(chapter, notes)
+    rejects = [f"reject {name} {clock(start)}-{clock(end)}" for name, bars in chapter.barred.items() for start, end in bars]
+    phrases = choose_phrases(rng, chapter)
+    notes = rejects + [f"always {' '.join(words)} = {text}" for words, text in phrases.items()]
+    by_hand = with_words(chapter, lambda take: replace_phrases(fix_some(rng, chapter.script, take, notes), phrases))
+
+    listed = with_words(chapter, lambda take: with_commas(rng, take["words"]))
+    report = playback.run(listed, notes)
     try:
-        playback.check(chapter, report)
+        assert playback.run(by_hand, rejects) == report, "correcting by hand gives another report"
+        playback.check(with_words(by_hand, lambda take: split_up(take["words"])), report)
         rng.shuffle(notes)
-        assert playback.run(chapter, notes) == report, "the order of the notes matters"
+        assert playback.run(listed, notes) == report, "the order of the notes matters"
     except Exception:
-        print(f"The report on chapter {seed} is wrong.\n{chapter}\n{notes}\n{report}", file=sys.stderr)
+        print(f"The report on chapter {seed} is wrong.\n{listed}\n{notes}\n{report}", file=sys.stderr)
         raise
     reports += report
 
 unseen = [kind for kind in KINDS_OF_LINE if not re.search(kind, reports, re.M)]
 assert not unseen, unseen
+assert all(used[verb, size] > 20 for verb in ("fix", "always") for size in (1, 2, 3)), used
