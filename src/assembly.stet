@@ -57,6 +57,11 @@ pub type Assembly {
     if piece.clip is some(clip) { does_no_harm(@chapter, clip) }
   }
 
+  // No clip holds any part of a stretch that the editor rejected.
+  claim every piece in @pieces {
+    if piece.clip is some(clip) { edit_list.avoids_bars(@chapter, clip) }
+  }
+
   // The edit is valid and has README.md's score, and no valid edit of the takes scores better.
   claim rules.is_valid(@chapter, sources_of(@path))
   claim score.cost(@path) == rules.points(@chapter, sources_of(@path))
@@ -120,6 +125,12 @@ pub fn Assembly.new(whole: Chapter) -> Assembly {
     if piece.clip is some(clip) { edit_list.supplies(whole, piece, clip) }
   } by {
     edit_list.clips_supply_their_words(whole, path, piece)
+  }
+
+  prove every piece in pieces {
+    if piece.clip is some(clip) { edit_list.avoids_bars(whole, clip) }
+  } by {
+    edit_list.clips_avoid_bars(whole, path, piece)
   }
 
   prove every word in whole.script {

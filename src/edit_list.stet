@@ -62,12 +62,19 @@ pub spec fn is_boundary(path: [Pick], at: Int) -> Bool {
     or not score.continues(score.picked(path, at - 1), score.picked(path, at))
 }
 
+pub spec fn is_unbroken(path: [Pick], piece: Piece) -> Bool {
+  every at in piece.start + 1..piece.end {
+    score.continues(score.picked(path, at - 1), score.picked(path, at))
+  }
+}
+
 // Returns the longest piece that begins at this word.
 fn piece_from(path: [Pick], start: Size) -> Piece {
   require start < path.size
   claim result.start == start and start < result.end <= path.size and is_boundary(path, result.end)
   claim follows(path, result)
   claim has_its_cuts(path, result)
+  claim is_unbroken(path, result)
 
   var end = start + 1
   while end < path.size and score.continues(path[end - 1], path[end]) { end += 1 }
@@ -90,6 +97,7 @@ pub fn pieces_of(path: [Pick]) -> List<Piece> {
   claim spans(result, path.size)
   claim every piece in result { follows(path, piece) and is_boundary(path, piece.end) }
   claim every piece in result { has_its_cuts(path, piece) }
+  claim every piece in result { is_unbroken(path, piece) }
 
   var pieces = List<Piece>(), start: Size = 0
   while start < path.size {
@@ -105,4 +113,37 @@ pub proof fn clips_supply_their_words(whole: Chapter, path: [Pick], piece: Piece
   require score.is_valid(whole.readings, path), piece.start < piece.end <= path.size
   require follows(path, piece), has_its_cuts(path, piece)
   claim if piece.clip is some(clip) { supplies(whole, piece, clip) }
+}
+
+// No part of a barred stretch is in the clip, even in the pause that it keeps.
+pub spec fn avoids_bars(whole: Chapter, clip: Clip) -> Bool {
+  recording = whole.takes.get(clip.take_index) else return false
+  every stretch in recording.barred {
+    stretch.end_ms <= clip.from_ms or clip.to_ms <= stretch.start_ms
+  }
+}
+
+pub proof fn clips_avoid_bars(whole: Chapter, path: [Pick], piece: Piece) {
+  require score.is_valid(whole.readings, path), piece.start < piece.end <= path.size
+  require follows(path, piece), has_its_cuts(path, piece), is_unbroken(path, piece)
+  claim if piece.clip is some(clip) { avoids_bars(whole, clip) }
+
+  if piece.clip is some(clip)
+      and path[piece.start] is some(first)
+      and path[piece.end - 1] is some(last) {
+    recording = whole.takes[clip.take_index]
+    prove every index in first.word_index..last.word_index + 1 {
+      readings.is_word_clear(recording, index)
+        and (index == last.word_index or readings.is_clear_after(recording, index))
+    } by {
+      at = piece.start + index - first.word_index
+      prove path[at] is some(reading)
+        and reading.word_index == index
+        and chapter.is_reading_of(whole.script, whole.takes, whole.places, at, reading)
+    }
+
+    readings.run_is_clear(recording, first.word_index, last.word_index)
+    readings.kept_pause_is_clear(recording, first.word_index, 0)
+    readings.kept_pause_is_clear(recording, last.word_index, 1)
+  }
 }

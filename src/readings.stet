@@ -61,7 +61,7 @@ pub spec fn silence_ms(recording: Take, count: Int) -> Int {
 
 // How far the stretch is before the word if `side` is 0, or after it if that's 1. It's negative if
 // the stretch isn't wholly on that side.
-spec fn distance_ms(word: Word, side: Int, stretch: Stretch) -> Int {
+pub spec fn distance_ms(word: Word, side: Int, stretch: Stretch) -> Int {
   if side == 0 { word.start_ms - stretch.end_ms } else { stretch.start_ms - word.end_ms }
 }
 
@@ -181,4 +181,25 @@ pub fn cut_after(recording: Take, index: Size) -> Cut? {
 
   if not pause.is_enough_for(recording.words[index]) { return none }
   Cut { at_ms: pause.start_ms + pause.room_ms(), pause_ms: pause.length_ms() }
+}
+
+// A stretch that misses each word of a run, and each pause between them, misses all of the run.
+pub proof fn run_is_clear(recording: Take, first: Int, last: Int) {
+  require 0 <= first <= last < recording.words.size
+  require every index in first..last + 1 {
+    is_word_clear(recording, index) and (index == last or is_clear_after(recording, index))
+  }
+
+  claim is_clear(recording, recording.words[first].start_ms, recording.words[last].end_ms)
+  decreases last - first
+
+  if first < last { run_is_clear(recording, first, last - 1) }
+}
+
+pub proof fn kept_pause_is_clear(recording: Take, index: Int, side: Int) {
+  require 0 <= index < recording.words.size
+  claim every stretch in recording.barred {
+    distance = distance_ms(recording.words[index], side, stretch)
+    distance < 0 or kept_ms(recording, index, side) <= distance
+  }
 }
