@@ -17,7 +17,30 @@ fn check_within(recording: Take, stretch: Stretch) {
   if stretch.end_ms > recording.length_ms { fail Problem.late_stretch }
 }
 
+// The line rejects this stretch of the take that has this name.
+spec fn rejects(line: Str, name: Str, stretch: Stretch) -> Bool {
+  note.parse(line) returns some(:reject(named, rejected)) and named == name and rejected == stretch
+}
+
+// The line's take is the first that has its name, and a takes file has no name twice.
+spec fn bars(line: Str, all: [Take], index: Int, stretch: Stretch) -> Bool {
+  all.get(index) is some(recording)
+    and rejects(line, recording.name, stretch)
+    and every earlier in 0..index { all[earlier].name != recording.name }
+}
+
 fn Notes.add(edit self, line: Str, written: [script.Word], all: [Take]) {
+  require @barred.size == all.size
+  claim @barred.size == all.size
+  claim if succeeds {
+    every index in 0..all.size {
+      every stretch: Stretch {
+        @barred[index].has(stretch)
+          == ((old @barred)[index].has(stretch) or bars(line, all, index, stretch))
+      }
+    }
+  }
+
   heard: Note = note.parse(line) else return
   match heard {
     :fix(name, target, text) => {
@@ -34,15 +57,46 @@ fn Notes.add(edit self, line: Str, written: [script.Word], all: [Take]) {
   }
 }
 
+spec fn is_same_recording(listed: Take, heard: Take) -> Bool {
+  heard.name == listed.name
+    and heard.day == listed.day
+    and heard.is_rejected == listed.is_rejected
+    and heard.length_ms == listed.length_ms
+    and heard.near_word == listed.near_word
+}
+
 // Nothing is changed until all of the notes have been read, so their order can't matter.
 pub fn apply(text: Str, written: [script.Word], all: [Take]) -> List<Take> {
+  // Only words and barred stretches change, so a rejected take stays rejected.
+  claim if succeeds {
+    result.size == all.size
+      and every index, heard in result { is_same_recording(all[index], heard) }
+  }
+
+  // A take is barred wherever a line rejects it, and nowhere else.
+  claim if succeeds {
+    every index, heard in result {
+      every stretch: Stretch {
+        heard.barred.has(stretch) == any line in text.lines() { bars(line, all, index, stretch) }
+      }
+    }
+  }
+
   var notes = Notes {
     fixes: List.filled(all.size, []),
     barred: List.filled(all.size, []),
     phrases: Map(),
   }
 
-  for index, line in text.lines() {
+  lines = text.lines()
+  for index, line in lines {
+    invariant notes.barred.size == all.size and every take_index, stretches in notes.barred {
+      every stretch: Stretch {
+        stretches.has(stretch)
+          == any done in 0..index { bars(lines[done], all, take_index, stretch) }
+      }
+    }
+
     notes.add(line, written, all) catch problem { fail Refusal { line: index + 1, problem } }
   }
 
