@@ -42,4 +42,4 @@
 - Space around a line of the notes, and a byte-order mark, are ignored. A take's name has to be exact, with one space on each side. A time has to be just as the report would print it, so "00:04.260" and "0:04.26" are refused.
 - An `always` is refused if the script has its words in a row, even across the end of a sentence or a paragraph.
 - If several notes are wrong, the first is reported. Of two that clash, that's the later one.
-- A word in a rejected stretch is still matched or unmatched, as it was. So unmatched speech there is listed under "To check by ear" like any other, and a take whose words are all barred isn't said to match nothing.
+- A word in a rejected stretch is still matched or unmatched, as it was. So unmatched speech there is listed under "To check by ear" like any other, and a take whose words are all rejected isn't said to match nothing.

@@ -39,6 +39,27 @@ A take may also have `"rejected": true`. If the script has its passage more than
 
 Each listed word is judged alone, so a mark for a sound that isn't speech has to be one entry, in brackets, such as "[a door slams shut]" or "(sighs)". Otherwise it counts as speech and can stand in for a word of the script, as "\*sighs\*", both of "(clears" and "throat)", and the middle of "[a", "door", "slams", "shut]" do. A spoken word that's listed as "(really)" counts as a mark.
 
+## The editor's notes
+`--notes FILE` takes a UTF-8 text of what the editor heard, one note to a line, in any order. Blank lines, and those that begin with #, are skipped.
+```text
+fix mon-1 0:04.260 = harbour
+fix mon-1 0:01.260-0:01.920 = Monday–Friday
+always nineteen eighty four = 1984
+reject mon-1 0:05.000-0:05.400
+```
+**Notes are trusted.** Nothing checks them against the sound, so a wrong `fix` or `always` can pass a misreading as right, and it won't be listed for rerecording.
+
+Times are written as the report prints them, and a take's name may have spaces. The new text is all that follows the first " = ". An entry is one item of a take's `words`.
+- **fix** replaces the entries that start at that time, or at or after a stretch's start and before its end. They become one entry with the new text, from the first one's start to the last one's end. That's matched like any other, and if it has several words they can't be cut apart.
+- **always** does the same in every take, to each run of whole entries that has just those words, so it also finds "Eighty-four". It goes from the take's start, and uses the longest run that begins at each entry. Every fix goes first. A run has no mark, no entry that another note replaced, and no pause of over 3,000 ms. It's fine if there's none.
+- **reject** bars a stretch of a take, and changes no matching. Neither edit uses a word that overlaps it after the corrections, though one may touch it. No clip plays through it, so going on beyond it is a splice. For a cut beside it, the pause is only the silence between the word and the stretch. Stretches may overlap.
+
+Both edits use the corrected takes. Notes on a rejected take are checked, and never bring it back. The notes are refused, with exit 2 and the line's number, for:
+- a line in none of these forms, an unknown take, or new text with no word or mark
+- a stretch that doesn't end after it starts, or ends after its take
+- a fix that finds no entry, spans a pause of over 3,000 ms, or shares an entry with an earlier fix
+- an always whose left side has no words, has a mark, has the same words as an earlier one's, or is in the script
+
 ## The score
 | For each | Points |
 |-|-|
@@ -63,15 +84,16 @@ Each pause of more than 3,000 ms between two words of one clip is listed with it
 **studio/latest_take.py stands in for the studio's own module,** so the matching and the old score are the stand-in's. To use another, list it in requirements.txt and call it from the two functions in src/studio.py. It runs in a sandbox, with no access to your files or the network. The stand-in takes 5 to 10 seconds to match a 20,000-word chapter with 470 takes, or 3 if it's all one take, and its time grows with the square of the chapter's length. The rest takes 0.2 seconds.
 
 ## What's proved
-These hold for every run that prints a report, whatever the Python answers. They go by the takes' word lists, and can't know of a sound that a list leaves out or mistimes. They begin at the script's words and the decoded takes file, and end at the edit and the lists that are handed to the printing code. The main claims are in src/assembly.stet, src/rules.stet says what a valid edit and its score are, and src/by_ear.stet says what's to be checked by ear.
+These hold for every run that prints a report, whatever the Python answers. They go by the takes' word lists, as the notes correct them, and can't know of a sound that a list leaves out or mistimes. They begin at the script's words, the decoded takes file and each line of the notes once it's parsed, and end at the edit and the lists that are handed to the printing code. The main claims are in src/assembly.stet, src/rules.stet says what a valid edit and its score are, and src/by_ear.stet says what's to be checked by ear.
 - The clips and gaps cover each script word exactly once and in order. A clip holds one reading of each of its words, and no part of any other.
 - Each word is either read as it's written or listed for rerecording. A sentence is listed, whole and once, if and only if the edit has a word of it missing or misread. Which spellings are the same word is only tested.
 - "To check by ear" has each run of unmatched words beside a splice in mid-sentence, unless it's all marks, and each pause of over 3,000 ms in a clip. Each is there once for its place, in order, and nothing else is. Where a sentence ends and what's a mark are only tested.
 - No cut falls inside a word, and no clip is from a rejected take. A clip never lasts 0 ms.
-- A cut is allowed wherever two words don't overlap, but needs a pause of 300 ms beside a word that's listed as taking no time. It keeps half of the take's pause there, up to a second.
-- Both scores follow the table above, from the takes' own times and days. No valid edit of the matched words scores better than the new one.
-- The old edit is the one that the old module chose, from all the takes that aren't rejected. It's called valid if and only if it is, and then it scores no better than the new one.
-- Each entry of the takes file becomes one take, with its name, day, length, `rejected` flag, words and times. The parts of a compound get its times, and all that's left out is an entry that's just one of `, . ; : ! ?`, and other punctuation that takes no time. Entries with distinct names and possible times are accepted.
+- No clip holds any part of a rejected stretch, even in the pause that it keeps. A take is barred wherever a `reject` says, and nowhere else. No note changes a take's name, day, length, `near_word` or `rejected` flag. What `fix` and `always` do to its words is only tested.
+- A cut is allowed wherever two words don't overlap, but needs a pause of 300 ms beside a word that's listed as taking no time. If that word is in the clip, those 300 ms have to be clear of rejected stretches. A cut keeps half of the take's pause there, as far as the nearest rejected stretch, up to a second.
+- Both scores follow the table above, from the takes' own times and days. No valid edit of the matched words that avoids the rejected stretches scores better than the new one.
+- The old edit is the one that the old module chose, from all the takes that aren't rejected, less their words that overlap a rejected stretch. It's called valid if and only if it is, and then it scores no better than the new one.
+- Before any notes, each entry of the takes file becomes one take, with its name, day, length, `rejected` flag, words and times. The parts of a compound get its times, and all that's left out is an entry that's just one of `, . ; : ! ?`, and other punctuation that takes no time. Entries with distinct names and possible times are accepted.
 - The old module is asked about every take, and its matches are used as it gave them.
 
 ## What's checked on every run
@@ -80,6 +102,7 @@ These hold for every run that prints a report, whatever the Python answers. They
 
 ## What's only tested
 - Decoding the JSON, which takes any times for a lone `, . ; : ! ?`, and that one day's takes keep the file's order.
+- Parsing the notes, which of them are refused, which entries a `fix` or an `always` replaces, and that their order doesn't matter. test/noted_chapters.py corrects 300 short chapters by hand, expects the same reports from the notes in two orders, and plays them back.
 - What counts as a word, a mark or a sentence, how a compound is split, and which spellings are the same word. src/spelling.tests has a table of those.
 - The Python's matching and its old rule. A word that it fails to match is listed for rerecording, though the narrator may have read it well. A word that it matches in the wrong scene is used there, if it's the same word.
 - That a tie goes to the newer take. A slow model tries every edit of small chapters and compares.
