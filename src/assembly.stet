@@ -3,6 +3,7 @@ import ./agreement { sources_of }
 import ./by_ear { Spot }
 import ./chapter { Chapter }
 import ./edit_list { Clip, Piece }
+import ./lead_in { LeadIn }
 import ./old_edit { OldEdit }
 import ./rerecord { Passage }
 import ./rules
@@ -96,7 +97,7 @@ spec fn does_no_harm(whole: Chapter, clip: Clip) -> Bool {
   }
 }
 
-pub fn Assembly.new(whole: Chapter) -> Assembly {
+pub fn Assembly.new(whole: Chapter, lead_in_ms: LeadIn = 0) -> Assembly {
   claim if succeeds { identical(result.chapter, whole) }
 
   // The old edit is the one that the old module chose, and if that's valid, it scores no better.
@@ -143,7 +144,7 @@ pub fn Assembly.new(whole: Chapter) -> Assembly {
   Assembly {
     chapter: whole,
     path,
-    pieces,
+    pieces: pieces.map(piece => lead_in.added_to(whole, piece, lead_in_ms)),
     passages: rerecord.passages_for(whole.script, path),
     spots: by_ear.spots_in(whole, path),
     old_edit: old_edit.of(whole),

@@ -1,4 +1,4 @@
-// best-takes SCRIPT TAKES [--notes FILE]
+// best-takes SCRIPT TAKES [--notes FILE] [--lead-in MS]
 //
 // Prints an edit list, its score beside the old rule's, and the passages to rerecord.
 import cli
@@ -7,6 +7,7 @@ import io
 import system
 import ./assembly { Assembly }
 import ./chapter { Chapter }
+import ./lead_in { LeadIn }
 import ./notes
 import ./report
 import ./script
@@ -14,13 +15,14 @@ import ./takes { Take }
 
 // Assembles an audiobook chapter from overlapping retakes.
 data Options {
-  script: cli.File,  // the chapter's text
-  takes: cli.File,   // the takes and their timed words, as JSON
-  notes: cli.File?,  // what the editor heard, which overrules the takes' words
+  script: cli.File,     // the chapter's text
+  takes: cli.File,      // the takes and their timed words, as JSON
+  notes: cli.File?,     // what the editor heard, which overrules the takes' words
+  lead_in: LeadIn = 0,  // start each clip MS milliseconds before its first word, if there's room
 }
 
 Options is cli.Cli {
-  script as "SCRIPT", takes as "TAKES", notes as "--notes FILE"
+  script as "SCRIPT", takes as "TAKES", notes as "--notes FILE", lead_in as "--lead-in MS"
 }
 
 // The ways that a run can fail. Each one holds the message for the user.
@@ -64,10 +66,11 @@ fn read_notes(notes_file: cli.File?, words: [script.Word], recorded: [Take]) -> 
 
 fn run(options: Options) {
   // What's printed is the report on all of the script's words and all of the takes, as the notes
-  // leave them.
+  // leave them, with the lead-in that was asked for.
   claim if succeeds {
-    any Assembly.new(whole) returned made {
-      read_script(options.script) returned whole.script
+    any Assembly.new(whole, lead_in_ms) returned made {
+      lead_in_ms == options.lead_in
+        and read_script(options.script) returned whole.script
         and (any read_takes(file) returned listed {
           file == options.takes
             and read_notes(options.notes, whole.script, listed) returned whole.takes
@@ -79,7 +82,7 @@ fn run(options: Options) {
 
   words = read_script(options.script)
   recorded = read_notes(options.notes, words, read_takes(options.takes))
-  made = Assembly.new(Chapter.matched(words, recorded)) catch e {
+  made = Assembly.new(Chapter.matched(words, recorded), options.lead_in) catch e {
     fail Failure.python_failed(match e {
       chapter.BadMatch(_) => "its match doesn't fit the take or the script"
       glue.LibraryError(error) => error.message
