@@ -52,7 +52,9 @@ for page, top in enumerate(range(0, WORD_COUNT, PAGE)):
         takes[f"p{page}t{number}"] = record(f"p{page}t{number}", start, end)
 
 chapter = playback.Chapter(script, has_stop, list(takes.values()))
-faulty, old_score, new_score = playback.check(chapter, playback.run(chapter))
+report = playback.run(chapter)
+faulty, old_score, new_score = playback.check(chapter, report)
+playback.check_lead_in(chapter, report, 2000, playback.run(chapter, lead_in=2000))
 
 # An edit that gave up could be reported truly, so check that nearly all that was recorded is used.
 unrecorded = set(range(UNRECORDED_PAGE * PAGE, (UNRECORDED_PAGE + 1) * PAGE))

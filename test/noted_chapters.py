@@ -2,7 +2,7 @@
 """Runs the built program, $PROGRAM, on short and messy chapters that have an editor's notes.
 
 Each take is also corrected by hand, as README.md says. That has to give the same report, which is
-then played back.
+then played back. A lead-in has to change just where its clips start.
 """
 import collections
 import random
@@ -12,6 +12,9 @@ import sys
 import playback
 from playback import clock
 from short_chapters import CHAPTER_COUNT, KINDS_OF_LINE, messy_chapter
+
+# These are at and beside the pauses in short_chapters.py, and the halves that a clip keeps.
+LEAD_INS_MS = [0, 1, 100, 150, 151, 299, 300, 301, 400, 601, 1000, 1001, 2000]
 
 
 def stretches(rng, take):
@@ -122,7 +125,7 @@ def with_words(chapter, words_of):
     return chapter._replace(takes=[{**take, "words": words_of(take)} for take in chapter.takes])
 
 
-reports, used = "", collections.Counter()
+reports, used, starts = "", collections.Counter(), collections.Counter()
 for seed in range(CHAPTER_COUNT):
     rng = random.Random(seed)
     chapter = with_words(messy_chapter(rng), lambda take: with_compounds(rng, take["words"]))
@@ -136,9 +139,12 @@ for seed in range(CHAPTER_COUNT):
     report = playback.run(listed, notes)
     try:
         assert playback.run(by_hand, rejects) == report, "correcting by hand gives another report"
-        playback.check(with_words(by_hand, lambda take: split_up(take["words"])), report)
+        heard = with_words(by_hand, lambda take: split_up(take["words"]))
+        playback.check(heard, report)
         rng.shuffle(notes)
         assert playback.run(listed, notes) == report, "the order of the notes matters"
+        lead_in = rng.choice(LEAD_INS_MS)
+        starts.update(playback.check_lead_in(heard, report, lead_in, playback.run(listed, notes, lead_in=lead_in)))
     except Exception:
         print(f"The report on chapter {seed} is wrong.\n{listed}\n{notes}\n{report}", file=sys.stderr)
         raise
@@ -147,3 +153,4 @@ for seed in range(CHAPTER_COUNT):
 unseen = [kind for kind in KINDS_OF_LINE if not re.search(kind, reports, re.M)]
 assert not unseen, unseen
 assert all(used[verb, size] > 20 for verb in ("fix", "always") for size in (1, 2, 3)), used
+assert all(starts[reason] > 5 for reason in ("as it was", "in full", "take's start", "word", "stretch")), starts

@@ -61,7 +61,7 @@ class Chapter(NamedTuple):
         return not self.is_barred(left[0], self.heard(left)["end_ms"], self.heard(right)["start_ms"])
 
 
-def run(chapter, notes=None, timeout=None):
+def run(chapter, notes=None, timeout=None, lead_in=None):
     """Returns the program's report on the chapter. Its files go in the working folder."""
     with open("script", "w") as file:
         file.write("".join(word + (".\n" if stop else " ") for word, stop in zip(chapter.script, chapter.has_stop)))
@@ -72,6 +72,8 @@ def run(chapter, notes=None, timeout=None):
         with open("notes", "w") as file:
             file.write("\n".join(notes))
         command += ["--notes", "notes"]
+    if lead_in is not None:
+        command += ["--lead-in", str(lead_in)]
     return subprocess.run(command, check=True, capture_output=True, encoding="utf-8", timeout=timeout).stdout
 
 
@@ -265,3 +267,38 @@ def check(chapter, report):
     sections = [("To check by ear", ear_lines(chapter, places, edit)), ("Takes that match nothing in the script", strays)]
     expect_lines(rest, [[title] + lines for title, lines in sections if lines])
     return {at for at in range(len(edit)) if not chapter.is_right(edit, at)}, old["Score"], new["Score"]
+
+
+def led_in_start(chapter, take, cut_in, lead_in):
+    """Moves a clip's start back a millisecond at a time. Returns where it stops, and why."""
+    words = chapter.takes[take]["words"]
+    wanted = next(word["start_ms"] for word in words if word["start_ms"] >= cut_in) - lead_in
+    if cut_in <= wanted:
+        return cut_in, "as it was"
+
+    near = [word for word in words if word["start_ms"] < cut_in and word["end_ms"] > wanted]
+    for ms in range(cut_in, wanted, -1):
+        if ms == 0:
+            return ms, "take's start"
+        if any(word["start_ms"] < ms <= word["end_ms"] for word in near):
+            return ms, "word"
+        if chapter.is_barred(take, ms - 1, ms):
+            return ms, "stretch"
+    return wanted, "in full"
+
+
+def check_lead_in(chapter, plain_report, lead_in, report):
+    """Checks a report against the one with no lead-in. Returns why each clip starts where it does."""
+    (plain_list, plain_rest), (edit_list, rest) = plain_report.split("\n\n", 1), report.split("\n\n", 1)
+    assert rest == plain_rest, "a lead-in changed more than the edit list"
+
+    names = [take["name"] for take in chapter.takes]
+    rows, reasons = cells(plain_list.splitlines()), []
+    for row in rows[2:]:
+        if row[1] != "(rerecord)":
+            cut_in, reason = led_in_start(chapter, names.index(row[1]), milliseconds(row[2]), lead_in)
+            row[2] = clock(cut_in)
+            reasons.append(reason)
+
+    expect_lines(cells(edit_list.splitlines()), rows)
+    return reasons
