@@ -14,6 +14,7 @@ import ./studio { Studio }
 
 pub type Assembly {
   pub readonly chapter: Chapter,
+  pub readonly lead_in_ms: LeadIn,
   pub readonly path: List<Pick>,
   pub readonly pieces: List<Piece>,
   pub readonly passages: List<Passage>,
@@ -27,9 +28,10 @@ pub type Assembly {
   }
 
   // The edit list is the path that's scored: it has the path's words and cuts, and no other cuts.
+  // Each clip starts as much earlier as the lead-in asks and its take allows.
   claim every piece in @pieces {
     edit_list.follows(@path, piece)
-      and edit_list.has_its_cuts(@path, piece)
+      and lead_in.has_its_times(@chapter, @path, piece, @lead_in_ms)
       and edit_list.is_boundary(@path, piece.end)
   }
 
@@ -98,7 +100,16 @@ spec fn does_no_harm(whole: Chapter, clip: Clip) -> Bool {
 }
 
 pub fn Assembly.new(whole: Chapter, lead_in_ms: LeadIn = 0) -> Assembly {
-  claim if succeeds { identical(result.chapter, whole) }
+  claim if succeeds {
+    identical(result.chapter, whole) and result.lead_in_ms == lead_in_ms
+  }
+
+  // The lead-in has no say in the path, or in how that's divided into pieces.
+  claim if succeeds {
+    result.path == search.best_path(whole.readings)
+      and result.pieces
+        == edit_list.pieces_of(result.path).map(piece => lead_in.added_to(whole, piece, lead_in_ms))
+  }
 
   // The old edit is the one that the old module chose, and if that's valid, it scores no better.
   claim Studio.latest_take_wins.calls.size <= 1
@@ -134,6 +145,16 @@ pub fn Assembly.new(whole: Chapter, lead_in_ms: LeadIn = 0) -> Assembly {
     edit_list.clips_avoid_bars(whole, path, piece)
   }
 
+  led_in = pieces.map(piece => lead_in.added_to(whole, piece, lead_in_ms))
+  prove every index, piece in led_in {
+    lead_in.has_its_times(whole, path, piece, lead_in_ms)
+      and if piece.clip is some(clip) {
+        edit_list.supplies(whole, piece, clip) and edit_list.avoids_bars(whole, clip)
+      }
+  } by {
+    lead_in.keeps_clips_clean(whole, path, pieces[index], lead_in_ms)
+  }
+
   prove every word in whole.script {
     rerecord.has_fault(whole.script, path, word.sentence)
       == has_wrong_word(whole, path, word.sentence)
@@ -143,8 +164,9 @@ pub fn Assembly.new(whole: Chapter, lead_in_ms: LeadIn = 0) -> Assembly {
 
   Assembly {
     chapter: whole,
+    lead_in_ms,
     path,
-    pieces: pieces.map(piece => lead_in.added_to(whole, piece, lead_in_ms)),
+    pieces: led_in,
     passages: rerecord.passages_for(whole.script, path),
     spots: by_ear.spots_in(whole, path),
     old_edit: old_edit.of(whole),
