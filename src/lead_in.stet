@@ -113,7 +113,6 @@ pub proof fn keeps_clips_clean(whole: Chapter, path: [Pick], piece: Piece, lead_
       prove can_start_at(recording, clip, from_ms)
       prove readings.has_no_word_just_at(recording.words, from_ms)
       prove is_led_in(whole, Clip { ..clip, from_ms }, clip.from_ms, lead_in_ms)
-      prove is_clean(whole, Piece { ..piece, clip: Clip { ..clip, from_ms } })
     }
   }
 }
