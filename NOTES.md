@@ -26,7 +26,7 @@
 - A take's word is a mark if it has one of `[ ] < > { }`, or is wholly in parentheses. A mark never passes for a script word. Words that the script has in brackets are to be spoken.
 - A sentence ends at `.`, `!` or `?`, apart from Mr., Mrs., Ms., Dr. and St., or at a line with no words. It goes on if a comma, a colon or a semicolon follows, and in "U.S.-based". Whole sentences are listed for rerecording, and neighbors are listed together.
 - Anything in a take's list that isn't matched to the script is cut out, including a mark such as "[breath]". A mark that's matched in a word's place is a misreading. "Mid-breath" is judged only by the length of the pause.
-- A cut keeps half of the take's pause there, up to a second. The silence at a take's start or end counts as a pause. A pause stops at a rejected stretch.
+- A cut keeps half of the take's pause there, up to a second. The silence at a take's start or end counts as a pause. A pause stops at a rejected stretch. A lead-in may keep more at a clip's start.
 - Words in a take may overlap, but can't then be cut apart. Nor can the parts of one timed compound, such as "well-known".
 - A word that's listed as taking no time needs a pause of 300 ms for a cut beside it. If the clip starts or ends with that word, those 300 ms have to be clear of rejected stretches. If it's outside the clip, they're measured to the word, as they are with no notes, so rejecting an untimed "[cough]" doesn't cost its neighbors.
 - A lead-in may use all of the pause before its clip, even the part that another clip of that take ends with.

@@ -60,6 +60,16 @@ Both edits use the corrected takes. Notes on a rejected take are checked, and ne
 - a fix that finds no entry, spans a pause of over 3,000 ms, or shares an entry with an earlier fix
 - an always whose left side has no words, has a mark, has the same words as an earlier one's, or is in the script
 
+## A lead-in
+A clip starts halfway through the pause before its first word, and keeps a second of it at most. `--lead-in MS` starts each clip MS milliseconds before that word, as the notes correct it, unless the clip starts earlier already. MS is a whole number from 0 to 2000, and any other value is refused with exit 2. So after a pause of 600 ms, a word at 0:04.000 has From 0:03.700, or 0:03.600 with `--lead-in 400`, and still 0:03.700 with `--lead-in 250`.
+
+**A lead-in is shorter if there's no room for it,** and the report doesn't say so. It stops at the nearest of these:
+- the take's start
+- the end of the take's previous word, or of a mark such as "[breath]", or 150 ms after one that's listed as taking no time
+- the end of a rejected stretch
+
+Only the From column changes. The takes are chosen, and both edits are scored, by the takes' own pauses.
+
 ## The score
 | For each | Points |
 |-|-|
@@ -90,7 +100,8 @@ These hold for every run that prints a report, whatever the Python answers. They
 - "To check by ear" has each run of unmatched words beside a splice in mid-sentence, unless it's all marks, and each pause of over 3,000 ms in a clip. Each is there once for its place, in order, and nothing else is. Where a sentence ends and what's a mark are only tested.
 - No cut falls inside a word, and no clip is from a rejected take. A clip never lasts 0 ms.
 - No clip holds any part of a rejected stretch, even in the pause that it keeps. A take is barred wherever a `reject` says, and nowhere else. No note changes a take's name, day, length, `near_word` or `rejected` flag. What `fix` and `always` do to its words is only tested.
-- A cut is allowed wherever two words don't overlap, but needs a pause of 300 ms beside a word that's listed as taking no time. If that word is in the clip, those 300 ms have to be clear of rejected stretches. A cut keeps half of the take's pause there, as far as the nearest rejected stretch, up to a second.
+- A cut is allowed wherever two words don't overlap, but needs a pause of 300 ms beside a word that's listed as taking no time. If that word is in the clip, those 300 ms have to be clear of rejected stretches. A cut keeps half of the take's pause there, as far as the nearest rejected stretch, up to a second. A lead-in may keep more at a clip's start.
+- With a lead-in, each clip starts just where "A lead-in" says, and all of these rules still hold. It changes nothing in the edit but where clips start. One of 0 moves none, and a longer one never starts a clip later.
 - Both scores follow the table above, from the takes' own times and days. No valid edit of the matched words that avoids the rejected stretches scores better than the new one.
 - The old edit is the one that the old module chose, from all the takes that aren't rejected, less their words that overlap a rejected stretch. It's called valid if and only if it is, and then it scores no better than the new one.
 - Before any notes, each entry of the takes file becomes one take, with its name, day, length, `rejected` flag, words and times. The parts of a compound get its times, and all that's left out is an entry that's just one of `, . ; : ! ?`, and other punctuation that takes no time. Entries with distinct names and possible times are accepted.
@@ -101,9 +112,10 @@ These hold for every run that prints a report, whatever the Python answers. They
 - It isn't proved that the program never panics. A failed index or sum stops it before anything is printed.
 
 ## What's only tested
+- Reading the options, and refusing a bad `--lead-in`.
 - Decoding the JSON, which takes any times for a lone `, . ; : ! ?`, and that one day's takes keep the file's order.
 - Parsing the notes, which of them are refused, which entries a `fix` or an `always` replaces, and that their order doesn't matter. test/noted_chapters.py corrects 300 short chapters by hand, expects the same reports from the notes in two orders, and plays them back.
 - What counts as a word, a mark or a sentence, how a compound is split, and which spellings are the same word. src/spelling.tests has a table of those.
 - The Python's matching and its old rule. A word that it fails to match is listed for rerecording, though the narrator may have read it well. A word that it matches in the wrong scene is used there, if it's the same word.
 - That a tie goes to the newer take. A slow model tries every edit of small chapters and compares.
-- Printing, including the counts and the reason that an old edit is invalid. test/playback.py plays back the printed edit list, and works out every other line of the report from that and the old module's choices. It runs on a 20,000-word chapter and on 300 short ones, all of plain words and marks.
+- Printing, including the counts and the reason that an old edit is invalid. test/playback.py plays back the printed edit list, and works out every other line of the report from that and the old module's choices. It runs on a 20,000-word chapter and on 300 short ones, all of plain words and marks. It also checks that a lead-in changes just the From column, and by how much.
