@@ -94,18 +94,36 @@ Each pause of more than 3,000 ms between two words of one clip is listed with it
 **studio/latest_take.py stands in for the studio's own module,** so the matching and the old score are the stand-in's. To use another, list it in requirements.txt and call it from the two functions in src/studio.py. It runs in a sandbox, with no access to your files or the network. The stand-in takes 5 to 10 seconds to match a 20,000-word chapter with 470 takes, or 3 if it's all one take, and its time grows with the square of the chapter's length. The rest takes 0.2 seconds.
 
 ## What's proved
-These hold for every run that prints a report, whatever the Python answers. They go by the takes' word lists, as the notes correct them, and can't know of a sound that a list leaves out or mistimes. They begin at the script's words, the decoded takes file and each line of the notes once it's parsed, and end at the edit and the lists that are handed to the printing code. The main claims are in src/assembly.stet, src/rules.stet says what a valid edit and its score are, and src/by_ear.stet says what's to be checked by ear.
-- The clips and gaps cover each script word exactly once and in order. A clip holds one reading of each of its words, and no part of any other.
-- Each word is either read as it's written or listed for rerecording. A sentence is listed, whole and once, if and only if the edit has a word of it missing or misread. Which spellings are the same word is only tested.
-- "To check by ear" has each run of unmatched words beside a splice in mid-sentence, unless it's all marks, and each pause of over 3,000 ms in a clip. Each is there once for its place, in order, and nothing else is. Where a sentence ends and what's a mark are only tested.
-- No cut falls inside a word, and no clip is from a rejected take. A clip never lasts 0 ms.
-- No clip holds any part of a rejected stretch, even in the pause that it keeps. A take is barred wherever a `reject` says, and nowhere else. No note changes a take's name, day, length, `near_word` or `rejected` flag. What `fix` and `always` do to its words is only tested.
-- A cut is allowed wherever two words don't overlap, but needs a pause of 300 ms beside a word that's listed as taking no time. If that word is in the clip, those 300 ms have to be clear of rejected stretches. A cut keeps half of the take's pause there, as far as the nearest rejected stretch, up to a second. A lead-in may keep more at a clip's start.
-- With a lead-in, each clip starts just where "A lead-in" says, and all of these rules still hold. It changes nothing in the edit but where clips start. One of 0 moves none, and a longer one never starts a clip later.
-- Both scores follow the table above, from the takes' own times and days. No valid edit of the matched words that avoids the rejected stretches scores better than the new one.
-- The old edit is the one that the old module chose, from all the takes that aren't rejected, less their words that overlap a rejected stretch. It's called valid if and only if it is, and then it scores no better than the new one.
-- Before any notes, each entry of the takes file becomes one take, with its name, day, length, `rejected` flag, words and times. The parts of a compound get its times, and all that's left out is an entry that's just one of `, . ; : ! ?`, and other punctuation that takes no time. Entries with distinct names and possible times are accepted.
+These hold for every run that prints a report, with or without a lead-in, whatever the Python answers. They share three limits:
+- They go by the takes' word lists, as the notes correct them, and can't know of a sound that a list leaves out or mistimes.
+- They go by the words that the Python matched. It isn't proved to find a good reading, or to put one in the right scene, so a sentence that was read well can still be listed for rerecording. REVIEWS.md has such cases.
+- Reading the files and printing the report are only tested. So is what counts as a word, a mark, a sentence or the same spelling.
+
+**The edit**
+- The clips and gaps cover each script word exactly once and in order. A clip holds one reading of each of its words, and no part of any other word.
+- Each word is either read as it's written or listed for rerecording. A sentence is listed, whole and once, if and only if the edit has a word of it missing or misread.
+- No clip is from a rejected take, or holds any part of a rejected stretch, even in the pause that it keeps.
+- "To check by ear" has each run of unmatched words beside a splice in mid-sentence, unless it's all marks, and each pause of over 3,000 ms in a clip. Each is there once for its place, in order, and nothing else is.
+
+**The cuts**
+- No cut falls inside a word, and no clip lasts 0 ms.
+- A take can be cut wherever two words don't overlap, but needs a pause of 300 ms beside a word that's listed as taking no time. If that word is in the clip, those 300 ms have to be clear of rejected stretches.
+- Without a lead-in, a clip keeps half of the pause at each end, up to a second. A pause stops at a rejected stretch.
+- With one, each clip starts where "A lead-in" says. The 150 ms after a word that takes no time are only proved if it's the last entry before the clip.
+- A lead-in changes nothing in the edit but where clips start. One of 0 moves none, and a longer one never starts a clip later.
+
+**The scores.** An edit is valid if it uses only matched words, plays nothing that's rejected, and cuts only where a take can be cut.
+- Both scores follow the table above, from the takes' own times and days. No valid edit scores better than the new one.
+- The old edit is the one that the old module chose. It chooses from all the matched words, less those that are in a rejected take or overlap a rejected stretch. Its edit is called valid if and only if it is, and then it scores no better than the new one.
+
+**The takes and the notes**
+- A takes file of the right form is accepted if its names differ, and each take's words are in order and end within it.
+- Each take keeps its name, day, length, `near_word` and `rejected` flag, whatever the notes say.
+- Before any notes, each entry keeps its times. The only entries that are left out are a lone `, . ; : ! ?`, and other punctuation that takes no time. The parts of a compound all get its times, but it's only tested that no part is lost.
+- A stretch is rejected wherever a `reject` says, and nowhere else. It's only tested that `fix` and `always` change the right words and leave the others alone.
 - The old module is asked about every take, and its matches are used as it gave them.
+
+The main claims are in src/assembly.stet. src/rules.stet says what a valid edit and its score are, and src/by_ear.stet says what's to be checked by ear.
 
 ## What's checked on every run
 - A match that doesn't fit the take or the script stops the run.
