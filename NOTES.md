@@ -1,7 +1,7 @@
 # Notes
 
 ## Open questions
-- Is it right that a lead-in can be shorter than asked? The ticket starts each clip MS before its first word, but the take may have another word or a rejected stretch in that time, and rules 1, 2 and 8 keep those out. For now, the clip starts where the nearest of them ends, and the report doesn't say so. That goes for a mark too, so a lead-in never takes in a listed "[breath]". It stays 150 ms clear of a word that's listed as taking no time, which is as near as a cut comes without one.
+None.
 
 ## Rules that must always hold
 1. Every word of the script is in the edit exactly once and in order, or is listed for rerecording. Nothing else that the narrator said gets in.
@@ -15,6 +15,7 @@
 9. `fix` and `always` give the same report as a takes file that's corrected that way by hand, and all of these rules hold of the corrected takes.
 10. The order of the editor's notes never changes the report.
 11. A lead-in changes nothing but where clips start, and a longer one never starts a clip later. A lead-in of 0 is the same as none.
+12. A lead-in is shorter where there's no room. It stops at the take's previous word, at a listed mark such as "[breath]", and at a rejected stretch.
 
 ## Other rules
 - Words are compared without case or silent punctuation, and "&" is "and". Numbers aren't spelled out, so "42" differs from "forty-two".
@@ -29,7 +30,7 @@
 - A cut keeps half of the take's pause there, up to a second. The silence at a take's start or end counts as a pause. A pause stops at a rejected stretch. A lead-in may keep more at a clip's start.
 - Words in a take may overlap, but can't then be cut apart. Nor can the parts of one timed compound, such as "well-known".
 - A word that's listed as taking no time needs a pause of 300 ms for a cut beside it. If the clip starts or ends with that word, those 300 ms have to be clear of rejected stretches. If it's outside the clip, they're measured to the word, as they are with no notes, so rejecting an untimed "[cough]" doesn't cost its neighbors.
-- A lead-in may use all of the pause before its clip, even the part that another clip of that take ends with.
+- A lead-in may use all of the pause before its clip, even the part that another clip of that take ends with. It stays 150 ms clear of a word that's listed as taking no time, which is as near as a cut comes without one.
 - Lone punctuation counts as pause. Its times can be any whole numbers, even ones that would be refused for a word. Other punctuation, such as "..." or "****", is only ignored if it takes no time.
 - The takes file is refused for an unknown or repeated field, two takes with one name, words out of order, or a word that ends after its take. A script with no words is refused.
 - Among equally good edits, the newer take is preferred, from the first word on.
