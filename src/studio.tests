@@ -1,4 +1,6 @@
 // These tests run the real Python.
+import ./samples { chapter_of, spoken }
+import ./takes { Entry }
 
 // Matches one-letter words, and writes each place as a number, or as - if there's none.
 fn places(script: Str, heard: Str, near: Int? = none) -> Text {
@@ -108,4 +110,70 @@ test "one right word only places a take that says nothing else" (
 test "a take of one word is placed, even beside a mark" {
   expect Studio.match_take(["go", "no"], ["no"], none) == [1]
   expect Studio.match_take(["go", "no"], ["", "no"], none) == [none, 1]
+}
+
+// Where each word of one take is matched.
+fn places_in(page: Str, said: [Text], near: Size? = none) -> List<Int?> {
+  entry = Entry { ..spoken("a", said.join(" ")), near_word: near.map(index => index + 1) }
+  chapter_of(page, [entry]).places[0]
+}
+
+data Written { letter: Letter, has_stop: Bool }
+data Said { letter: Letter, marks_before: MarkCount }
+type MarkCount = Int where 0 <= it <= 5
+type Near = Size where it <= 20
+
+fn page_of(script: [Written]) -> Text {
+  script.map(word => word.letter.name + (if word.has_stop { "." } else { "" })).join(" ")
+}
+
+fn marks(count: MarkCount) -> List<Text> { List.filled(count, "[breath]") }
+
+fn with_marks(heard: [Said], marks_after: MarkCount) -> List<Text> {
+  heard.flat_map(word => marks(word.marks_before) + [word.letter.name]) + marks(marks_after)
+}
+
+// For each word that isn't a mark, its place if it's the script's word there.
+fn right_places(script: [Written], said: [Text], near: Size?) -> List<Int?> {
+  var right = List<Int?>()
+  for at, place in places_in(page_of(script), said, near) {
+    is_right = place is some(index) and script[index].letter.name == said[at]
+    if said[at] != "[breath]" {
+      right.push(if is_right { place } else { none })
+    }
+  }
+
+  right
+}
+
+test "marks never change where a take's right words are matched" (
+  script: List<Written>,
+  heard: List<Said>,
+  marks_after: MarkCount,
+  near: Near?,
+) {
+  expect right_places(script, with_marks(heard, marks_after), near)
+    == right_places(script, heard.map(word => word.letter.name), near)
+}
+
+test "a perfect reading has every word matched and no mark, wherever it has marks" (
+  words: List<(Written, MarkCount)>,
+  marks_after: MarkCount,
+) {
+  heard = words.map(((word, marks_before)) => Said { letter: word.letter, marks_before })
+  said = with_marks(heard, marks_after)
+  found = places_in(page_of(words.map(word => word.0)), said)
+  expect found.map(place => place is none) == said.map(word => word == "[breath]")
+  expect found.filter_map(place => place) == List.filled_by(words.size, at => at)
+}
+
+test "marks in the place of up to three words are misreadings, alone or beside a wrong word" {
+  var said = letters(alphabet[..12])
+  start = each(2..8)
+  for at in start..start + each(1..=3) { said[at] = each("[cough]", "oops") }
+  expect places_in(letters(alphabet).join(" "), said) == List.filled_by(12, at => some(at))
+}
+
+test "a mark beside a misread word is cut out" {
+  expect places_in("a b c d e", ["a", "b", "[cough]", "oops", "d", "e"]) == [0, 1, none, 2, 3, 4]
 }
