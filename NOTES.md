@@ -16,6 +16,7 @@ None.
 10. The order of the editor's notes never changes the report.
 11. A lead-in changes nothing but where clips start, and a longer one never starts a clip later. A lead-in of 0 is the same as none.
 12. A lead-in is shorter where there's no room. It stops at the take's previous word, at a listed mark such as "[breath]", and at a rejected stretch.
+13. Marks never change where a corrected take's right words are matched.
 
 ## Other rules
 - Words are compared without case or silent punctuation, and "&" is "and". Numbers aren't spelled out, so "42" differs from "forty-two".
@@ -26,7 +27,7 @@ None.
 - Words are split at spaces, dashes, slashes and ellipses, but not at a minus, a range's dash or a slash between digits.
 - A take's word is a mark if it has one of `[ ] < > { }`, or is wholly in parentheses. A mark never passes for a script word. Words that the script has in brackets are to be spoken.
 - A sentence ends at `.`, `!` or `?`, apart from Mr., Mrs., Ms., Dr. and St., or at a line with no words. It goes on if a comma, a colon or a semicolon follows, and in "U.S.-based". Whole sentences are listed for rerecording, and neighbors are listed together.
-- Anything in a take's list that isn't matched to the script is cut out, including a mark such as "[breath]". A mark that's matched in a word's place is a misreading. "Mid-breath" is judged only by the length of the pause.
+- Anything in a take's list that isn't matched to the script is cut out, including a mark such as "[breath]". Between two right words, marks are misreadings if they and any wrong words are as many as the script has there, up to three. Punctuation that is a sound is matched as a mark is. "Mid-breath" is judged only by the length of the pause.
 - A cut keeps half of the take's pause there, up to a second. The silence at a take's start or end counts as a pause. A pause stops at a rejected stretch. A lead-in may keep more at a clip's start.
 - Words in a take may overlap, but can't then be cut apart. Nor can the parts of one timed compound, such as "well-known".
 - A word that's listed as taking no time needs a pause of 300 ms for a cut beside it. If the clip starts or ends with that word, those 300 ms have to be clear of rejected stretches. If it's outside the clip, they're measured to the word, as they are with no notes, so rejecting an untimed "[cough]" doesn't cost its neighbors.
@@ -35,7 +36,7 @@ None.
 - The takes file is refused for an unknown or repeated field, two takes with one name, words out of order, or a word that ends after its take. A script with no words is refused.
 - Among equally good edits, the newer take is preferred, from the first word on.
 - The old rule isn't offered rejected takes, or words that overlap a rejected stretch. Its edit is invalid if it cuts where a take can't be cut. It's still scored, as if there were no pause there, and may then beat the new one.
-- The stand-in places a passage of a take if four of its words are right, or half of the take's. One word is only enough if the take says nothing else. It follows slips of up to three words. A wrong word at a passage's very start or end counts as missing, and not as misread.
+- The stand-in places a passage of a take if four of its words are right, or half of the take's, marks aside. One word is only enough if the take says nothing else. It follows slips of up to three words. A wrong word at a passage's very start or end counts as missing, and not as misread.
 - A repeated passage goes where more of the words around it are right, and then to the place that's nearest to `near_word`, or to the script's start. A take that misses its `near_word` is moved there if it has the first few words right.
 - A `near_word` past the script's end picks the last repeat.
 - Where speech that's cut out is quoted, each part of a compound is a word, so "uh-oh" is shown as "uh- oh".

@@ -1,7 +1,10 @@
 """Matches takes to a script, and edits them by always using the newest.
 
 This stands in for the studio's old module, which wasn't supplied. It knows nothing of Stet.
+
+`said` is an index into a take's words, and `written` is one into the script's.
 """
+from itertools import pairwise
 
 # How many words of a passage have to be right for it to be placed. Fewer may be a coincidence,
 # unless they're half of the take. One alone has to be all that was said, and not part of a slate.
@@ -19,18 +22,12 @@ def match(script, heard, near=None):
     """Returns, for each heard word, the index of the script word that it's a reading of, or None.
 
     A narrator may go back or skip ahead within a take, so the indexes needn't rise. If the script
-    has a passage twice, the index `near` says where the one that's meant begins.
+    has a passage twice, the index `near` says where the one that's meant begins. A sound that isn't
+    speech is empty, and has no say in where the words go.
     """
-    spoken = sum(word != "" for word in heard)  # A sound that isn't speech is empty.
-    fewest_right = min(FEWEST_RIGHT, max((len(heard) + 1) // 2, min(spoken, 2)))
-    places = _place(script, heard, fewest_right, near or 0)
-
-    # A slate or a stray word may have drawn the take to another repeat.
-    if near is not None and near + fewest_right <= len(script) and near + fewest_right - 1 not in places:
-        hinted = [(at, near) for at in _find_all(heard, script[near : near + fewest_right])]
-        if hinted:
-            return _place(script, heard, fewest_right, near, hinted)
-    return places
+    spoken_at = [said for said, word in enumerate(heard) if word]
+    right = _place_speech(script, [heard[said] for said in spoken_at], near)
+    return _with_misreadings(script, heard, {spoken_at[said]: written for said, written in right.items()})
 
 
 def latest_take_wins(word_count, takes):
@@ -44,6 +41,38 @@ def latest_take_wins(word_count, takes):
             if place is not None:
                 choices[place] = (take, word)
     return choices
+
+
+def _place_speech(script, heard, near):
+    """Returns the right words, as a map from each one's index to the script's."""
+    fewest_right = min(FEWEST_RIGHT, max((len(heard) + 1) // 2, min(len(heard), 2)))
+    places = _place(script, heard, fewest_right, near or 0)
+
+    # A slate or a stray word may have drawn the take to another repeat.
+    if near is not None and near + fewest_right <= len(script) and near + fewest_right - 1 not in places:
+        anchors = [(at, near) for at in _find_all(heard, script[near : near + fewest_right])]
+        if anchors:
+            places = _place(script, heard, fewest_right, near, anchors)
+
+    return {said: at for said, at in enumerate(places) if at is not None and heard[said] == script[at]}
+
+
+def _with_misreadings(script, heard, right):
+    """Returns each heard word's place.
+
+    Between two right words, as many wrong ones as the script has there are misreadings. Marks are
+    among them only if that makes up the number.
+    """
+    places = [right.get(said) for said in range(len(heard))]
+    for before, after in pairwise(sorted(right)):
+        unread, wrong = range(right[before] + 1, right[after]), range(before + 1, after)
+        if len(wrong) > len(unread):
+            wrong = [said for said in wrong if heard[said]]
+        if len(wrong) == len(unread) <= LONGEST_SLIP:
+            for said, written in zip(wrong, unread):
+                if heard[said] != script[written]:  # Or a mark would have made a word right.
+                    places[said] = written
+    return places
 
 
 def _place(script, heard, fewest_right, near, first_anchors=None):

@@ -11,7 +11,7 @@ import sys
 
 import playback
 from playback import clock
-from short_chapters import CHAPTER_COUNT, KINDS_OF_LINE, messy_chapter
+from short_chapters import KINDS_OF_LINE, MAKERS
 
 # These are at and beside the pauses in short_chapters.py, and the halves that a clip keeps.
 LEAD_INS_MS = [0, 1, 100, 150, 151, 299, 300, 301, 400, 601, 1000, 1001, 2000]
@@ -126,9 +126,9 @@ def with_words(chapter, words_of):
 
 
 reports, used, starts = "", collections.Counter(), collections.Counter()
-for seed in range(CHAPTER_COUNT):
+for seed, make_chapter in enumerate(MAKERS):
     rng = random.Random(seed)
-    chapter = with_words(messy_chapter(rng), lambda take: with_compounds(rng, take["words"]))
+    chapter = with_words(make_chapter(rng), lambda take: with_compounds(rng, take["words"]))
     chapter = chapter._replace(barred={take["name"]: stretches(rng, take) for take in chapter.takes})
     rejects = [f"reject {name} {clock(start)}-{clock(end)}" for name, bars in chapter.barred.items() for start, end in bars]
     phrases = choose_phrases(rng, chapter)

@@ -50,7 +50,10 @@ def record(rng, name, script):
         said += rng.choices([right, misread, skipped, added, repeated], weights=[30, 4, 1, 3, 1])[0]
     if rng.random() < 0.4:
         said.append("sorry")
+    return timed(rng, name, said)
 
+
+def timed(rng, name, said):
     words, now = [], rng.choice([0, 100, 500])
     for text in said:
         start_ms = now + rng.choice(PAUSES_MS) if words else now
@@ -67,10 +70,19 @@ def messy_chapter(rng):
     return playback.Chapter(script, [rng.random() < 0.2 for _ in script], takes)
 
 
+def relay_chapter(rng):
+    """One take breaks off where the other picks up, so there's speech on both sides of a splice."""
+    script, cut = [f"w{rng.randrange(40)}" for _ in range(12)], rng.randint(4, 8)
+    takes = [timed(rng, "t0", script[:cut] + ["sorry"]), timed(rng, "t1", ["pickup"] + script[cut:])]
+    return playback.Chapter(script, [False] * len(script), [{**take, "rejected": False} for take in takes])
+
+
+MAKERS = [messy_chapter] * CHAPTER_COUNT + [relay_chapter] * 30
+
 if __name__ == "__main__":
     reports = ""
-    for seed in range(CHAPTER_COUNT):
-        chapter = messy_chapter(random.Random(seed))
+    for seed, make_chapter in enumerate(MAKERS):
+        chapter = make_chapter(random.Random(seed))
         report = playback.run(chapter)
         try:
             playback.check(chapter, report)
