@@ -667,3 +667,74 @@ test "a mark is only a misreading where a word wasn't said" with scenarios {
       """,
   )
 }
+
+test "each pickup in a take supplies just its own sentence" with scenarios {
+  page = "Mara walked to the old pier. She waited there all night. Nobody came. She went back "
+    + "home alone."
+  entries = [
+    paced(
+      "main",
+      "Mara talked to the old pier +600 He waited there all night +600 Nobody came +600 "
+        + "She went back hone alone",
+    ),
+    paced("p", "Mara walked to the old pier +600 She went back home alone", day: 2),
+  ]
+
+  expect_report(
+    page,
+    entries,
+    "",
+    """
+      Edit list
+      Words  Take      From        To  Text
+      1-6    p     0:00.300  0:02.200  Mara walked to the old pier.
+      7-13   main  0:02.200  0:04.900  She waited there all night. Nobody came.
+      14-18  p     0:02.200  0:03.880  She went back home alone.
+
+      Scores (lower is better)
+                      Old  New
+      Score           280  280
+      Splices           2    2
+      Changes of day    2    2
+      Misread words     1    1
+      Missing words     0    0
+
+      To rerecord
+      Words 7-11 (line 1): She waited there all night.
+        misread: "She" (take main has "He" at 0:02.500)
+
+      """,
+  )
+}
+
+test "a reread keeps its first word, though the next sentence begins with it too" with scenarios {
+  page = "She walked to the old pier. She waited there all night."
+  entries = [
+    paced("a", "He walked to the old pier +600 She walked to the old pier"),
+    paced("b", "She waited there all night"),
+  ]
+
+  expect_report(
+    page,
+    entries,
+    "",
+    """
+      Edit list
+      Words  Take      From        To  Text
+      1-6    a     0:02.200  0:04.100  She walked to the old pier.
+      7-11   b     0:00.300  0:01.980  She waited there all night.
+
+      Scores (lower is better)
+                      Old  New
+      Score            10   10
+      Splices           1    1
+      Changes of day    0    0
+      Misread words     0    0
+      Missing words     0    0
+
+      To rerecord
+      Nothing.
+
+      """,
+  )
+}
