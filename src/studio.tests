@@ -1,4 +1,5 @@
 // These tests run the real Python.
+import random
 import ./samples { chapter_of, spoken }
 import ./takes { Entry }
 
@@ -176,4 +177,108 @@ test "marks in the place of up to three words are misreadings, alone or beside a
 
 test "a mark beside a misread word is cut out" {
   expect places_in("a b c d e", ["a", "b", "[cough]", "oops", "d", "e"]) == [0, 1, none, 2, 3, 4]
+}
+
+// With so few words to choose from, many sentences begin or end alike.
+const subjects: List<Text> = ["she", "he", "Mara", "no one", "the man", "the old man", "the boat"]
+const verbs: List<Text> = ["went", "was", "walked", "waited", "ran", "looked", "came", "sat"]
+
+const endings: List<Text> = [
+  "home", "back", "there", "alone", "all night", "at it", "to the pier", "in the boat",
+  "by the man",
+]
+
+data Sentence { start: Size, words: List<Text> }
+
+// No two of its 30 sentences are the same.
+fn story(edit rng: random.Rng) -> List<Sentence> {
+  var sentences = List<Sentence>(), start: Size = 0
+  while sentences.size < 30 {
+    parts = [subjects, verbs, endings, endings].map(all => all[rng.below(all.size)])
+    words: List<Text> = parts.join(" ").words().map(word => "{word}")
+    if sentences.any(other => other.words == words) { continue }
+    sentences.push(Sentence { start, words })
+    start += words.size
+  }
+
+  sentences
+}
+
+// A take, and where each of its words belongs, for those that have to be matched.
+data Session { said: List<Text> = [], meant: Map<Size, Int> = Map() }
+
+fn Session.read(edit self, sentence: Sentence) {
+  for at, word in sentence.words {
+    @meant[@said.size] = sentence.start + at
+    @said.push(word)
+  }
+}
+
+fn Session.misplaced(self, sentences: [Sentence]) -> List<Text> {
+  found = places_in(sentences.map(sentence => sentence.words.join(" ") + ".").join(" "), @said)
+  @meant.filter_map((at, place) => if found[at] == place { none } else { "{@said[at]} at {at}" })
+}
+
+test "each of eight pickups in one take is matched to its own sentence" {
+  var rng = random.new(u64(each(0..200)))
+  sentences = story(edit rng)
+  between = each("", "sorry")
+
+  var pickups = copy sentences, session = Session {}
+  rng.shuffle(edit pickups)
+  pickups.truncate(8)
+  if rng.below(2) == 0 { pickups.sort_by(sentence => sentence.start) }
+  for sentence in pickups {
+    session.read(sentence)
+    if not between.is_empty() { session.said.push(between) }
+  }
+
+  expect session.misplaced(sentences) == []
+}
+
+test "a sentence that's fumbled or broken off, and then reread, has all of its good reading" {
+  var rng = random.new(u64(each(0..200)))
+  sentences = story(edit rng)
+  breaks_off = each(false, true)
+
+  var session = Session {}
+  for sentence in sentences {
+    if rng.below(4) == 0 {
+      var first_try = copy sentence.words
+      at = rng.below(first_try.size)
+      if breaks_off { first_try.truncate(at + 1) } else { first_try[at] = "oops" }
+      session.said.append(first_try)
+    }
+
+    session.read(sentence)
+  }
+
+  expect session.misplaced(sentences) == []
+}
+
+// The sentences start at 0, 5, 10, 12 and 17. A second pickup's "s" would also fit at 5 and at 10.
+const s_page = "a b c d e. s f g h i. s j. s k l m n. s o."
+
+test "a pickup keeps its first word, though it's short, flawed or broken off" {
+  expect places_in(s_page, letters("abcdeso")) == [0, 1, 2, 3, 4, 17, 18]
+  expect places_in(s_page, letters("abcdesklxn")) == [0, 1, 2, 3, 4, 12, 13, 14, 15, 16]
+  expect places_in(s_page, letters("abcdesklm")) == [0, 1, 2, 3, 4, 12, 13, 14, 15]
+}
+
+test "a pickup keeps its first word after a sentence that's short enough to be skipped" {
+  expect places_in(s_page, letters("sfghisklmn")) == [5, 6, 7, 8, 9, 12, 13, 14, 15, 16]
+}
+
+test "a pickup keeps its first words, though they're the whole of the next sentence" {
+  expect places_in("a b c d e. s j. f g h i. s j k l.", letters("abcdesjkl"))
+    == [0, 1, 2, 3, 4, 11, 12, 13, 14]
+}
+
+test "a misreading among right sentences stays there, though it makes another sentence" {
+  expect places_in("a b c d. s f g h. i j k l. x f g h.", letters("abcdxfghijkl"))
+    == List.filled_by(12, at => some(at))
+}
+
+test "a pickup stays where its hint says, though its words are all of another sentence" {
+  expect places_in("a b c d e. a b c d x.", letters("abcdx"), near: 0) == [0, 1, 2, 3, none]
 }
