@@ -115,6 +115,7 @@ pub fn Chapter.matched(words: [script.Word], all: [Take]) -> Chapter {
   claim if succeeds {
     Studio.match_take.calls.size == all.size and every index, call in Studio.match_take.calls {
       call.args.script == words.map(word => word.key)
+        and call.args.sentence_starts == script.sentence_starts(words)
         and call.args.heard == all[index].words.map(word => spelling.heard_key(word.text))
         and call.args.near == all[index].near_word
         and call.result == result.places[index]
@@ -122,10 +123,11 @@ pub fn Chapter.matched(words: [script.Word], all: [Take]) -> Chapter {
   }
 
   keys = words.map(word => word.key)
+  starts = script.sentence_starts(words)
   var places = Places()
   for recording in all {
     heard = recording.words.map(word => spelling.heard_key(word.text))
-    places.push(Studio.match_take(keys, heard, recording.near_word))
+    places.push(Studio.match_take(keys, starts, heard, recording.near_word))
   }
 
   Chapter.new(words, all, places)

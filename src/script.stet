@@ -55,5 +55,15 @@ pub fn parse(text: Str) -> List<Word> {
   words
 }
 
+// Returns the index of each sentence's first word.
+pub fn sentence_starts(words: [Word]) -> List<Size> {
+  var starts = List<Size>()
+  for at, word in words {
+    if at == 0 or words[at - 1].sentence != word.sentence { starts.push(at) }
+  }
+
+  starts
+}
+
 // Returns these words as the script has them.
 pub fn quote(words: [Word]) -> Text { words.map(word => word.text).join("").trim_end() }

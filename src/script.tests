@@ -7,6 +7,7 @@ test "words know their lines" {
 test "a sentence ends at its stop or with its paragraph, but not at a title or a line's end" {
   words = parse("One\n\n“Go!” Mr. Ash\nleft. Why? So\n* * *\nEnd")
   expect words.map(word => word.sentence) == [1, 2, 3, 3, 3, 4, 5, 6]
+  expect sentence_starts(words) == [0, 1, 2, 5, 6, 7]
 }
 
 test "punctuation that stands alone is quoted, but isn't a word" {

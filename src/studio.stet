@@ -4,8 +4,8 @@ import glue
 pub port Studio {
   // For each word that was heard, returns the index of the script word that it's a reading of, or
   // none for a fumble or an aside. `near` chooses between passages that have the same words.
-  match_take(script: [Text], heard: [Text], near: Int?) readonly -> List<Int?>
-    fails glue.LibraryError
+  match_take(script: [Text], sentence_starts: [Size], heard: [Text], near: Int?) readonly
+    -> List<Int?> fails glue.LibraryError
 
   // The old rule. `takes` has each take's places, oldest first, or none for a rejected one. For
   // each script word, this returns the indexes of a take and of a word in it.

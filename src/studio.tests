@@ -3,9 +3,14 @@ import random
 import ./samples { chapter_of, spoken }
 import ./takes { Entry }
 
+// The script is all one sentence.
+fn match_take(script: [Text], heard: [Text], near: Int?) -> List<Int?> {
+  Studio.match_take(script, if script.is_empty() { [] } else { [0] }, heard, near)
+}
+
 // Matches one-letter words, and writes each place as a number, or as - if there's none.
 fn places(script: Str, heard: Str, near: Int? = none) -> Text {
-  found = Studio.match_take(letters(script), letters(heard), near)
+  found = match_take(letters(script), letters(heard), near)
   found.map(place => if place is some(at) { "{at}" } else { "-" }).join(" ")
 }
 
@@ -61,7 +66,7 @@ test "a hinted passage goes where the hint says, whatever is said before and aft
   near = each(2, 7, 16)
   before = each("", "1", "q", "tu", "123456", "123456789012u")
   after = each("", "1", "r", "vw")
-  found = Studio.match_take(letters(song), letters("{before}abcde{after}"), near)
+  found = match_take(letters(song), letters("{before}abcde{after}"), near)
   expect found[before.size..before.size + 5] == List.filled_by(5, at => some(near + at))
 }
 
@@ -70,7 +75,7 @@ test "a take that's found once in the script goes there, whichever two words it 
   first = each(2..4)
   heard[first] = "?"
   heard[each(first + 3..11)] = "?"
-  expect Studio.match_take(letters(song), heard, none) == List.filled_by(13, at => some(12 + at))
+  expect match_take(letters(song), heard, none) == List.filled_by(13, at => some(12 + at))
 }
 
 test "a short take is placed though a slip breaks up its longest run" {
@@ -88,7 +93,7 @@ test "every heard word gets an answer, and every place is in the script" (
   heard: List<Letter>,
   near: Size?,
 ) {
-  found = Studio.match_take(script.map(word => word.name), heard.map(word => word.name), near)
+  found = match_take(script.map(word => word.name), heard.map(word => word.name), near)
   expect found.size == heard.size
   expect found.all(place => place is not some(at) or 0 <= at < script.size)
 }
@@ -99,7 +104,7 @@ test "one right word only places a take that says nothing else" (
 ) {
   written: List<Text> = script.map(word => word.name)
   said: List<Text> = heard.map(word => word?.name else "")  // A mark's key is empty.
-  found = Studio.match_take(written, said, none)
+  found = match_take(written, said, none)
   var right = 0
   for at, place in found {
     if place is some(index) and written[index] == said[at] { right += 1 }
@@ -109,8 +114,8 @@ test "one right word only places a take that says nothing else" (
 }
 
 test "a take of one word is placed, even beside a mark" {
-  expect Studio.match_take(["go", "no"], ["no"], none) == [1]
-  expect Studio.match_take(["go", "no"], ["", "no"], none) == [none, 1]
+  expect match_take(["go", "no"], ["no"], none) == [1]
+  expect match_take(["go", "no"], ["", "no"], none) == [none, 1]
 }
 
 // Where each word of one take is matched.

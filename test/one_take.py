@@ -48,7 +48,7 @@ playback.check(chapter._replace(barred={"all": barred}), report)
 
 def seconds_to_match(said):
     began = time.process_time()
-    latest_take.match(script, said)
+    latest_take.match(script, range(0, len(script), 12), said)
     return time.process_time() - began
 
 

@@ -243,8 +243,9 @@ def expect_lines(printed, expected):
 def check(chapter, report):
     """Checks each line of the report. Returns the words that the edit has wrong, and both scores."""
     chapter = chapter._replace(takes=sorted(chapter.takes, key=lambda take: take["day"]))
+    starts = [at for at in range(len(chapter.script)) if at == 0 or chapter.has_stop[at - 1]]
     places = [
-        None if take["rejected"] else latest_take.match(chapter.script, [key(word) for word in take["words"]])
+        None if take["rejected"] else latest_take.match(chapter.script, starts, [key(word) for word in take["words"]])
         for take in chapter.takes
     ]
     edit_list, scores, passages, *rest = (section.splitlines() for section in report.split("\n\n"))
