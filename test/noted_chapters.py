@@ -8,6 +8,7 @@ import collections
 import random
 import re
 import sys
+from concurrent.futures import ThreadPoolExecutor
 
 import playback
 from playback import clock
@@ -136,17 +137,21 @@ for seed, make_chapter in enumerate(MAKERS):
     by_hand = with_words(chapter, lambda take: replace_phrases(fix_some(rng, chapter.script, take, notes), phrases))
 
     listed = with_words(chapter, lambda take: with_commas(rng, take["words"]))
-    report = playback.run(listed, notes)
+    shuffled = list(notes)
+    rng.shuffle(shuffled)
+    lead_in = rng.choice(LEAD_INS_MS)
+    runs = [(listed, notes), (by_hand, rejects), (listed, shuffled), (listed, shuffled, None, lead_in)]
+    with ThreadPoolExecutor() as pool:  # Most of a run is Python's start.
+        report, by_hand_report, shuffled_report, led_in_report = pool.map(lambda run: playback.run(*run), runs)
+
     try:
-        assert playback.run(by_hand, rejects) == report, "correcting by hand gives another report"
+        assert by_hand_report == report, "correcting by hand gives another report"
         heard = with_words(by_hand, lambda take: split_up(take["words"]))
         playback.check(heard, report)
-        rng.shuffle(notes)
-        assert playback.run(listed, notes) == report, "the order of the notes matters"
-        lead_in = rng.choice(LEAD_INS_MS)
-        starts.update(playback.check_lead_in(heard, report, lead_in, playback.run(listed, notes, lead_in=lead_in)))
+        assert shuffled_report == report, "the order of the notes matters"
+        starts.update(playback.check_lead_in(heard, report, lead_in, led_in_report))
     except Exception:
-        print(f"The report on chapter {seed} is wrong.\n{listed}\n{notes}\n{report}", file=sys.stderr)
+        print(f"The report on chapter {seed} is wrong.\n{listed}\n{notes}\n{shuffled}\n{report}", file=sys.stderr)
         raise
     reports += report
 

@@ -10,6 +10,7 @@ import os
 import re
 import subprocess
 import sys
+import tempfile
 from typing import NamedTuple
 
 sys.path.append(os.path.join(os.path.dirname(os.path.abspath(__file__)), "..", "studio"))
@@ -62,19 +63,23 @@ class Chapter(NamedTuple):
 
 
 def run(chapter, notes=None, timeout=None, lead_in=None):
-    """Returns the program's report on the chapter. Its files go in the working folder."""
-    with open("script", "w") as file:
-        file.write("".join(word + (".\n" if stop else " ") for word, stop in zip(chapter.script, chapter.has_stop)))
-    with open("takes", "w") as file:
-        json.dump(chapter.takes, file)
+    """Returns the program's report on the chapter. Each run has a folder of its own for its files."""
+    files = {
+        "script": "".join(word + (".\n" if stop else " ") for word, stop in zip(chapter.script, chapter.has_stop)),
+        "takes": json.dumps(chapter.takes),
+    }
     command = [os.environ["PROGRAM"], "script", "takes"]
     if notes is not None:
-        with open("notes", "w") as file:
-            file.write("\n".join(notes))
+        files["notes"] = "\n".join(notes)
         command += ["--notes", "notes"]
     if lead_in is not None:
         command += ["--lead-in", str(lead_in)]
-    return subprocess.run(command, check=True, capture_output=True, encoding="utf-8", timeout=timeout).stdout
+
+    with tempfile.TemporaryDirectory(dir=".") as folder:
+        for name, text in files.items():
+            with open(os.path.join(folder, name), "w") as file:
+                file.write(text)
+        return subprocess.run(command, cwd=folder, check=True, capture_output=True, encoding="utf-8", timeout=timeout).stdout
 
 
 def runs(numbers, kind):
