@@ -738,3 +738,93 @@ test "a reread keeps its first word, though the next sentence begins with it too
       """,
   )
 }
+
+test "a second try goes to the repeat that near_word names" with scenarios {
+  page = "Row the boat home before the dark comes down. Mara sang it again, more softly. Row the "
+    + "boat home before the dark comes down. Then she slept."
+  entries = [
+    paced(
+      "main",
+      "Row the boat home before the dog comes down +600 Mara sang it again more softly "
+        + "+600 Row the boat home before the dark comes down +600 Then she slept",
+    ),
+    Entry {
+      ..paced(
+        "p",
+        "Row the boat home before the dog +300 sorry +600 Row the boat home before the "
+          + "dark comes down",
+        day: 2,
+      ),
+      near_word: 1,
+    },
+  ]
+
+  expect_report(
+    page,
+    entries,
+    "",
+    """
+      Edit list
+      Words  Take      From        To  Text
+      1-9    p     0:02.920  0:05.480  Row the boat home before the dark comes down.
+      10-27  main  0:02.860  0:08.560  Mara sang it again, … down. Then she slept.
+
+      Scores (lower is better)
+                      Old  New
+      Score            40   40
+      Splices           1    1
+      Changes of day    1    1
+      Misread words     0    0
+      Missing words     0    0
+
+      To rerecord
+      Nothing.
+
+      """,
+  )
+}
+
+test "a line that's said twice supplies only one repeat" with scenarios {
+  page = "Row the boat home before the dark comes down. Mara sang it again, more softly. Row the "
+    + "boat home before the dark comes down. Then she slept."
+  entries = [
+    paced(
+      "main",
+      "Row the boat home before the dark comes down +600 Mara sang it again more softly "
+        + "+600 Row the boat home before the dog comes down +600 Then she slept",
+    ),
+    Entry {
+      ..paced(
+        "p",
+        "Row the boat home before the dark comes down +600 Row the boat home before the "
+          + "dark comes down",
+        day: 2,
+      ),
+      near_word: 1,
+    },
+  ]
+
+  expect_report(
+    page,
+    entries,
+    "",
+    """
+      Edit list
+      Words  Take      From        To  Text
+      1-27   main  0:00.300  0:08.560  Row the boat home … down. Then she slept.
+
+      Scores (lower is better)
+                      Old  New
+      Score           240  200
+      Splices           1    0
+      Changes of day    1    0
+      Misread words     1    1
+      Missing words     0    0
+
+      To rerecord
+      Words 16-24 (line 1): Row the boat home before the dark comes down.
+        misread: "dark" (take main has "dog" at 0:06.380)
+
+      """,
+  )
+}
