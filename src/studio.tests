@@ -287,3 +287,53 @@ test "a misreading among right sentences stays there, though it makes another se
 test "a pickup stays where its hint says, though its words are all of another sentence" {
   expect places_in("a b c d e. a b c d x.", letters("abcdx"), near: 0) == [0, 1, 2, 3, none]
 }
+
+const refrain = "abcdefgh"
+
+// The refrain three times, with this sentence after the first. The second is followed by "uvwx".
+fn song_page(between: Str) -> Text {
+  [refrain, between, refrain, "uvwx", refrain, "yz"]
+    .map(line => letters(line).join(" ") + ".")
+    .join(" ")
+}
+
+test "every try at a repeated line goes to the hinted repeat, or else to the first" {
+  between = each("m", "mno", "mnopqr")
+  repeats: List<Size> = [0, 8 + between.size, 20 + between.size]
+  near = each(none, some(repeats[0]), some(repeats[1]), some(repeats[2]))
+  first_try = each("ab", "abcd", "abcdef0", "0bcdefgh", "abc0efgh", "abcdefg0", refrain)
+  tries = "{first_try}{each("", "1", "12345")}".repeat(each(1, 2))
+
+  found = places_in(song_page(between), letters("{each("", "67")}{tries}{refrain}"), near)
+  start = near else 0
+  expect found.last_items(8) == List.filled_by(8, at => some(start + at))
+  expect found.all(place => place is not some(at) or start <= at < start + 8)
+}
+
+// Where the two readings of the refrain in this take begin. The repeats are at 0, 14 and 26.
+fn tries_at(said: Str, near: Size? = none) -> List<Int?> {
+  found = places_in(song_page("mnopqr"), letters(said), near)
+  List.filled_by(said.size, at => at).filter(at => said[at] == 'a').map(at => found[at])
+}
+
+test "the words around either try pick the repeat for both" {
+  expect tries_at("opqr{refrain}1{refrain}") == [14, 14]
+  expect tries_at("{refrain}1{refrain}uvwx") == [14, 14]
+}
+
+test "a try goes to another repeat if the words around it belong there" {
+  expect tries_at("{refrain}1{refrain}uvwx", near: 0) == [0, 14]
+  expect tries_at("opqr{refrain}1{refrain}yz") == [14, 26]
+  expect tries_at("{refrain}mnopqr12345{refrain}") == [0, 14]
+}
+
+test "a line that the script has twice running is read through, unless it's started again" {
+  page = "a b c d e. a b c d e."
+  expect places_in(page, letters("abcdeabcde")) == List.filled_by(10, at => some(at))
+  expect places_in(page, letters("abcd1abcde"), near: 0).last_items(5) == [0, 1, 2, 3, 4]
+}
+
+test "of several pickups in a take, one that fits twice goes where it's a whole sentence" {
+  page = "m n o p. u v w x y. q a b c d r. s t. a b c d."
+  expect places_in(page, letters("mnopabcd")).last_items(4) == [17, 18, 19, 20]
+}
