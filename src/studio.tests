@@ -333,6 +333,15 @@ test "a line that the script has twice running is read through, unless it's star
   expect places_in(page, letters("abcd1abcde"), near: 0).last_items(5) == [0, 1, 2, 3, 4]
 }
 
+test "a chant is read through if the take has the words on both sides of it, whatever it fumbles" {
+  page = "m n o p. {"a b c d e. ".repeat(4)}u v w x."
+  var said = letters("mnop{"abcde".repeat(4)}uvwx")
+  first = each(4..20)
+  said[first] = "0"
+  said[each(first + 3..24)] = "0"
+  expect places_in(page, said) == List.filled_by(28, at => some(at))
+}
+
 test "of several pickups in a take, one that fits twice goes where it's a whole sentence" {
   page = "m n o p. u v w x y. q a b c d r. s t. a b c d."
   expect places_in(page, letters("mnopabcd")).last_items(4) == [17, 18, 19, 20]

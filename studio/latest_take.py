@@ -65,6 +65,10 @@ class Sentences:
         after = bisect(self.edges, written)
         return range(self.edges[after - 1], self.edges[after])
 
+    def starts_of(self, first, last):
+        """Returns where each sentence begins that has any of the words from `first` to `last`."""
+        return self.edges[bisect(self.edges, first) - 1 : bisect(self.edges, last)]
+
     def begins(self, written):
         return written == self.around(written)[0]
 
@@ -75,7 +79,8 @@ class Sentences:
 def _place_speech(script, sentences, heard, near):
     """Returns the right words, as a map from each one's index to the script's."""
     fewest_right = min(FEWEST_RIGHT, max((len(heard) + 1) // 2, min(len(heard), 2)))
-    places = _place(script, heard, fewest_right, near or 0)
+    places_of = _places_of(script, heard)
+    places = _place(script, places_of, heard, fewest_right, near or 0)
 
     # A slate or a stray word may have drawn the take to another repeat. It's at the one that's
     # meant if it has a reading of the hinted word.
@@ -83,11 +88,12 @@ def _place_speech(script, sentences, heard, near):
     if hinted is not None and hinted < len(script) and hinted not in places:
         anchors = [(at, near) for at in _find_all(heard, script[near : near + fewest_right])]
         if anchors:
-            places = _place(script, heard, fewest_right, near, anchors)
+            places = _place(script, places_of, heard, fewest_right, near, anchors)
 
     right = {said: at for said, at in enumerate(places) if at is not None and heard[said] == script[at]}
     rivals = _rivals(script, sentences, heard, right, fewest_right, hinted)
-    return _share_out(sentences, len(heard), right, rivals)
+    right = _share_out(sentences, len(heard), right, rivals)
+    return _pick_repeats(script, places_of, sentences, right, near or 0, hinted)
 
 
 def _with_misreadings(script, heard, right):
@@ -108,7 +114,7 @@ def _with_misreadings(script, heard, right):
     return places
 
 
-def _place(script, heard, fewest_right, near, first_anchors=None):
+def _place(script, places_of, heard, fewest_right, near, first_anchors=None):
     """Places the passage around the longest run of right words, and then what's left on each side.
 
     An anchor is a (heard, script) pair of indexes. Of several, the one with the most right words
@@ -119,7 +125,7 @@ def _place(script, heard, fewest_right, near, first_anchors=None):
         return sum(heard[said] == script[written] for said, written in passage.items())
 
     places = [None] * len(heard)
-    run_sizes = _run_sizes(script, heard)
+    run_sizes = _run_sizes(places_of, heard)
     unplaced = [(0, len(heard), near, first_anchors)]
     while unplaced:
         start, end, expected, anchors = unplaced.pop()
@@ -128,7 +134,8 @@ def _place(script, heard, fewest_right, near, first_anchors=None):
 
         if anchors is None:
             at = max(range(start, end), key=lambda at: min(run_sizes[at], end - at))
-            found = _find_all(script, heard[at : min(at + run_sizes[at], end)])
+            run = heard[at : min(at + run_sizes[at], end)]
+            found = [place for place in places_of[heard[at]] if script[place : place + len(run)] == run]
             anchors = [(at, place) for place in sorted(found, key=lambda place: abs(place - expected - at + start))]
 
         passage = max((_passage(script, heard, start, end, *anchor) for anchor in anchors), key=count_right, default={})
@@ -143,13 +150,17 @@ def _place(script, heard, fewest_right, near, first_anchors=None):
     return places
 
 
-def _run_sizes(script, heard):
-    """Returns, for each heard word, how many words from there on are found in a row in the script."""
+def _places_of(script, heard):
+    """Maps each heard word to the indexes at which the script has it."""
     places_of = {word: [] for word in heard}
     for place, word in enumerate(script):
         if word in places_of:
             places_of[word].append(place)
+    return places_of
 
+
+def _run_sizes(places_of, heard):
+    """Returns, for each heard word, how many words from there on are found in a row in the script."""
     sizes, runs = [], {}
     for word in reversed(heard):
         runs = {place: runs.get(place + 1, 0) + 1 for place in places_of[word]}
@@ -310,3 +321,83 @@ def _step_cost(sentences, one, other):
     if next_written in sentences.around(written) and step <= LONGEST_SLIP + 1:
         return wrong + (WRONG_WORD if step > 0 else RESTART + loose_start)
     return wrong + JUMP + loose_stop + loose_start
+
+
+def _pick_repeats(script, places_of, sentences, right, near, hinted):
+    """Returns the right words, with each reading that fits in several places moved to the likeliest."""
+    readings = _readings(script, places_of, sentences, right)
+    choices = [_spans(script, places_of, reading.values()) for reading in readings]
+    is_hint_met = hinted is None or any(len(spans) == 1 and hinted in spans[0] for spans in choices)
+
+    def rank(span):
+        """`previous` is where the last reading went, and `following` is the next that has just one place."""
+        gaps = [abs(span.start - (previous.stop if previous else near))]
+        gaps += [abs(following.start - span.stop)] if following else []
+        return (
+            not is_hint_met and hinted in span,
+            following and span.stop == following.start,
+            previous and _are_tries(sentences, previous, span),
+            previous and previous.stop == span.start,
+            following and _are_tries(sentences, span, following),
+            len(readings) > 1 and sentences.begins(span[0]) and sentences.ends(span[-1]),
+            -min(gaps),
+        )
+
+    moved, previous = {}, None
+    for index, reading in enumerate(readings):
+        following = next((spans[0] for spans in choices[index + 1 :] if len(spans) == 1), None)
+        previous = max(choices[index], key=rank)
+        is_hint_met = is_hint_met or hinted in previous
+        shift = previous.start - min(reading.values())
+        moved.update((said, written + shift) for said, written in reading.items())
+    return moved
+
+
+def _readings(script, places_of, sentences, right):
+    """Splits the right words into the readings that can each be moved by itself."""
+
+    def jumps(_reading, last, written):
+        return not -LONGEST_SLIP <= written - last <= LONGEST_SLIP + 1
+
+    def enters_repeat(reading, last, written):
+        """A second try can pass for a slip that leads on to the next repeat of the line."""
+        first, start = next(iter(reading.values())), sentences.around(written).start
+        lines = (script[at : last + 1] for at in sentences.starts_of(first, last) if script[at] == script[start])
+        return start > last and any(line == script[start : start + len(line)] for line in lines)
+
+    readings = []
+    for passage in _split(right, jumps):
+        parts = _split(passage, enters_repeat)
+
+        # What's between two parts that have just one place was read through.
+        fixed = [at for at, part in enumerate(parts) if len(_spans(script, places_of, part.values())) == 1]
+        if fixed:
+            between = slice(fixed[0], fixed[-1] + 1)
+            parts[between] = [{said: written for part in parts[between] for said, written in part.items()}]
+        readings += parts
+    return readings
+
+
+def _split(right, is_apart):
+    """Splits the right words wherever they don't go straight on, and `is_apart` says so."""
+    parts = []
+    for said, written in sorted(right.items()):
+        goes_on = right.get(said - 1) == written - 1
+        if not parts or not goes_on and is_apart(parts[-1], next(reversed(parts[-1].values())), written):
+            parts.append({})
+        parts[-1][said] = written
+    return parts
+
+
+def _spans(script, places_of, places):
+    """Returns each stretch of the script that has the same words as it has at these places."""
+    first, last = min(places), max(places)
+    rarest = min(places, key=lambda at: len(places_of[script[at]]))
+    shifts = [at - rarest for at in places_of[script[rarest]] if -first <= at - rarest < len(script) - last]
+    return [range(first + by, last + by + 1) for by in shifts if all(script[at + by] == script[at] for at in places)]
+
+
+def _are_tries(sentences, one, other):
+    """Says whether the second span goes back over the line that the first stopped in."""
+    overlaps = one[0] <= other[-1] and other[0] <= one[-1]
+    return overlaps and one[0] <= sentences.around(other[0])[-1] and sentences.around(one[-1])[0] <= other[-1]
