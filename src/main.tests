@@ -828,3 +828,21 @@ test "a line that's said twice supplies only one repeat" with scenarios {
       """,
   )
 }
+
+test "an option that's given twice is refused, by its name" with scenarios {
+  (name, options) = each(
+    ("--notes", "--notes monday --notes tuesday"),
+    ("--notes", "--notes=monday --lead-in 400 --notes monday"),
+    ("--lead-in", "--lead-in 400 --lead-in 800"),
+    ("--lead-in", "--lead-in 0 --notes monday --lead-in=0"),
+  )
+
+  with_tool(() => {
+    write_file("takes", json.encode([paced("a", "the cat sat")]))
+    write_file("monday", "reject a 0:00.000-0:01.000\n")
+    write_file("tuesday", "# Nothing more\n")
+    result = run_command("script takes {options}")
+    expect result.exit_code == 2 and result.stdout == ""
+    expect result.stderr.contains("{name} was given twice")
+  })
+}
