@@ -33,6 +33,7 @@ None.
 - A word that's listed as taking no time needs a pause of 300 ms for a cut beside it. If the clip starts or ends with that word, those 300 ms have to be clear of rejected stretches. If it's outside the clip, they're measured to the word, as they are with no notes, so rejecting an untimed "[cough]" doesn't cost its neighbors.
 - A lead-in may use all of the pause before its clip, even the part that another clip of that take ends with. It stays 150 ms clear of a word that's listed as taking no time, which is as near as a cut comes without one.
 - Lone punctuation counts as pause. Its times can be any whole numbers, even ones that would be refused for a word. Other punctuation, such as "..." or "****", is only ignored if it takes no time.
+- An option that's given twice is refused, even with the same value.
 - The takes file is refused for an unknown or repeated field, two takes with one name, words out of order, or a word that ends after its take. A script with no words is refused.
 - Among equally good edits, the newer take is preferred, from the first word on.
 - The old rule isn't offered rejected takes, or words that overlap a rejected stretch. Its edit is invalid if it cuts where a take can't be cut. It's still scored, as if there were no pause there, and may then beat the new one.

@@ -100,7 +100,7 @@ fn report_error(exit_code: u8, message: Str) -> u8 {
 }
 
 fn main() -> u8 {
-  options = cli.read<Options>("best-takes") catch e { return cli.report(e) }
+  options = cli.read<Options>("best-takes", reject_repeats: true) catch e { return cli.report(e) }
   run(options) catch failure {
     return match failure {
       :python_failed(message) => report_error(1, "the old module failed: {message}")
