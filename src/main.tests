@@ -846,3 +846,36 @@ test "an option that's given twice is refused, by its name" with scenarios {
     expect result.stderr.contains("{name} was given twice")
   })
 }
+
+test "silent punctuation is no word, and makes no word wrong" with scenarios {
+  page = "<I will find you—> said the voice. The tide was out — Mara ran. « Wait, » she called."
+  entries = [
+    paced(
+      "a",
+      "I will find you said the voice +600 The tide was out_— Mara ran +600 weight she called",
+    ),
+  ]
+
+  expect_report(
+    page,
+    entries,
+    "fix a 0:04.620 = « Wait\n",
+    """
+      Edit list
+      Words  Take      From        To  Text
+      1-16   a     0:00.300  0:05.560  <I will find you—> … ran. « Wait, » she called.
+
+      Scores (lower is better)
+                      Old  New
+      Score             0    0
+      Splices           0    0
+      Changes of day    0    0
+      Misread words     0    0
+      Missing words     0    0
+
+      To rerecord
+      Nothing.
+
+      """,
+  )
+}

@@ -27,7 +27,7 @@ pub fn spoken(name: Str, said: Str, day: Int = 1, rejected: Bool = false) -> Ent
 
 // Each word lasts 200 ms and starts 20 ms after the last, unless a pause such as +600 stands
 // between them. The take has 600 ms of silence at its end, and at its start unless it begins with a
-// pause.
+// pause. An underscore is a space within an entry.
 pub fn paced(name: Str, said: Str, day: Int = 1) -> Entry {
   var words = List<ListedWord>(), now = 0, pause_ms = 600
   for text in said.words() {
@@ -36,8 +36,9 @@ pub fn paced(name: Str, said: Str, day: Int = 1) -> Entry {
       continue
     }
 
-    words.push(ListedWord { text, start_ms: now + pause_ms, end_ms: now + pause_ms + 200 })
-    now += pause_ms + 200
+    start_ms = now + pause_ms
+    now = start_ms + 200
+    words.push(ListedWord { text: text.replace("_", " "), start_ms, end_ms: now })
     pause_ms = 20
   }
 
