@@ -1,6 +1,6 @@
 import ./samples { spoken }
 import ./script
-import ./takes { Take }
+import ./takes { Entry, ListedWord, Take }
 
 test "a key ignores case, punctuation and how an accent was typed" {
   expect key("“Don’t!”") == "dont" and key("don't") == "dont"
@@ -119,6 +119,33 @@ fn chars_in(categories: [unicode.Category]) -> List<Char> {
   }
 
   found
+}
+
+// As `passes_for`, but all of the text is one entry.
+fn entry_passes_for(text: Str, written: Str) -> Bool {
+  entry = Entry { ..spoken("a", ""), words: [ListedWord { text, start_ms: 0, end_ms: 200 }] }
+  Take.new(entry).words.map(word => heard_key(word.text))
+    == script.parse(written).map(word => word.key)
+}
+
+test "no silent punctuation counts in an entry, on either side and with any space or none" {
+  space = each("", " ", "  ", "\u{a0}", "\u{202f}")
+  var counted = ""
+  for code in 0..0x20000 {
+    c = Char.of(u32(code)) else continue
+    if not unicode.is_punctuation_or_symbol(c) or keys("{c}") != [] or is_mark("{c}") { continue }
+    texts = ["{c}{space}out", "out{space}{c}", "{c}{space}{c}{space}out{space}{c}{space}{c}"]
+    if not texts.all(text => entry_passes_for(text, "out")) { counted.push_char(c) }
+  }
+
+  expect counted == if space == "" { "#" } else { "" }  // As in "C#".
+}
+
+test "every spelling stays the same word with punctuation spaced off from it" {
+  before = each("", "« ", "— ", "- ", ". . . ", "# ")
+  after = each("", " »", " —", " ?", " . . .", " #")
+  all = spellings.lines().flat_map(line => line.split_text(" | ").list())
+  expect all.filter(word => not entry_passes_for("{before}{word}{after}", word)) == []
 }
 
 test "no mathematical or currency sign can be left unsaid" {
