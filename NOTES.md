@@ -17,6 +17,7 @@ None.
 11. A lead-in changes nothing but where clips start, and a longer one never starts a clip later. A lead-in of 0 is the same as none.
 12. A lead-in is shorter where there's no room. It stops at the take's previous word, at a listed mark such as "[breath]", and at a rejected stretch.
 13. Marks never change where a corrected take's right words are matched.
+14. Spaces between a word and its silent punctuation never make it a misreading.
 
 ## Other rules
 - Words are compared without case or silent punctuation, and "&" is "and". Numbers aren't spelled out, so "42" differs from "forty-two".
@@ -24,6 +25,7 @@ None.
 - A number's minus, its point, a range's dash and any punctuation between its digits count, so "3.5" isn't "35". A thousands comma doesn't.
 - An apostrophe counts between a letter and d, l or r. So "we'll" isn't "well", but "it's" is "its".
 - A currency or mathematical symbol, any of `% ‰ ‱ ° ℃ ℉ ′ ″ @ § ¶ © №`, and the # of "C#" or "#1" count. But `|` doesn't, nor do angle brackets around words, a `>` in the margin, or a `~` with no number after it. A sign that stands alone is a word, unless its line has nothing but signs and punctuation.
+- A `>` that closes a `<` belongs to the word before it. After a space it's still a sign if a number follows, or if a later `>` could close the same `<`.
 - Words are split at spaces, dashes, slashes and ellipses, but not at a minus, a range's dash or a slash between digits.
 - A take's word is a mark if it has one of `[ ] < > { }`, or is wholly in parentheses. A mark never passes for a script word. Words that the script has in brackets are to be spoken.
 - A sentence ends at `.`, `!` or `?`, apart from Mr., Mrs., Ms., Dr. and St., or at a line with no words. It goes on if a comma, a colon or a semicolon follows, and in "U.S.-based". Whole sentences are listed for rerecording, and neighbors are listed together.

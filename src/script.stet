@@ -24,6 +24,43 @@ fn ends_sentence(word: Word) -> Bool {
   bare.ends_with("!") or bare.ends_with("?")
 }
 
+// The word's angle brackets, unless it's a sign such as "<5", or a ">" with a space before it.
+fn brackets_of(words: [Word], at: Size) -> List<Char> {
+  word = words[at]
+  is_joined_on = word.key == ">" and at > 0 and not words[at - 1].text.ends_with(" ")
+  if not is_joined_on and word.key.chars.any(c => c is '<' | '>') { return [] }
+  word.text.char_list().filter(c => c is '<' | '>')
+}
+
+// Says whether this word is just the ">" of a "<" that's open. After a space it may be a sign, so
+// there it mustn't come before a number, or before another ">" that could close the same "<".
+fn is_closing_bracket(words: [Word], at: Size) -> Bool {
+  if words[at].key != ">" { return false }
+  if not brackets_of(words, at).is_empty() { return true }
+  if words.get(at + 1) is some(next) and next.key.chars.any(unicode.is_digit) { return false }
+  for later in at + 1..words.size {
+    if brackets_of(words, later).first() is some(bracket) { return bracket == '<' }
+  }
+
+  true
+}
+
+// A ">" that's split off, as in "<so—>", looks like a sign. This gives it to the word before it.
+fn with_brackets_closed(words: [Word]) -> List<Word> {
+  var kept = List<Word>(), is_open = false
+  for at, word in words {
+    if is_open and is_closing_bracket(words, at) {
+      kept[kept.size - 1].text.add(word.text)
+      is_open = false
+    } else {
+      kept.push(word)
+      if brackets_of(words, at).last() is some(bracket) { is_open = bracket == '<' }
+    }
+  }
+
+  kept
+}
+
 pub fn parse(text: Str) -> List<Word> {
   var words = List<Word>(), sentence = 0, is_new_paragraph = true
   for index, line in text.trim_prefix("\u{feff}").lines() {
@@ -52,7 +89,7 @@ pub fn parse(text: Str) -> List<Word> {
     }
   }
 
-  words
+  with_brackets_closed(words)
 }
 
 // Returns the index of each sentence's first word.

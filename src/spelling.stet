@@ -1,10 +1,15 @@
 // Says what a word is, and when two are the same. The script and the takes both go through here.
 import unicode
 
-// Returns what's left of a word without its case and its silent punctuation, so that "Don’t!"
-// equals "dont", but "3.5" isn't "35". It's empty for something that isn't spoken, such as "***".
-pub fn key(word: Str) -> Text {
-  chars = unicode.name_key(word).char_list()
+// Returns what's left of a word without its case, its spaces and its silent punctuation, so that
+// "Don’t!" equals "dont", but "3.5" isn't "35". It's empty for something that isn't spoken, such as
+// "***".
+pub fn key(word: Str) -> Text { unicode.words(word).map(chunk_key).join("") }
+
+// A chunk has no spaces. Each is judged alone, as in the script, so "« -5" has a minus and "- 5"
+// hasn't.
+fn chunk_key(chunk: Str) -> Text {
+  chars = unicode.name_key(chunk).char_list()
   var kept = ""
   for at, c in chars {
     if c == '&' {
