@@ -10,6 +10,8 @@ import time
 import playback
 from playback import clock, latest_take
 
+SENTENCE = 12  # words, where the matcher is timed
+
 rng = random.Random(1)
 vocabulary = [f"w{rank}" for rank in range(5000)]
 frequencies = list(itertools.accumulate(1 / rank for rank in range(1, 5001)))
@@ -48,17 +50,20 @@ playback.check(chapter._replace(barred={"all": barred}), report)
 
 def seconds_to_match(said):
     began = time.process_time()
-    latest_take.match(script, range(0, len(script), 12), said)
+    latest_take.match(script, range(0, len(script), SENTENCE), said)
     return time.process_time() - began
 
 
 # However a take is broken up, it's about as much work as a clean one of its length.
 script = prose(10_000)
 pages = [script[at : at + 100] for at in range(0, len(script), 100)]
+sentences = [script[at : at + SENTENCE] for at in range(0, len(script), SENTENCE)]
 broken_takes = {
     "restarts": with_restarts(script, 100),
     "pages from last to first": [word for page in reversed(pages) for word in page],
     "one page again and again": pages[0] * len(pages),
+    "sentences in any order": [word for sentence in rng.sample(sentences, len(sentences)) for word in sentence],
+    "a mark after each word": [heard for word in script for heard in (word, "")],
     "another chapter": prose(len(script)),
 }
 
