@@ -40,9 +40,8 @@ None.
 - Among equally good edits, the newer take is preferred, from the first word on.
 - The old rule isn't offered rejected takes, or words that overlap a rejected stretch. Its edit is invalid if it cuts where a take can't be cut. It's still scored, as if there were no pause there, and may then beat the new one.
 - The stand-in places a passage of a take if four of its words are right, or half of the take's, marks aside. One word is only enough if the take says nothing else. It follows slips of up to three words. A wrong word at a passage's very start or end counts as missing, and not as misread.
-- A word that fits both the end of one reading and the start of the next goes where it makes whole sentences. Words that are exactly another sentence of the script are a pickup of it, unless they're one slip from the sentence that's due, and the take reads on from it on both sides.
+- A sentence of two or three words is placed in a longer take if another reading had run on into it, and it makes both whole.
 - A repeated passage goes where more of the words around it are right, and then to the place that's nearest to `near_word`, or to the script's start. A take that misses its `near_word` is moved there if it has the first few words right. In a take of several readings, one that fits twice goes where it's whole sentences, and then nearest to the readings beside it.
-- A line that's started again, or said twice running, goes to the same repeat each time, unless the words around it belong to another. But where the script itself has it twice running, a take that goes straight from the last word into the first has read both.
 - A `near_word` past the script's end picks the last repeat.
 - Where speech that's cut out is quoted, each part of a compound is a word, so "uh-oh" is shown as "uh- oh".
 - A take that isn't rejected and matches nothing is named at the end of the report.

@@ -27,7 +27,7 @@ Words 11-19 (line 2): Nobody had seen the boat since Sunday. She waited.
   missing: "Sunday. She waited."
 ```
 
-It exits with 0 when it prints a report, 1 if the Python fails, 2 for bad input and 3 if output was lost.
+It exits with 0 when it prints a report, 1 if the Python fails, 2 for bad input or an option that's given twice, and 3 if output was lost.
 
 ## Input
 The script is UTF-8 text. The takes are a JSON list of objects like this one:
@@ -38,6 +38,20 @@ The script is UTF-8 text. The takes are a JSON list of objects like this one:
 A take may also have `"rejected": true`. If the script has its passage more than once, add `"near_word": 11` to say which one is meant, by the number that the report gives its first word. A doubtful placing isn't reported, so with no `near_word` a pickup of "He nodded." goes to the first place that has those words. List one day's takes from the oldest to the newest.
 
 Each listed word is judged alone, so a mark for a sound that isn't speech has to be one entry, in brackets, such as "[a door slams shut]" or "(sighs)". Otherwise it counts as speech and can stand in for a word of the script, as "\*sighs\*", both of "(clears" and "throat)", and the middle of "[a", "door", "slams", "shut]" do. A spoken word that's listed as "(really)" counts as a mark.
+
+Right words are matched just as they would be with no marks, and the marks are cut out wherever the take can be cut. One that fills the place of a word that wasn't said is a misreading. Silent punctuation in an entry doesn't count, with or without spaces, so "out —" is "out".
+
+## Several readings in one take
+A take may hold several pickups, false starts and rereads. A word that fits both the end of one reading and the start of the next goes where it makes whole sentences. A line that's started again, or said twice running, goes to the same repeat each time, unless the words around it belong to another.
+
+The matching goes by the words alone, and **a doubtful placing isn't reported.** It can go wrong in these cases. For each, list the good reading as a take of its own, with `near_word` if the script has it twice.
+- A reading with under four right words, such as "Nobody came.", is usually left out if it shares a take with other speech, since it could be chatter.
+- A pickup can be taken for the sentence that follows the reading before it. That happens if it's the same as that sentence's first words, or if it's one word different and the take then reads on from there.
+- A fumble that makes exactly another sentence of the script can be taken for a pickup of that one.
+- A fumbled pickup, or a false start, can still give a word or two to a neighbor that it doesn't belong to. If those get into the edit, `reject` them.
+- One `near_word` serves a whole take. Any other repeated line in it goes to the repeat that's nearest to the readings beside it.
+- A stray word, such as "then" or "again", draws a try to another repeat if the script has that word beside it.
+- Where the script has a line twice running, a second try that comes straight after the first is taken for the second line. A slip between the two lines can be taken for a second try, unless the take has the words on both sides of them.
 
 ## The editor's notes
 `--notes FILE` takes a UTF-8 text of what the editor heard, one note to a line, in any order. Blank lines, and those that begin with #, are skipped.
@@ -91,12 +105,12 @@ Whatever isn't matched to the script is cut out, even the "to" of "Monday–Frid
 Each pause of more than 3,000 ms between two words of one clip is listed with its length and its start, whether or not a sentence ends there. It stays in the edit, and costs no points.
 
 ## The old module
-**studio/latest_take.py stands in for the studio's own module,** so the matching and the old score are the stand-in's. To use another, list it in requirements.txt and call it from the two functions in src/studio.py. It runs in a sandbox, with no access to your files or the network. The stand-in takes 5 to 10 seconds to match a 20,000-word chapter with 470 takes, or 3 if it's all one take, and its time grows with the square of the chapter's length. The rest takes 0.2 seconds.
+**studio/latest_take.py stands in for the studio's own module,** so the matching and the old score are the stand-in's. To use another, list it in requirements.txt and call it from the two functions in src/studio.py. The matching is also told where each sentence starts. It runs in a sandbox, with no access to your files or the network. The stand-in takes about 10 seconds to match a 20,000-word chapter with 470 takes, or 3 if it's all one take, and its time grows with the square of the chapter's length. The rest takes 0.2 seconds.
 
 ## What's proved
 These hold for every run that prints a report, with or without a lead-in, whatever the Python answers. They share three limits:
 - They go by the takes' word lists, as the notes correct them, and can't know of a sound that a list leaves out or mistimes.
-- They go by the words that the Python matched. It isn't proved to find a good reading, or to put one in the right scene, so a sentence that was read well can still be listed for rerecording. REVIEWS.md has such cases.
+- They go by the words that the Python matched. It isn't proved to find a good reading, or to put one in the right scene, so a sentence that was read well can still be listed for rerecording. "Several readings in one take" and REVIEWS.md have such cases.
 - Reading the files and printing the report are only tested. So is what counts as a word, a mark, a sentence or the same spelling.
 
 **The edit**
@@ -130,10 +144,10 @@ The main claims are in src/assembly.stet. src/rules.stet says what a valid edit 
 - It isn't proved that the program never panics. A failed index or sum stops it before anything is printed.
 
 ## What's only tested
-- Reading the options, and refusing a bad `--lead-in`.
+- Reading the options, and refusing a bad `--lead-in` or an option that's given twice.
 - Decoding the JSON, which takes any times for a lone `, . ; : ! ?`, and that one day's takes keep the file's order.
-- Parsing the notes, which of them are refused, which entries a `fix` or an `always` replaces, and that their order doesn't matter. test/noted_chapters.py corrects 300 short chapters by hand, expects the same reports from the notes in two orders, and plays them back.
-- What counts as a word, a mark or a sentence, how a compound is split, and which spellings are the same word. src/spelling.tests has a table of those.
-- The Python's matching and its old rule. A word that it fails to match is listed for rerecording, though the narrator may have read it well. A word that it matches in the wrong scene is used there, if it's the same word.
+- Parsing the notes, which of them are refused, which entries a `fix` or an `always` replaces, and that their order doesn't matter. test/noted_chapters.py corrects 330 short chapters by hand, expects the same reports from the notes in two orders, and plays them back.
+- What counts as a word, a mark or a sentence, how a compound is split, and which spellings are the same word. src/spelling.tests has a table of those, and tries every silent mark of punctuation beside a word, with and without spaces.
+- The Python's matching and its old rule. A word that it fails to match is listed for rerecording, though the narrator may have read it well. A word that it matches in the wrong scene is used there, if it's the same word. src/studio.tests checks that marks move no right word in generated takes, that 200 chapters' pickups and rereads keep their own words, and that each kind of second try goes to its repeat.
 - That a tie goes to the newer take. A slow model tries every edit of small chapters and compares.
-- Printing, including the counts and the reason that an old edit is invalid. test/playback.py plays back the printed edit list, and works out every other line of the report from that and the old module's choices. It runs on a 20,000-word chapter and on 300 short ones, all of plain words and marks. It also checks that a lead-in changes just the From column, and by how much.
+- Printing, including the counts and the reason that an old edit is invalid. test/playback.py plays back the printed edit list, and works out every other line of the report from that and the old module's choices. It runs on a 20,000-word chapter and on 330 short ones, all of plain words and marks. It also checks that a lead-in changes just the From column, and by how much.

@@ -1,4 +1,5 @@
 # Reviews
+Bugs 1, 2, 4, 6 and 7 have been fixed since, and 5, 8 and 9 are open. Bug 3's take is now placed, but not if it has "um" for its "[breath]". Of the owner's points, a second `--notes` is now refused, a listed mark is meant to stop a lead-in, a line that's read twice supplies one repeat, and marks no longer lose a short pickup. A timed blank entry is now matched as a mark is, but still makes a splice.
 
 ## 2027-01-09, of c7929dd
 I ran the built program on about 80 pairs of spellings, on marks, false starts and repeated passages, on notes with lead-ins, and on bad options, odd files and a full disk. I also ran 250 generated chapters with restarts, and a dozen large ones. Those of 20,000 words took at most 8 s, and one of 100,000 took 17 s. Nothing panicked, and I found no cut inside a word and no wrong score.
