@@ -1,1 +1,1 @@
-# files: studio/latest_take.py
+# files: studio/latest_take.py studio/matching

@@ -1,0 +1,4 @@
+"""The passes that match a take to a script. latest_take.match runs them, and says why each is needed.
+
+`said` is an index into a take's words, and `written` is one into the script's.
+"""

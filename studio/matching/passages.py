@@ -1,0 +1,106 @@
+"""The first pass, which finds the passages of the script that a take reads."""
+
+# How many words of the take and of the script a slip may cover, smallest slips first.
+LONGEST_SLIP = 3
+SLIPS = sorted(
+    ((said, written) for said in range(LONGEST_SLIP + 1) for written in range(LONGEST_SLIP + 1)),
+    key=lambda slip: (max(slip), slip[0] != slip[1]),
+)
+
+
+def place(script, places_of, heard, fewest_right, near, first_anchors=None):
+    """Places the passage around the longest run of right words, and then what's left on each side.
+
+    An anchor is a (heard, script) pair of indexes. Of several, the one with the most right words
+    around it is used, and of equals the first.
+    """
+
+    def count_right(passage):
+        return sum(heard[said] == script[written] for said, written in passage.items())
+
+    places = [None] * len(heard)
+    run_sizes = _run_sizes(places_of, heard)
+    unplaced = [(0, len(heard), near, first_anchors)]
+    while unplaced:
+        start, end, expected, anchors = unplaced.pop()
+        if end - start < max(fewest_right, 1):
+            continue
+
+        if anchors is None:
+            at = max(range(start, end), key=lambda at: min(run_sizes[at], end - at))
+            run = heard[at : min(at + run_sizes[at], end)]
+            found = [place for place in places_of[heard[at]] if script[place : place + len(run)] == run]
+            anchors = [(at, place) for place in sorted(found, key=lambda place: abs(place - expected - at + start))]
+
+        passage = max((_passage(script, heard, start, end, *anchor) for anchor in anchors), key=count_right, default={})
+        if count_right(passage) < fewest_right:
+            continue
+
+        for said, written in passage.items():
+            places[said] = written
+        first, last = min(passage), max(passage)
+        unplaced.append((start, first, places[first] - (first - start), None))
+        unplaced.append((last + 1, end, places[last] + 1, None))
+    return places
+
+
+def places_of_words(script, heard):
+    """Maps each heard word to the indexes at which the script has it."""
+    places_of = {word: [] for word in heard}
+    for place, word in enumerate(script):
+        if word in places_of:
+            places_of[word].append(place)
+    return places_of
+
+
+def _run_sizes(places_of, heard):
+    """Returns, for each heard word, how many words from there on are found in a row in the script."""
+    sizes, runs = [], {}
+    for word in reversed(heard):
+        runs = {place: runs.get(place + 1, 0) + 1 for place in places_of[word]}
+        sizes.append(max(runs.values(), default=0))
+    return sizes[::-1]
+
+
+def find_all(words, run):
+    """Returns each index at which the words have this run, or none if the run is empty."""
+    if not run:
+        return []
+    return [at for at, word in enumerate(words) if word == run[0] and words[at : at + len(run)] == run]
+
+
+def _passage(script, heard, start, end, at, place):
+    """Follows heard[start:end] both ways from the word `at`, and maps its indexes to the script's."""
+    reach = (LONGEST_SLIP + 2) * (end - start)  # This is further than any slips can lead.
+    forward = _follow(heard[at:end], script[place : place + reach])
+    backward = _follow(heard[start:at][::-1], script[max(place - reach, 0) : place][::-1])
+    passage = {at + said: place + written for said, written in forward}
+    passage.update((at - 1 - said, place - 1 - written) for said, written in backward)
+    return passage
+
+
+def _follow(heard, script):
+    """Pairs up the indexes of two lists from their starts, until a slip is too long to get past."""
+    said = written = 0
+    while said < len(heard) and written < len(script):
+        if heard[said] != script[written]:
+            slip = next((s for s in SLIPS if _agree(heard, said + s[0], script, written + s[1])), None)
+            if slip is None:
+                return
+
+            # As many wrong words as right ones are misreadings. Otherwise, words that were said
+            # again after a false start are a second reading, and the rest are left out.
+            said, written = said + slip[0], written + slip[1]
+            for back in range(1, min(slip[0], written) + 1):
+                if slip[0] != slip[1] and heard[said - back] != script[written - back]:
+                    break
+                yield said - back, written - back
+
+        yield said, written
+        said, written = said + 1, written + 1
+
+
+def _agree(heard, said, script, written):
+    """Says whether the next two words are the same, or the next one if either list ends there."""
+    pairs = list(zip(heard[said : said + 2], script[written : written + 2]))
+    return bool(pairs) and all(a == b for a, b in pairs)
