@@ -59,6 +59,11 @@ test "a take that has its hinted words again isn't drawn back to them" {
     == "0 1 2 3 4 5 6 7 8 9 10 11 12 13 14 15"
 }
 
+test "a take isn't drawn back to its hinted words because it misread the last of them" {
+  expect places("abcdefghijabcdkl", "abc?efghijabcdkl", near: 0)
+    == "0 1 2 3 4 5 6 7 8 9 10 11 12 13 14 15"
+}
+
 // The refrain is at 2, 7 and 16.
 const song = "pqabcdeabcderstuabcdevwxy"
 

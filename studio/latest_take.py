@@ -31,7 +31,9 @@ def match(script, sentence_starts, heard, near=None):
     spoken_at = [said for said, word in enumerate(heard) if word]
     sentences = Sentences(sentence_starts, len(script))
     right = _place_speech(script, sentences, [heard[said] for said in spoken_at], near)
-    return misreadings.with_misreadings(script, heard, {spoken_at[said]: written for said, written in right.items()})
+    right = {spoken_at[said]: written for said, written in right.items()}
+    placed = right | misreadings.find(script, heard, right)
+    return [placed.get(said) for said in range(len(heard))]
 
 
 def latest_take_wins(word_count, takes):
@@ -48,19 +50,20 @@ def latest_take_wins(word_count, takes):
 
 
 def _place_speech(script, sentences, heard, near):
-    """Returns the right words, as a map from each one's index to the script's."""
+    """Returns a placing of the right words."""
     fewest_right = min(FEWEST_RIGHT, max((len(heard) + 1) // 2, min(len(heard), 2)))
     places_of = passages.places_of_words(script, heard)
-    places = passages.place(script, places_of, heard, fewest_right, near or 0)
+    found = passages.find(script, places_of, heard, fewest_right, near or 0)
 
     # A slate or a stray word may have drawn the take to another repeat. It's at the one that's
     # meant if it has a reading of the hinted word.
     hinted = None if near is None else near + fewest_right - 1
-    if hinted is not None and hinted < len(script) and hinted not in places:
+    read = (words for right in found for words in (right, misreadings.find(script, heard, right)))
+    if hinted is not None and hinted < len(script) and not any(hinted in words.values() for words in read):
         anchors = [(at, near) for at in passages.find_all(heard, script[near : near + fewest_right])]
         if anchors:
-            places = passages.place(script, places_of, heard, fewest_right, near, anchors)
+            found = passages.find(script, places_of, heard, fewest_right, near, anchors)
 
-    right = {said: at for said, at in enumerate(places) if at is not None and heard[said] == script[at]}
+    right = {said: written for passage in found for said, written in passage.items()}
     right = rivals.settle(script, sentences, heard, right, fewest_right, hinted)
     return repeats.pick(script, places_of, sentences, right, near or 0, hinted)

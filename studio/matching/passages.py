@@ -8,17 +8,14 @@ SLIPS = sorted(
 )
 
 
-def place(script, places_of, heard, fewest_right, near, first_anchors=None):
-    """Places the passage around the longest run of right words, and then what's left on each side.
+def find(script, places_of, heard, fewest_right, near, first_anchors=None):
+    """Finds the passage around the longest run of right words, and then those on each side of it.
 
-    An anchor is a (heard, script) pair of indexes. Of several, the one with the most right words
-    around it is used, and of equals the first.
+    Returns a placing of each passage's right words. A passage is followed from an anchor, which is
+    a (said, written) pair. Of several, the one that leads to the most right words is used, and of
+    equals the first.
     """
-
-    def count_right(passage):
-        return sum(heard[said] == script[written] for said, written in passage.items())
-
-    places = [None] * len(heard)
+    passages = []
     run_sizes = _run_sizes(places_of, heard)
     unplaced = [(0, len(heard), near, first_anchors)]
     while unplaced:
@@ -32,16 +29,15 @@ def place(script, places_of, heard, fewest_right, near, first_anchors=None):
             found = [place for place in places_of[heard[at]] if script[place : place + len(run)] == run]
             anchors = [(at, place) for place in sorted(found, key=lambda place: abs(place - expected - at + start))]
 
-        passage = max((_passage(script, heard, start, end, *anchor) for anchor in anchors), key=count_right, default={})
-        if count_right(passage) < fewest_right:
+        passage = max((_passage(script, heard, start, end, *anchor) for anchor in anchors), key=len, default={})
+        if len(passage) < fewest_right:
             continue
 
-        for said, written in passage.items():
-            places[said] = written
+        passages.append(passage)
         first, last = min(passage), max(passage)
-        unplaced.append((start, first, places[first] - (first - start), None))
-        unplaced.append((last + 1, end, places[last] + 1, None))
-    return places
+        unplaced.append((start, first, passage[first] - (first - start), None))
+        unplaced.append((last + 1, end, passage[last] + 1, None))
+    return passages
 
 
 def places_of_words(script, heard):
@@ -70,7 +66,7 @@ def find_all(words, run):
 
 
 def _passage(script, heard, start, end, at, place):
-    """Follows heard[start:end] both ways from the word `at`, and maps its indexes to the script's."""
+    """Follows heard[start:end] both ways from the word `at`, and returns a placing of its right words."""
     reach = (LONGEST_SLIP + 2) * (end - start)  # This is further than any slips can lead.
     forward = _follow(heard[at:end], script[place : place + reach])
     backward = _follow(heard[start:at][::-1], script[max(place - reach, 0) : place][::-1])
@@ -80,7 +76,7 @@ def _passage(script, heard, start, end, at, place):
 
 
 def _follow(heard, script):
-    """Pairs up the indexes of two lists from their starts, until a slip is too long to get past."""
+    """Pairs up the right words of two lists from their starts, until a slip is too long to get past."""
     said = written = 0
     while said < len(heard) and written < len(script):
         if heard[said] != script[written]:
@@ -88,13 +84,14 @@ def _follow(heard, script):
             if slip is None:
                 return
 
-            # As many wrong words as right ones are misreadings. Otherwise, words that were said
-            # again after a false start are a second reading, and the rest are left out.
+            # A slip may have right words too. If it's as long as what it stands for, any of them
+            # may be. Otherwise they're those at its end, which were said again after a false start.
             said, written = said + slip[0], written + slip[1]
             for back in range(1, min(slip[0], written) + 1):
-                if slip[0] != slip[1] and heard[said - back] != script[written - back]:
+                if heard[said - back] == script[written - back]:
+                    yield said - back, written - back
+                elif slip[0] != slip[1]:
                     break
-                yield said - back, written - back
 
         yield said, written
         said, written = said + 1, written + 1
