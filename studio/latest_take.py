@@ -14,6 +14,7 @@ A take is matched in four passes, each of which has a module in matching/.
    other passes move the right words, and it's the only one that sees the take's marks.
 """
 from matching import misreadings, passages, repeats, rivals
+from matching.hint import Hint
 from matching.sentences import Sentences
 
 # How many words of a passage have to be right for it to be placed. Fewer may be a coincidence,
@@ -53,17 +54,7 @@ def _place_speech(script, sentences, heard, near):
     """Returns a placing of the right words."""
     fewest_right = min(FEWEST_RIGHT, max((len(heard) + 1) // 2, min(len(heard), 2)))
     places_of = passages.places_of_words(script, heard)
-    found = passages.find(script, places_of, heard, fewest_right, near or 0)
-
-    # A slate or a stray word may have drawn the take to another repeat. It's at the one that's
-    # meant if it has a reading of the hinted word.
-    hinted = None if near is None else near + fewest_right - 1
-    read = (words for right in found for words in (right, misreadings.find(script, heard, right)))
-    if hinted is not None and hinted < len(script) and not any(hinted in words.values() for words in read):
-        anchors = [(at, near) for at in passages.find_all(heard, script[near : near + fewest_right])]
-        if anchors:
-            found = passages.find(script, places_of, heard, fewest_right, near, anchors)
-
-    right = {said: written for passage in found for said, written in passage.items()}
-    right = rivals.settle(script, sentences, heard, right, fewest_right, hinted)
-    return repeats.pick(script, places_of, sentences, right, near or 0, hinted)
+    hint = Hint(script, near, fewest_right)
+    right = passages.place(script, places_of, heard, fewest_right, hint)
+    right = rivals.settle(script, sentences, heard, right, fewest_right, hint)
+    return repeats.pick(script, places_of, sentences, right, hint)

@@ -8,7 +8,17 @@ SLIPS = sorted(
 )
 
 
-def find(script, places_of, heard, fewest_right, near, first_anchors=None):
+def place(script, places_of, heard, fewest_right, hint):
+    """Returns a placing of the right words."""
+    passages = _find(script, places_of, heard, fewest_right, hint.start)
+
+    # A slate or a stray word may have drawn the take to another repeat.
+    if anchors := hint.anchors_if_missed(script, heard, passages):
+        passages = _find(script, places_of, heard, fewest_right, hint.start, anchors)
+    return {said: written for passage in passages for said, written in passage.items()}
+
+
+def _find(script, places_of, heard, fewest_right, near, first_anchors=None):
     """Finds the passage around the longest run of right words, and then those on each side of it.
 
     Returns a placing of each passage's right words. A passage is followed from an anchor, which is
@@ -56,13 +66,6 @@ def _run_sizes(places_of, heard):
         runs = {place: runs.get(place + 1, 0) + 1 for place in places_of[word]}
         sizes.append(max(runs.values(), default=0))
     return sizes[::-1]
-
-
-def find_all(words, run):
-    """Returns each index at which the words have this run, or none if the run is empty."""
-    if not run:
-        return []
-    return [at for at, word in enumerate(words) if word == run[0] and words[at : at + len(run)] == run]
 
 
 def _passage(script, heard, start, end, at, place):

@@ -2,18 +2,18 @@
 from .passages import LONGEST_SLIP
 
 
-def pick(script, places_of, sentences, right, near, hinted):
+def pick(script, places_of, sentences, right, hint):
     """Returns the right words, with each reading that fits in several places moved to the likeliest."""
     readings = _readings(script, places_of, sentences, right)
     choices = [_spans(script, places_of, reading.values()) for reading in readings]
-    is_hint_met = hinted is None or any(len(spans) == 1 and hinted in spans[0] for spans in choices)
+    is_hint_met = any(len(spans) == 1 and hint.is_among(spans[0]) for spans in choices)
 
     def rank(span):
         """`previous` is where the last reading went, and `following` is the next that has just one place."""
-        gaps = [abs(span.start - (previous.stop if previous else near))]
+        gaps = [abs(span.start - (previous.stop if previous else hint.start))]
         gaps += [abs(following.start - span.stop)] if following else []
         return (
-            not is_hint_met and hinted in span,
+            not is_hint_met and hint.is_among(span),
             following and span.stop == following.start,
             previous and _are_tries(sentences, previous, span),
             previous and previous.stop == span.start,
@@ -26,7 +26,7 @@ def pick(script, places_of, sentences, right, near, hinted):
     for index, reading in enumerate(readings):
         following = next((spans[0] for spans in choices[index + 1 :] if len(spans) == 1), None)
         previous = max(choices[index], key=rank)
-        is_hint_met = is_hint_met or hinted in previous
+        is_hint_met = is_hint_met or hint.is_among(previous)
         shift = previous.start - min(reading.values())
         moved.update((said, written + shift) for said, written in reading.items())
     return moved

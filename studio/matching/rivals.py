@@ -13,13 +13,13 @@ RESTART = 1  # within a sentence
 LOOSE_END = 2  # where a reading starts or stops in mid-sentence
 
 
-def settle(script, sentences, heard, right, fewest_right, hinted):
+def settle(script, sentences, heard, right, fewest_right, hint):
     """Returns the right words, after each sentence has had the chance to claim its own."""
-    rivals = _rivals(script, sentences, heard, right, fewest_right, hinted)
+    rivals = _rivals(script, sentences, heard, right, fewest_right, hint)
     return _share_out(sentences, len(heard), right, rivals)
 
 
-def _rivals(script, sentences, heard, right, fewest_right, hinted):
+def _rivals(script, sentences, heard, right, fewest_right, hint):
     """Returns readings of single sentences, each of which wants words that are placed already.
 
     A passage is followed for as long as words fit, so it may have run on into the next reading.
@@ -42,7 +42,7 @@ def _rivals(script, sentences, heard, right, fewest_right, hinted):
         is_whole, reading = max((_read(script, heard, at, way) for way in ways), key=lambda one: (one[0], len(one[1])))
         placed = [said for said in range(min(reading), max(reading) + 1) if said in right]
         taken = [right[said] for said in placed if right[said] != reading.get(said)]
-        if hinted in taken:
+        if hint.is_among(taken):
             continue
         if is_whole and placed:
             whole.append(reading)
