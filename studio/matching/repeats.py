@@ -1,35 +1,62 @@
 """The third pass, which chooses where a reading goes if the script has its words more than once."""
+from collections import namedtuple
+from functools import partial
+
 from .passages import LONGEST_SLIP
+
+# What's known when a reading's repeat is chosen. `previous` is the span where the last reading went,
+# and `following` is that of the next fixed one. Either may be None.
+Setting = namedtuple("Setting", "previous following is_hint_met is_alone")
 
 
 def pick(script, places_of, sentences, right, hint):
-    """Returns the right words, with each reading that fits in several places moved to the likeliest."""
+    """Returns the right words, with each reading that fits in several places moved to the likeliest.
+
+    A span is a range of the script's indexes where a reading fits. One with just one span is fixed.
+    """
     readings = _readings(script, places_of, sentences, right)
     choices = [_spans(script, places_of, reading.values()) for reading in readings]
-    is_hint_met = any(len(spans) == 1 and hint.is_among(spans[0]) for spans in choices)
-
-    def rank(span):
-        """`previous` is where the last reading went, and `following` is the next that has just one place."""
-        gaps = [abs(span.start - (previous.stop if previous else hint.start))]
-        gaps += [abs(following.start - span.stop)] if following else []
-        return (
-            not is_hint_met and hint.is_among(span),
-            following and span.stop == following.start,
-            previous and _are_tries(sentences, previous, span),
-            previous and previous.stop == span.start,
-            following and _are_tries(sentences, span, following),
-            len(readings) > 1 and sentences.begins(span[0]) and sentences.ends(span[-1]),
-            -min(gaps),
-        )
+    fixed = [spans[0] if len(spans) == 1 else None for spans in choices]
+    is_hint_met = any(hint.is_among(span) for span in fixed if span)
 
     moved, previous = {}, None
-    for index, reading in enumerate(readings):
-        following = next((spans[0] for spans in choices[index + 1 :] if len(spans) == 1), None)
-        previous = max(choices[index], key=rank)
-        is_hint_met = is_hint_met or hint.is_among(previous)
-        shift = previous.start - min(reading.values())
+    for index, (reading, spans) in enumerate(zip(readings, choices)):
+        following = next(filter(None, fixed[index + 1 :]), None)
+        setting = Setting(previous, following, is_hint_met, is_alone=len(readings) == 1)
+        chosen = max(spans, key=partial(_rank, sentences, hint, setting))
+
+        shift = chosen.start - min(reading.values())
         moved.update((said, written + shift) for said, written in reading.items())
+        previous, is_hint_met = chosen, is_hint_met or hint.is_among(chosen)
     return moved
+
+
+def _rank(sentences, hint, setting, span):
+    """Returns the evidence for a span, the surest first. Each part only breaks ties in those above it."""
+    previous, following, is_hint_met, is_alone = setting
+    distance = abs(span.start - (previous.stop if previous else hint.start))
+    if following:
+        distance = min(distance, abs(following.start - span.stop))
+
+    return (
+        # The editor's hint isn't a guess. It speaks for one reading, so it only counts until it's met.
+        not is_hint_met and hint.is_among(span),
+        # The take reads on into words that have no other place, whatever was tried before.
+        following and span.stop == following.start,
+        # It's a second try at the last reading. That beats going on from there, since a line that the
+        # script has twice running would still be one reading if it had been read straight through.
+        previous and _are_tries(sentences, previous, span),
+        # It goes on from the last reading, after an aside. That beats being a first try at a later
+        # one, since the words just before it lead here.
+        previous and previous.stop == span.start,
+        # It's a first try at a line whose place is known.
+        following and _are_tries(sentences, span, following),
+        # Nothing touches it, but pickups are usually whole sentences. A take's only reading is left
+        # to go where the hint says, or to the first repeat.
+        not is_alone and sentences.begins(span[0]) and sentences.ends(span[-1]),
+        # A narrator seldom jumps far.
+        -distance,
+    )
 
 
 def _readings(script, places_of, sentences, right):
