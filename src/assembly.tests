@@ -2,7 +2,7 @@
 // times. It tries every edit of a four-word script.
 import time { Date }
 import ./script
-import ./takes { Entry, ListedWord, Stretch, Take }
+import ./takes { Entry, ListedTake, Stretch, Take }
 
 const script_words = ["one", "two", "three", "four"]
 
@@ -30,20 +30,20 @@ type Retakes = List<Retake> where it.size <= 4
 fn chapter_from(retakes: [Retake]) -> Chapter {
   var all = List<Take>(), places = chapter.Places()
   for index, retake in retakes.sorted_by(one => one.is_second_day) {
-    var words = List<ListedWord>(), row = List<Int?>(), now = 60, next: Int = retake.start
+    var words = List<Entry>(), row = List<Int?>(), now = 60, next: Int = retake.start
     for (slip, gap) in retake.said {
       if slip is :skipped { next += 1 }
       if slip is :again { next = max(next - 1, 0) }
       place: Int? = if slip is :extra or next > 3 { none } else { next }
       text = if place is some(at) and slip is not :misread { script_words[at] } else { "um" }
-      words.push(ListedWord { text, start_ms: now + gap.ms, end_ms: now + gap.ms + 200 })
+      words.push(Entry { text, start_ms: now + gap.ms, end_ms: now + gap.ms + 200 })
       row.push(place)
       now += gap.ms + 200
       if place is not none { next += 1 }
     }
 
     day = Date.of(2027, 1, if retake.is_second_day { 2 } else { 1 }) else panic("a real day")
-    entry = Entry {
+    listed = ListedTake {
       name: "{index}",
       day,
       rejected: retake.is_rejected,
@@ -56,7 +56,7 @@ fn chapter_from(retakes: [Retake]) -> Chapter {
       end_ms: 10 + 50 * (step + length),
     })
 
-    all.push(Take.new(entry).barring(stretches))
+    all.push(Take.new(listed).barring(stretches))
     places.push(row)
   }
 

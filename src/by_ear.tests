@@ -1,9 +1,9 @@
 import ./samples { chapter_of, paced }
 import ./search
-import ./takes { Entry }
+import ./takes { ListedTake }
 
-fn spots_for(page: Str, entries: [Entry]) -> List<Spot> {
-  whole = chapter_of(page, entries)
+fn spots_for(page: Str, listing: [ListedTake]) -> List<Spot> {
+  whole = chapter_of(page, listing)
   spots_in(whole, search.best_path(whole.readings))
 }
 
@@ -12,8 +12,8 @@ fn cut_out(at: Size, take_index: Size, start: Size, end: Size) -> Spot {
 }
 
 test "speech beside a gap or at either end of the chapter isn't listed" {
-  entries = [paced("a", "so one two three four um"), paced("b", "er six seven eight nine done")]
-  expect spots_for("One two three four five six seven eight nine.", entries) == []
+  listing = [paced("a", "so one two three four um"), paced("b", "er six seven eight nine done")]
+  expect spots_for("One two three four five six seven eight nine.", listing) == []
 }
 
 test "a run stops at a matched word, even one that the edit doesn't use" {
@@ -24,8 +24,8 @@ test "a run stops at a matched word, even one that the edit doesn't use" {
 }
 
 test "a run reaches to the edge of its take" {
-  entries = [paced("a", "one two three four um"), paced("b", "a b c d um five six seven eight")]
-  expect spots_for("One two three four five six seven eight.", entries)
+  listing = [paced("a", "one two three four um"), paced("b", "a b c d um five six seven eight")]
+  expect spots_for("One two three four five six seven eight.", listing)
     == [cut_out(4, 0, 4, 5), cut_out(4, 1, 0, 5)]
 }
 

@@ -13,7 +13,7 @@ test "each script word has its readings, apart from those in rejected takes" {
 }
 
 test "a take's hint reaches the matcher" {
-  hinted = takes.Entry { ..spoken("a", "no"), near_word: 3 }
+  hinted = takes.ListedTake { ..spoken("a", "no"), near_word: 3 }
   expect chapter_of("No. Why? No.", [hinted]).places == [[2]]
 }
 

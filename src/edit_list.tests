@@ -1,10 +1,10 @@
 import ./samples { barred, chapter_of, spoken }
 import ./script
 import ./search
-import ./takes { Entry }
+import ./takes { ListedTake }
 
-fn pieces_for(text: Str, entries: [Entry]) -> List<Piece> {
-  pieces_of(search.best_path(chapter_of(text, entries).readings))
+fn pieces_for(text: Str, listing: [ListedTake]) -> List<Piece> {
+  pieces_of(search.best_path(chapter_of(text, listing).readings))
 }
 
 fn clipped(words: (Size, Size), take_index: Size, first_word: Size, times: (Size, Size)) -> Piece {
@@ -13,8 +13,8 @@ fn clipped(words: (Size, Size), take_index: Size, first_word: Size, times: (Size
 }
 
 test "words that follow each other in a take make one clip, and missing words make one gap" {
-  entries = [spoken("a", "one two"), spoken("b", "um | five six")]
-  expect pieces_for("One two. Three four. Five six.", entries) == [
+  listing = [spoken("a", "one two"), spoken("b", "um | five six")]
+  expect pieces_for("One two. Three four. Five six.", listing) == [
     clipped((0, 2), 0, 0, (200, 1000)),
     Piece { start: 2, end: 4, clip: none },
     clipped((4, 6), 1, 1, (800, 1600)),

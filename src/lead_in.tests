@@ -40,17 +40,17 @@ test "a lead-in stays 150 ms clear of an earlier word that takes no time" {
 }
 
 test "a lead-in stops at the nearest barred stretch, and minds no other" {
-  entry = paced("a", "um +1200 one")
-  expect last_start(barred(entry, [(900, 1000), (1100, 1300), (950, 1200)]), 2000) == 1300
-  expect last_start(barred(entry, [(1100, 1300)]), 699) == 1301
-  expect last_start(barred(entry, [(1900, 2000)]), 2000) == 2000
-  expect last_start(barred(entry, [(0, 700), (2200, 2300)]), 2000) == 800
+  listed = paced("a", "um +1200 one")
+  expect last_start(barred(listed, [(900, 1000), (1100, 1300), (950, 1200)]), 2000) == 1300
+  expect last_start(barred(listed, [(1100, 1300)]), 699) == 1301
+  expect last_start(barred(listed, [(1900, 2000)]), 2000) == 2000
+  expect last_start(barred(listed, [(0, 700), (2200, 2300)]), 2000) == 800
 }
 
 test "after a rejected word that takes no time, a lead-in keeps clear of both word and stretch" {
-  entry = spoken("a", "^[cough] | one")
-  expect last_start(barred(entry, [(350, 450)]), 2000) == 550
-  expect last_start(barred(entry, [(350, 600)]), 2000) == 600
+  listed = spoken("a", "^[cough] | one")
+  expect last_start(barred(listed, [(350, 450)]), 2000) == 550
+  expect last_start(barred(listed, [(350, 600)]), 2000) == 600
 }
 
 test "a piece changes only in where its clip starts, and a gap doesn't change" {

@@ -4,7 +4,7 @@ import system { FakeDisk, FakeEnv, FakeLog, FakeStdout }
 import server/scenarios { CommandResult, run_command, start_command, write_file }
 import ./samples { paced }
 import ./studio { Studio }
-import ./takes { Entry }
+import ./takes { ListedTake }
 
 fn with_tool(scene: fn()) {
   scenarios.run(
@@ -82,21 +82,21 @@ test "notes that are missing or aren't UTF-8 are refused" with scenarios {
 
 fn expect_result(
   page: Str,
-  entries: [Entry],
+  listing: [ListedTake],
   heard: Str,
   expected: CommandResult,
   options: Str = "--notes notes",
 ) {
   with_tool(() => {
     write_file("script", page)
-    write_file("takes", json.encode(copy entries))
+    write_file("takes", json.encode(copy listing))
     write_file("notes", heard)
     expect run_command("script takes {options}") == expected
   })
 }
 
-fn expect_report(page: Str, entries: [Entry], heard: Str, printed: Str) {
-  expect_result(page, entries, heard, CommandResult { stdout: printed })
+fn expect_report(page: Str, listing: [ListedTake], heard: Str, printed: Str) {
+  expect_result(page, listing, heard, CommandResult { stdout: printed })
 }
 
 const tide_page = "The tide was out. Mara walked to the old pier. Nobody had seen the boat."
@@ -105,7 +105,7 @@ const tide_said = "the tide was out +600 Mara walked to the old pier +600 nobody
 test "a fix can clear a word, join several, or show up a misreading" with scenarios {
   page = "The ferry ran Monday–Friday in the summer. It left the old harbour at dawn. "
     + "She never saw it go out."
-  entries = [
+  listing = [
     paced(
       "mon 1",
       "the ferry ran Monday to Friday in the summer +600 it left the old harbor at dawn "
@@ -120,7 +120,7 @@ test "a fix can clear a word, join several, or show up a misreading" with scenar
     fix mon 1 0:05.500 = ever
     """
 
-  expect_report(page, entries, heard, """
+  expect_report(page, listing, heard, """
     Edit list
     Words  Take       From        To  Text
     1-21   mon 1  0:00.300  0:06.880  The ferry ran Monday– … saw it go out.
@@ -141,11 +141,11 @@ test "a fix can clear a word, join several, or show up a misreading" with scenar
 }
 
 test "a note that's refused is named by its line, and there's no report" with scenarios {
-  entries = [paced("a", tide_said.replace("tide", "time"))]
+  listing = [paced("a", tide_said.replace("tide", "time"))]
   heard = "reject a 0:00.000-0:00.200\nfix a 0:00.821 = tide\n"
   expect_result(
     tide_page,
-    entries,
+    listing,
     heard,
     refusal("notes: line 2: no word of the take starts there"),
   )
@@ -153,7 +153,7 @@ test "a note that's refused is named by its line, and there's no report" with sc
 
 test "an always clears a number or a name in every take, after the fixes" with scenarios {
   page = "Chapter 19\n\nIn 1984 Siobhan paid $5 to Dr. Grey. Then Siobhan went home to Shevaun."
-  entries = [
+  listing = [
     paced(
       "a",
       "chapter nineteen +600 in nineteen , Eighty-four shivawn paid five dollars to doctor gray",
@@ -170,7 +170,7 @@ test "an always clears a number or a name in every take, after the fixes" with s
     fix b 0:01.700 = Shevaun
     """
 
-  expect_report(page, entries, heard, """
+  expect_report(page, listing, heard, """
     Edit list
     Words  Take      From        To  Text
     1-10   a     0:00.300  0:04.320  Chapter 19 In 1984 … $5 to Dr. Grey.
@@ -192,7 +192,7 @@ test "an always clears a number or a name in every take, after the fixes" with s
 
 test "an always that would spoil a right reading is refused" with scenarios {
   page = "Dr. Grey was the only doctor on the island."
-  entries = [paced("a", "doctor Grey was the only doctor on the island")]
+  listing = [paced("a", "doctor Grey was the only doctor on the island")]
   heard = """
     # The book's names
     always mister = Mr.
@@ -201,21 +201,21 @@ test "an always that would spoil a right reading is refused" with scenarios {
 
   expect_result(
     page,
-    entries,
+    listing,
     heard,
     refusal("notes: line 3: the script itself has those words, so this would spoil right readings"),
   )
 }
 
 test "both edits go to another take for a word that's rejected" with scenarios {
-  entries = [paced("a", tide_said), paced("b", tide_said)]
+  listing = [paced("a", tide_said), paced("b", tide_said)]
   heard = """
     reject a 0:00.700-0:00.900
     reject a 0:04.000-0:05.000
     reject b 0:02.300-0:02.700
     """
 
-  expect_report(tide_page, entries, heard, """
+  expect_report(tide_page, listing, heard, """
     Edit list
     Words  Take      From        To  Text
     1-4    b     0:00.300  0:01.760  The tide was out.
@@ -237,7 +237,7 @@ test "both edits go to another take for a word that's rejected" with scenarios {
 }
 
 test "a rejected pause is cut out, and the clips keep half of what's left" with scenarios {
-  entries = [paced("a", tide_said.replace("to the", "to +60000 the"))]
+  listing = [paced("a", tide_said.replace("to the", "to +60000 the"))]
   heard = """
     reject a 0:01.560-0:01.700
     reject a 0:01.650-0:01.820
@@ -245,7 +245,7 @@ test "a rejected pause is cut out, and the clips keep half of what's left" with 
     reject a 0:00.000-0:00.200
     """
 
-  expect_report(tide_page, entries, heard, """
+  expect_report(tide_page, listing, heard, """
     Edit list
     Words  Take      From        To  Text
     1-4    a     0:00.400  0:01.510  The tide was out.
@@ -267,16 +267,16 @@ test "a rejected pause is cut out, and the clips keep half of what's left" with 
 }
 
 test "a rejected word may be missing, and a fix brings back no rejected take" with scenarios {
-  entries = [
+  listing = [
     paced("a", tide_said),
-    Entry { ..paced("b", "Mara walked to the old beer"), rejected: true },
+    ListedTake { ..paced("b", "Mara walked to the old beer"), rejected: true },
   ]
   heard = """
     reject a 0:02.920-0:02.950
     fix b 0:01.700 = pier
     """
 
-  expect_report(tide_page, entries, heard, """
+  expect_report(tide_page, listing, heard, """
     Edit list
     Words  Take            From        To  Text
     1-8    a           0:00.300  0:02.920  The tide was out. Mara walked to the
@@ -300,7 +300,7 @@ test "a rejected word may be missing, and a fix brings back no rejected take" wi
 
 test "a reject takes the whole of a word that an always made" with scenarios {
   page = "She was born in 1984 in a house by the sea. The tide was out."
-  entries = [
+  listing = [
     paced("a", "she was born in nineteen eighty four in a house by the sea +600 the tide was out"),
   ]
   heard = """
@@ -308,7 +308,7 @@ test "a reject takes the whole of a word that an always made" with scenarios {
     always nineteen eighty four = 1984
     """
 
-  expect_report(page, entries, heard, """
+  expect_report(page, listing, heard, """
     Edit list
     Words  Take            From        To  Text
     1-4    a           0:00.300  0:01.470  She was born in
@@ -331,9 +331,9 @@ test "a reject takes the whole of a word that an always made" with scenarios {
 }
 
 test "rejected speech is still listed by ear, but not a rejected silence" with scenarios {
-  entries = [paced("a", "one two three four +600 um +600 five +9000 six")]
+  listing = [paced("a", "one two three four +600 um +600 five +9000 six")]
   heard = "reject a 0:01.760-0:02.560\nreject a 0:04.000-0:05.000"
-  expect_report("One two three four five six.", entries, heard, """
+  expect_report("One two three four five six.", listing, heard, """
     Edit list
     Words  Take      From        To  Text
     1-4    a     0:00.300  0:01.610  One two three four
@@ -357,11 +357,11 @@ test "rejected speech is still listed by ear, but not a rejected silence" with s
     """)
 }
 
-fn expect_led_in(page: Str, entries: [Entry], options: Str, printed: Str, heard: Str = "") {
-  expect_result(page, entries, heard, CommandResult { stdout: printed }, options)
+fn expect_led_in(page: Str, listing: [ListedTake], options: Str, printed: Str, heard: Str = "") {
+  expect_result(page, listing, heard, CommandResult { stdout: printed }, options)
 }
 
-fn tide_with_pickup() -> List<Entry> {
+fn tide_with_pickup() -> List<ListedTake> {
   [paced("mon-1", tide_said.replace("old", "cold")), paced("mon-2", "Mara walked to the old pier")]
 }
 
@@ -415,7 +415,7 @@ test "a lead-in of 0 is the same as none" with scenarios {
 }
 
 test "the longest lead-in keeps two seconds, or all that the take has" with scenarios {
-  entries = [
+  listing = [
     paced("a", "+150 the tide was out"),
     paced("b", "pickup two +5000 Mara walked to the old pier"),
     paced("c", "+1400 nobody had seen the boat", day: 2),
@@ -423,7 +423,7 @@ test "the longest lead-in keeps two seconds, or all that the take has" with scen
 
   expect_led_in(
     tide_page,
-    entries,
+    listing,
     "--lead-in 2000",
     """
       Edit list
@@ -448,7 +448,7 @@ test "the longest lead-in keeps two seconds, or all that the take has" with scen
 }
 
 test "a clip that starts earlier than its lead-in stays" with scenarios {
-  entries = [
+  listing = [
     paced("a", "+1600 the tide was out"),
     paced("b", "+5000 Mara walked to the old pier"),
     paced("c", "+999 nobody had seen the boat"),
@@ -456,7 +456,7 @@ test "a clip that starts earlier than its lead-in stays" with scenarios {
 
   expect_led_in(
     tide_page,
-    entries,
+    listing,
     "--lead-in 500",
     """
       Edit list
@@ -482,7 +482,7 @@ test "a clip that starts earlier than its lead-in stays" with scenarios {
 
 test "a lead-in is measured from the first word as corrected" with scenarios {
   page = "The tide was out. Mara walked to the old pier. 1984 was the last year of the ferry."
-  entries = [
+  listing = [
     paced("a", "the tide was out"),
     paced("b", "+700 nineteen eighty four was the last year of the ferry"),
   ]
@@ -490,7 +490,7 @@ test "a lead-in is measured from the first word as corrected" with scenarios {
 
   expect_led_in(
     page,
-    entries,
+    listing,
     "--lead-in 450 --notes notes",
     """
       Edit list
@@ -548,11 +548,11 @@ test "a lead-in changes no score, and nothing that's to be checked by ear" with 
 }
 
 test "a lead-in takes in no word that's cut out, and no rejected stretch" with scenarios {
-  entries = [paced("a", "one two +600 um +600 three four +1600 five six")]
+  listing = [paced("a", "one two +600 um +600 three four +1600 five six")]
   heard = "reject a 0:00.000-0:00.100\nreject a 0:03.000-0:03.600"
   expect_led_in(
     "One two. Three four. Five six.",
-    entries,
+    listing,
     "--lead-in 2000 --notes notes",
     """
       Edit list
@@ -593,7 +593,7 @@ test "the help describes the lead-in" with scenarios {
 
 test "right words between marks are used, and the marks are cut out" with scenarios {
   page = "The tide was out. No. Mara bought ripe apples, pears, plums, figs. She waited."
-  entries = [
+  listing = [
     paced(
       "a",
       "The tide was out +300 [breath] +300 No +300 [breath] +300 Mara bought ripe "
@@ -604,7 +604,7 @@ test "right words between marks are used, and the marks are cut out" with scenar
 
   expect_report(
     page,
-    entries,
+    listing,
     "",
     """
       Edit list
@@ -634,7 +634,7 @@ test "right words between marks are used, and the marks are cut out" with scenar
 
 test "a mark is only a misreading where a word wasn't said" with scenarios {
   page = "The tide was far out. Mara walked to the old pier and looked down. No, no, no! She ran."
-  entries = [
+  listing = [
     paced(
       "a",
       "The tide [cough] far out +600 Mara walked to the old pier and looked down +300 "
@@ -644,7 +644,7 @@ test "a mark is only a misreading where a word wasn't said" with scenarios {
 
   expect_report(
     page,
-    entries,
+    listing,
     "",
     """
       Edit list
@@ -671,7 +671,7 @@ test "a mark is only a misreading where a word wasn't said" with scenarios {
 test "each pickup in a take supplies just its own sentence" with scenarios {
   page = "Mara walked to the old pier. She waited there all night. Nobody came. She went back "
     + "home alone."
-  entries = [
+  listing = [
     paced(
       "main",
       "Mara talked to the old pier +600 He waited there all night +600 Nobody came +600 "
@@ -682,7 +682,7 @@ test "each pickup in a take supplies just its own sentence" with scenarios {
 
   expect_report(
     page,
-    entries,
+    listing,
     "",
     """
       Edit list
@@ -709,14 +709,14 @@ test "each pickup in a take supplies just its own sentence" with scenarios {
 
 test "a reread keeps its first word, though the next sentence begins with it too" with scenarios {
   page = "She walked to the old pier. She waited there all night."
-  entries = [
+  listing = [
     paced("a", "He walked to the old pier +600 She walked to the old pier"),
     paced("b", "She waited there all night"),
   ]
 
   expect_report(
     page,
-    entries,
+    listing,
     "",
     """
       Edit list
@@ -742,13 +742,13 @@ test "a reread keeps its first word, though the next sentence begins with it too
 test "a second try goes to the repeat that near_word names" with scenarios {
   page = "Row the boat home before the dark comes down. Mara sang it again, more softly. Row the "
     + "boat home before the dark comes down. Then she slept."
-  entries = [
+  listing = [
     paced(
       "main",
       "Row the boat home before the dog comes down +600 Mara sang it again more softly "
         + "+600 Row the boat home before the dark comes down +600 Then she slept",
     ),
-    Entry {
+    ListedTake {
       ..paced(
         "p",
         "Row the boat home before the dog +300 sorry +600 Row the boat home before the "
@@ -761,7 +761,7 @@ test "a second try goes to the repeat that near_word names" with scenarios {
 
   expect_report(
     page,
-    entries,
+    listing,
     "",
     """
       Edit list
@@ -787,13 +787,13 @@ test "a second try goes to the repeat that near_word names" with scenarios {
 test "a line that's said twice supplies only one repeat" with scenarios {
   page = "Row the boat home before the dark comes down. Mara sang it again, more softly. Row the "
     + "boat home before the dark comes down. Then she slept."
-  entries = [
+  listing = [
     paced(
       "main",
       "Row the boat home before the dark comes down +600 Mara sang it again more softly "
         + "+600 Row the boat home before the dog comes down +600 Then she slept",
     ),
-    Entry {
+    ListedTake {
       ..paced(
         "p",
         "Row the boat home before the dark comes down +600 Row the boat home before the "
@@ -806,7 +806,7 @@ test "a line that's said twice supplies only one repeat" with scenarios {
 
   expect_report(
     page,
-    entries,
+    listing,
     "",
     """
       Edit list
@@ -849,7 +849,7 @@ test "an option that's given twice is refused, by its name" with scenarios {
 
 test "silent punctuation is no word, and makes no word wrong" with scenarios {
   page = "<I will find you—> said the voice. The tide was out — Mara ran. « Wait, » she called."
-  entries = [
+  listing = [
     paced(
       "a",
       "I will find you said the voice +600 The tide was out_— Mara ran +600 weight she called",
@@ -858,7 +858,7 @@ test "silent punctuation is no word, and makes no word wrong" with scenarios {
 
   expect_report(
     page,
-    entries,
+    listing,
     "fix a 0:04.620 = « Wait\n",
     """
       Edit list

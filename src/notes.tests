@@ -1,41 +1,41 @@
 import ./samples { paced, spoken }
-import ./takes { Entry }
+import ./takes { ListedTake }
 
-fn noted(text: Str, entries: [Entry]) -> List<Take> {
+fn noted(text: Str, listing: [ListedTake]) -> List<Take> {
   apply(
     text,
     script.parse("We saw Dr. Grey.\n\nHe was well-known."),
-    entries.map(entry => Take.new(entry)),
+    listing.map(listed => Take.new(listed)),
   )
 }
 
 // Shows each word of the first take, with its times.
-fn words_after(text: Str, entry: Entry) -> Text {
-  noted(text, [entry])[0].words.map(word => "{word.text} {word.start_ms}-{word.end_ms}").join(", ")
+fn words_after(text: Str, listed: ListedTake) -> Text {
+  noted(text, [listed])[0].words.map(word => "{word.text} {word.start_ms}-{word.end_ms}").join(", ")
 }
 
 fn refusal(line: Int, problem: Problem) -> Refusal { Refusal { line, problem } }
 
-fn refusal_of(text: Str, entry: Entry) -> Refusal? {
-  _ = noted(text, [entry]) catch Refusal(e) { return e }
+fn refusal_of(text: Str, listed: ListedTake) -> Refusal? {
+  _ = noted(text, [listed]) catch Refusal(e) { return e }
   none
 }
 
 test "notes that say nothing change nothing" {
-  entry = paced("a", "one well-known , ^two [cough]")
-  expect noted(each("", "\u{feff}# Tuesday\r\n\r\n"), [entry])[0].words == Take.new(entry).words
+  listed = paced("a", "one well-known , ^two [cough]")
+  expect noted(each("", "\u{feff}# Tuesday\r\n\r\n"), [listed])[0].words == Take.new(listed).words
 }
 
 test "a fix replaces all that starts at its time, and only in its own take" {
-  entries = [spoken("a", "one ^two well-known three"), spoken("a b", "one two")]
-  all = noted("fix a 0:00.600 = too", entries)
+  listing = [spoken("a", "one ^two well-known three"), spoken("a b", "one two")]
+  all = noted("fix a 0:00.600 = too", listing)
   expect all[0].words == Take.new(spoken("a", "one too three")).words
-  expect all[1].words == Take.new(entries[1]).words
+  expect all[1].words == Take.new(listing[1]).words
 }
 
 test "a fix's stretch takes what starts at its start, and not what starts at its end" {
-  entry = spoken("a", "one two three four")
-  expect words_after("fix a {each("0:00.600-0:01.000", "0:00.401-0:00.801")} = x", entry)
+  listed = spoken("a", "one two three four")
+  expect words_after("fix a {each("0:00.600-0:01.000", "0:00.401-0:00.801")} = x", listed)
     == "one 400-600, x 600-1000, four 1000-1200"
 }
 
@@ -47,23 +47,23 @@ test "fixes may be neighbors, in either order" {
 }
 
 test "a fix doesn't see punctuation that's ignored" {
-  entry = spoken("a", ", one ^... two , | ^... | ****")
-  expect words_after("fix a 0:00.000-0:02.000 = x\nfix a 0:02.000 = y", entry)
+  listed = spoken("a", ", one ^... two , | ^... | ****")
+  expect words_after("fix a 0:00.000-0:02.000 = x\nfix a 0:02.000 = y", listed)
     == "x 600-1000, y 2000-2200"
-  expect refusal_of("fix a {each("0:00.400", "0:01.600")} = x", entry) == refusal(1, :no_entry)
+  expect refusal_of("fix a {each("0:00.400", "0:01.600")} = x", listed) == refusal(1, :no_entry)
 }
 
 test "a fix has to find a word, in a take that exists" {
-  entry = spoken("a", "one two")
+  listed = spoken("a", "one two")
   place = each("0:00.399", "0:00.401", "0:00.401-0:00.600", "0:00.800", "9:00.000")
-  expect refusal_of("# Tuesday\n\nfix a {place} = x", entry) == refusal(3, :no_entry)
-  expect refusal_of("fix {each("A", "b", " a")} 0:00.400 = x", entry) == refusal(1, :unknown_take)
+  expect refusal_of("# Tuesday\n\nfix a {place} = x", listed) == refusal(3, :no_entry)
+  expect refusal_of("fix {each("A", "b", " a")} 0:00.400 = x", listed) == refusal(1, :unknown_take)
 }
 
 test "a fix's stretch may end with its take, and no later" {
-  entry = spoken("a", "one two")
-  expect refusal_of("fix a 0:00.000-0:01.200 = x", entry) is none
-  expect refusal_of("fix a 0:00.000-0:01.201 = x", entry) == refusal(1, :late_stretch)
+  listed = spoken("a", "one two")
+  expect refusal_of("fix a 0:00.000-0:01.200 = x", listed) is none
+  expect refusal_of("fix a 0:00.000-0:01.201 = x", listed) == refusal(1, :late_stretch)
 }
 
 test "a fix may span a pause of 3,000 ms, and no more, even with a comma in it" {
@@ -81,9 +81,9 @@ test "a fix that shares a word with an earlier one is refused" {
 }
 
 test "notes on a rejected take are checked, and don't bring it back" {
-  entry = spoken("a", "one two", rejected: true)
-  expect noted("fix a 0:00.400 = x", [entry])[0].is_rejected
-  expect refusal_of("fix a 0:00.401 = x", entry) == refusal(1, :no_entry)
+  listed = spoken("a", "one two", rejected: true)
+  expect noted("fix a 0:00.400 = x", [listed])[0].is_rejected
+  expect refusal_of("fix a 0:00.401 = x", listed) == refusal(1, :no_entry)
 }
 
 fn said_after(text: Str, said: Str) -> Text {
@@ -137,14 +137,14 @@ test "an always is refused if the script has its words in a row" {
 }
 
 test "a reject bars a stretch of its own take, and changes no word" {
-  entries = [spoken("a", "one two"), spoken("b", "one two")]
-  all = noted("reject b 0:00.500-0:01.200\nreject b 0:00.000-0:00.600", entries)
+  listing = [spoken("a", "one two"), spoken("b", "one two")]
+  all = noted("reject b 0:00.500-0:01.200\nreject b 0:00.000-0:00.600", listing)
   expect all[0].barred == [] and all[1].words == all[0].words
   expect all[1].barred.map(stretch => (stretch.start_ms, stretch.end_ms)) == [(500, 1200), (0, 600)]
 }
 
 test "a reject has to be within a take that exists, even a rejected one" {
-  entry = spoken("a", "one two", rejected: each(false, true))
-  expect refusal_of("reject a 0:00.000-0:01.201", entry) == refusal(1, :late_stretch)
-  expect refusal_of("reject b 0:00.000-0:01.200", entry) == refusal(1, :unknown_take)
+  listed = spoken("a", "one two", rejected: each(false, true))
+  expect refusal_of("reject a 0:00.000-0:01.201", listed) == refusal(1, :late_stretch)
+  expect refusal_of("reject b 0:00.000-0:01.200", listed) == refusal(1, :unknown_take)
 }

@@ -22,12 +22,12 @@ test "there's no cut between words that overlap, or inside a compound" {
 
 test "a cut beside a word that takes no time needs a pause of 300 ms" {
   pause_ms = each(0, 299, 300)
-  recording = Take.new(takes.Entry {
+  recording = Take.new(takes.ListedTake {
     ..spoken("a", ""),
     words: [
-      takes.ListedWord { text: "one", start_ms: 0, end_ms: 50 },
-      takes.ListedWord { text: "two", start_ms: 50 + pause_ms, end_ms: 50 + pause_ms },
-      takes.ListedWord { text: "three", start_ms: 50 + 2 * pause_ms, end_ms: 800 },
+      takes.Entry { text: "one", start_ms: 0, end_ms: 50 },
+      takes.Entry { text: "two", start_ms: 50 + pause_ms, end_ms: 50 + pause_ms },
+      takes.Entry { text: "three", start_ms: 50 + 2 * pause_ms, end_ms: 800 },
     ],
   })
 

@@ -1,8 +1,10 @@
 import ./samples { chapter_of, paced, spoken }
 import ./studio { Studio }
-import ./takes { Entry }
+import ./takes { ListedTake }
 
-fn report_on(page: Str, entries: [Entry]) -> Text { text(Assembly.new(chapter_of(page, entries))) }
+fn report_on(page: Str, listing: [ListedTake]) -> Text {
+  text(Assembly.new(chapter_of(page, listing)))
+}
 
 test "a report has the edit list, both scores, the passages to rerecord and the stray takes" {
   page = "The cat sat down. The dog ran off.\nIt was late. We slept well.\nThe end."
@@ -41,8 +43,8 @@ test "a report has the edit list, both scores, the passages to rerecord and the 
 }
 
 test "an invalid old edit is scored, with the reason that it's invalid" {
-  entries = [spoken("a", "one two three four"), spoken("b", "two three ~ um")]
-  expect report_on("One two three four.", entries) == """
+  listing = [spoken("a", "one two three four"), spoken("b", "two three ~ um")]
+  expect report_on("One two three four.", listing) == """
     Edit list
     Words  Take      From        To  Text
     1-4    a     0:00.200  0:01.400  One two three four.
@@ -247,9 +249,9 @@ test "a long aside shows its first and last words" {
 }
 
 test "speech that's cut out is quoted by its parts, and can't forge a line" {
-  var entry = paced("a", "one two three four uh-oh um five six")
-  entry.words[5].text = "\u{1b}[2J\nb"
-  report = report_on("One two three four five six.", [entry])
+  var listed = paced("a", "one two three four uh-oh um five six")
+  listed.words[5].text = "\u{1b}[2J\nb"
+  report = report_on("One two three four five six.", [listed])
   expect report.contains("\nBefore word 5: cut out \"uh- oh ")
   expect not report.has(0x1b) and not report.contains("\nb")
 }

@@ -2,34 +2,34 @@
 import time { Date }
 import ./chapter { Chapter }
 import ./script
-import ./takes { Entry, ListedWord, Milliseconds, Stretch, Take }
+import ./takes { Entry, ListedTake, Milliseconds, Stretch, Take }
 
 // Each word lasts 200 ms and touches the next, unless a mark stands between them: | is a pause of
 // 400 ms, and ~ is an overlap of 50 ms. A word that begins with ^ takes no time. The take begins
 // and ends with 400 ms of silence.
-pub fn spoken(name: Str, said: Str, day: Int = 1, rejected: Bool = false) -> Entry {
-  var words = List<ListedWord>(), now = 400
+pub fn spoken(name: Str, said: Str, day: Int = 1, rejected: Bool = false) -> ListedTake {
+  var words = List<Entry>(), now = 400
   for text in said.words() {
     match text {
       "|" => now += 400
       "~" => now -= 50
       else => {
         end_ms = if text.starts_with("^") { now } else { now + 200 }
-        words.push(ListedWord { text: text.trim_prefix("^"), start_ms: now, end_ms })
+        words.push(Entry { text: text.trim_prefix("^"), start_ms: now, end_ms })
         now = end_ms
       }
     }
   }
 
   date = Date.of(2027, 1, day) else panic("a day in January")
-  Entry { name, day: date, rejected, length_ms: now + 400, words }
+  ListedTake { name, day: date, rejected, length_ms: now + 400, words }
 }
 
 // Each word lasts 200 ms and starts 20 ms after the last, unless a pause such as +600 stands
 // between them. The take has 600 ms of silence at its end, and at its start unless it begins with a
 // pause. An underscore is a space within an entry.
-pub fn paced(name: Str, said: Str, day: Int = 1) -> Entry {
-  var words = List<ListedWord>(), now = 0, pause_ms = 600
+pub fn paced(name: Str, said: Str, day: Int = 1) -> ListedTake {
+  var words = List<Entry>(), now = 0, pause_ms = 600
   for text in said.words() {
     if text.strip_prefix("+")?.to_int() is some(ms) {
       pause_ms = ms
@@ -38,18 +38,18 @@ pub fn paced(name: Str, said: Str, day: Int = 1) -> Entry {
 
     start_ms = now + pause_ms
     now = start_ms + 200
-    words.push(ListedWord { text: text.replace("_", " "), start_ms, end_ms: now })
+    words.push(Entry { text: text.replace("_", " "), start_ms, end_ms: now })
     pause_ms = 20
   }
 
-  Entry { ..spoken(name, "", day), length_ms: now + 600, words }
+  ListedTake { ..spoken(name, "", day), length_ms: now + 600, words }
 }
 
-pub fn barred(entry: Entry, times: [(Milliseconds, Milliseconds)]) -> Take {
-  Take.new(entry).barring(times.map(((start_ms, end_ms)) => Stretch { start_ms, end_ms }))
+pub fn barred(listed: ListedTake, times: [(Milliseconds, Milliseconds)]) -> Take {
+  Take.new(listed).barring(times.map(((start_ms, end_ms)) => Stretch { start_ms, end_ms }))
 }
 
-// The entries go from the oldest to the newest. This runs the real Python.
-pub fn chapter_of(text: Str, entries: [Entry]) -> Chapter {
-  Chapter.matched(script.parse(text), entries.map(entry => Take.new(entry)))
+// The takes go from the oldest to the newest. This runs the real Python.
+pub fn chapter_of(text: Str, listing: [ListedTake]) -> Chapter {
+  Chapter.matched(script.parse(text), listing.map(listed => Take.new(listed)))
 }

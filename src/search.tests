@@ -1,10 +1,10 @@
 import ./samples { chapter_of, spoken }
-import ./takes { Entry }
+import ./takes { ListedTake }
 
 // Returns the name of the take that supplies each word, or - for a missing one.
-fn chosen(text: Str, entries: [Entry]) -> Text {
-  best_path(chapter_of(text, entries).readings)
-    .map(pick => if pick is some(one) { entries[one.take_index].name } else { "-" })
+fn chosen(text: Str, listing: [ListedTake]) -> Text {
+  best_path(chapter_of(text, listing).readings)
+    .map(pick => if pick is some(one) { listing[one.take_index].name } else { "-" })
     .join("")
 }
 
@@ -64,6 +64,6 @@ test "punctuation that takes no time is no reason to cut" {
 }
 
 test "a slate doesn't supply a word of the script" {
-  entries = [spoken("a", "we | make | the boats out"), spoken("b", "take three")]
-  expect chosen("We take the boats out.", entries) == "aaaaa"
+  listing = [spoken("a", "we | make | the boats out"), spoken("b", "take three")]
+  expect chosen("We take the boats out.", listing) == "aaaaa"
 }

@@ -1,6 +1,6 @@
 import ./samples { spoken }
 import ./script
-import ./takes { Entry, ListedWord, Take }
+import ./takes { Entry, ListedTake, Take }
 
 test "a key ignores case, punctuation and how an accent was typed" {
   expect key("“Don’t!”") == "dont" and key("don't") == "dont"
@@ -123,8 +123,8 @@ fn chars_in(categories: [unicode.Category]) -> List<Char> {
 
 // As `passes_for`, but all of the text is one entry.
 fn entry_passes_for(text: Str, written: Str) -> Bool {
-  entry = Entry { ..spoken("a", ""), words: [ListedWord { text, start_ms: 0, end_ms: 200 }] }
-  Take.new(entry).words.map(word => heard_key(word.text))
+  listed = ListedTake { ..spoken("a", ""), words: [Entry { text, start_ms: 0, end_ms: 200 }] }
+  Take.new(listed).words.map(word => heard_key(word.text))
     == script.parse(written).map(word => word.key)
 }
 

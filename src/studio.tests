@@ -1,7 +1,7 @@
 // These tests run the real Python.
 import random
 import ./samples { chapter_of, spoken }
-import ./takes { Entry }
+import ./takes { ListedTake }
 
 // The script is all one sentence.
 fn match_take(script: [Text], heard: [Text], near: Int?) -> List<Int?> {
@@ -125,8 +125,8 @@ test "a take of one word is placed, even beside a mark" {
 
 // Where each word of one take is matched.
 fn places_in(page: Str, said: [Text], near: Size? = none) -> List<Int?> {
-  entry = Entry { ..spoken("a", said.join(" ")), near_word: near.map(index => index + 1) }
-  chapter_of(page, [entry]).places[0]
+  listed = ListedTake { ..spoken("a", said.join(" ")), near_word: near.map(index => index + 1) }
+  chapter_of(page, [listed]).places[0]
 }
 
 data Written { letter: Letter, has_stop: Bool }

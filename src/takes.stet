@@ -10,7 +10,7 @@ pub data Word {
   text: Text,
   start_ms: Milliseconds,
   end_ms: Milliseconds,
-  is_later_part: Bool = false,  // as "known" is, if the file lists "well-known" as one word
+  is_later_part: Bool = false,  // as "known" is, if "well-known" is one entry
 } where start_ms <= end_ms
 
 pub fn Word.takes_no_time(self) -> Bool { @start_ms == @end_ms }
@@ -54,13 +54,14 @@ fn is_lone_punctuation(text: Str) -> Bool {
   unicode.trim(text) is "," | "." | ";" | ":" | "!" | "?"
 }
 
-// A word as the file has it. The times of lone punctuation mean nothing, so they can be anything.
-pub data ListedWord { text: Text, start_ms: Int, end_ms: Int }
+// One item of a take's words, as the file has it. The times of lone punctuation mean nothing, so
+// they can be anything.
+pub data Entry { text: Text, start_ms: Int, end_ms: Int }
   where start_ms >= 0 or is_lone_punctuation(text), "start_ms must be at least 0",
     end_ms >= 0 or is_lone_punctuation(text), "end_ms must be at least 0",
     start_ms <= end_ms or is_lone_punctuation(text), "a word can't end before it starts"
 
-fn ListedWord.sound(self) -> Word? {
+fn Entry.sound(self) -> Word? {
   claim (result is none) == [",", ".", ";", ":", "!", "?"].has(unicode.trim(@text))
   claim if result is some(word) {
     word.text == @text and word.start_ms == @start_ms and word.end_ms == @end_ms
@@ -71,16 +72,16 @@ fn ListedWord.sound(self) -> Word? {
 }
 
 // A take as the file has it.
-pub data Entry {
+pub data ListedTake {
   name: Name,
   day: Date,
   rejected: Bool = false,
   length_ms: Milliseconds,
   near_word: WordNumber? = none,
-  words: List<ListedWord>,
+  words: List<Entry>,
 }
 
-Entry is Json
+ListedTake is Json
 
 pub data Invalid { message: Text }
 
@@ -100,7 +101,7 @@ fn is_punctuation(text: Str) -> Bool {
   spelling.key(text).is_empty() and not spelling.is_mark(text)
 }
 
-// The parts of "well-known" each get the whole word's times. That leaves no pause between them, so
+// The parts of "well-known" each get the whole entry's times. That leaves no pause between them, so
 // they can't be cut apart. Punctuation that takes no time isn't a sound, and has no parts.
 fn split_compound(word: Word) -> List<Word> {
   claim result.is_empty() == (word.start_ms == word.end_ms and is_punctuation(word.text))
@@ -122,43 +123,43 @@ fn split_compound(word: Word) -> List<Word> {
   List.filled_by(parts.size, at => Word { ..word, text: parts[at].trim(), is_later_part: at > 0 })
 }
 
-// The take says all that its entry does, and nothing else.
-spec fn is_take_of(entry: Entry, recording: Take) -> Bool {
-  recording.name == entry.name
-    and recording.day == entry.day
-    and recording.is_rejected == entry.rejected
-    and recording.length_ms == entry.length_ms
-    and recording.near_word.map(index => index + 1) == entry.near_word
+// The take says all that the file does of it, and nothing else.
+spec fn is_take_of(listed: ListedTake, recording: Take) -> Bool {
+  recording.name == listed.name
+    and recording.day == listed.day
+    and recording.is_rejected == listed.rejected
+    and recording.length_ms == listed.length_ms
+    and recording.near_word.map(index => index + 1) == listed.near_word
     and recording.barred.is_empty()
-    and recording.words == entry.words.filter_map(word => word.sound()).flat_map(split_compound)
+    and recording.words == listed.words.filter_map(entry => entry.sound()).flat_map(split_compound)
 }
 
-spec fn has_possible_times(entry: Entry) -> Bool {
-  sounds = entry.words.filter_map(word => word.sound())
-  are_in_order(sounds) and every word in sounds { word.end_ms <= entry.length_ms }
+spec fn has_possible_times(listed: ListedTake) -> Bool {
+  sounds = listed.words.filter_map(entry => entry.sound())
+  are_in_order(sounds) and every word in sounds { word.end_ms <= listed.length_ms }
 }
 
-pub fn Take.new(entry: Entry) -> Take {
-  claim if has_possible_times(entry) { succeeds }
-  claim if succeeds { is_take_of(entry, result) }
+pub fn Take.new(listed: ListedTake) -> Take {
+  claim if has_possible_times(listed) { succeeds }
+  claim if succeeds { is_take_of(listed, result) }
 
-  sounds = entry.words.filter_map(word => word.sound())
+  sounds = listed.words.filter_map(entry => entry.sound())
   words = sounds.flat_map(split_compound)
   proof parts_keep_order(sounds)
   if find_disorder(words) is some(at) {
-    fail invalid_word(entry.name, words[at], "is out of order")
+    fail invalid_word(listed.name, words[at], "is out of order")
   }
 
-  if words.first_where(word => word.end_ms > entry.length_ms) is some(late) {
-    fail invalid_word(entry.name, late, "ends after the take does")
+  if words.first_where(word => word.end_ms > listed.length_ms) is some(late) {
+    fail invalid_word(listed.name, late, "ends after the take does")
   }
 
   Take {
-    name: entry.name,
-    day: entry.day,
-    is_rejected: entry.rejected,
-    length_ms: entry.length_ms,
-    near_word: entry.near_word.map(number => number - 1),
+    name: listed.name,
+    day: listed.day,
+    is_rejected: listed.rejected,
+    length_ms: listed.length_ms,
+    near_word: listed.near_word.map(number => number - 1),
     words,
   }
 }
@@ -177,7 +178,7 @@ pub fn are_apart(corrections: [Correction], count: Int) -> Bool {
   }
 }
 
-// Each correction's words give way to one listed word, which lasts as long as they all did.
+// Each correction's words give way to one entry, which lasts as long as they all did.
 pub fn Take.corrected(self, corrections: [Correction]) -> Take {
   require are_apart(corrections, @words.size)
   claim identical(result, Take { ..self, words: result.words })
@@ -200,77 +201,78 @@ pub fn Take.corrected(self, corrections: [Correction]) -> Take {
 }
 
 // Those of one day keep the file's order.
-fn oldest_first(entries: [Entry]) -> List<Entry> {
-  claim is_permutation(result, entries)
+fn oldest_first(listing: [ListedTake]) -> List<ListedTake> {
+  claim is_permutation(result, listing)
   claim every later in 1..result.size { result[later - 1].day <= result[later].day }
 
-  entries.sorted_by(entry => entry.day)
+  listing.sorted_by(listed => listed.day)
 }
 
-// There's one take for each entry, from the oldest to the newest.
-spec fn are_takes_of(entries: [Entry], all: [Take]) -> Bool {
-  by_day = oldest_first(entries)
-  all.size == entries.size
+// There's one take for each that's listed, from the oldest to the newest.
+spec fn are_takes_of(listing: [ListedTake], all: [Take]) -> Bool {
+  by_day = oldest_first(listing)
+  all.size == listing.size
     and every index, recording in all { is_take_of(by_day[index], recording) }
 }
 
-spec fn has_no_name_twice(entries: [Entry]) -> Bool {
-  every later in 0..entries.size {
-    every earlier in 0..later { entries[earlier].name != entries[later].name }
+spec fn has_no_name_twice(listing: [ListedTake]) -> Bool {
+  every later in 0..listing.size {
+    every earlier in 0..later { listing[earlier].name != listing[later].name }
   }
 }
 
-fn find_repeated_name(entries: [Entry]) -> Text? {
-  claim (result is none) == has_no_name_twice(entries)
+fn find_repeated_name(listing: [ListedTake]) -> Text? {
+  claim (result is none) == has_no_name_twice(listing)
 
   var names = Set<Text>()
-  for at, entry in entries {
+  for at, listed in listing {
     invariant every name in names {
-      any earlier in 0..at { entries[earlier].name == name }
+      any earlier in 0..at { listing[earlier].name == name }
     }
 
-    if not names.add(entry.name) { return entry.name }
+    if not names.add(listed.name) { return listed.name }
   }
 
   none
 }
 
-spec fn are_acceptable(entries: [Entry]) -> Bool {
-  has_no_name_twice(entries) and every entry in entries { has_possible_times(entry) }
+spec fn are_acceptable(listing: [ListedTake]) -> Bool {
+  has_no_name_twice(listing) and every listed in listing { has_possible_times(listed) }
 }
 
-fn from_entries(entries: [Entry]) -> List<Take> {
-  claim if are_acceptable(entries) { succeeds }
-  claim if succeeds { are_takes_of(entries, result) }
+fn from_listing(listing: [ListedTake]) -> List<Take> {
+  claim if are_acceptable(listing) { succeeds }
+  claim if succeeds { are_takes_of(listing, result) }
 
-  // The edit list goes by names, so a rejected entry's name mustn't be on a take that can be used.
+  // The edit list goes by names, so a rejected take's name mustn't be on one that can be used.
   claim if succeeds {
-    every entry in entries {
+    every listed in listing {
       every recording in result {
-        if recording.name == entry.name { recording.is_rejected == entry.rejected }
+        if recording.name == listed.name { recording.is_rejected == listed.rejected }
       }
     }
   }
 
-  if find_repeated_name(entries) is some(name) {
+  if find_repeated_name(listing) is some(name) {
     fail Invalid { message: "two takes are named {name}" }
   }
 
-  oldest_first(entries).map(entry => Take.new(entry))
+  oldest_first(listing).map(listed => Take.new(listed))
 }
 
 pub fn parse(source: [u8]) -> List<Take> {
   claim if succeeds {
-    json.decode_strict<List<Entry>>(source) returns entries and are_takes_of(entries, result)
+    json.decode_strict<List<ListedTake>>(source) returns listing and are_takes_of(listing, result)
   }
 
-  claim if json.decode_strict<List<Entry>>(source) returns entries and are_acceptable(entries) {
+  claim if json.decode_strict<List<ListedTake>>(source) returns listing
+      and are_acceptable(listing) {
     succeeds
   }
 
   // This is strict so that a misspelled "rejected" can't let a take back in.
-  entries = json.decode_strict<List<Entry>>(source) catch e { fail Invalid { message: "{e}" } }
-  from_entries(entries)
+  listing = json.decode_strict<List<ListedTake>>(source) catch e { fail Invalid { message: "{e}" } }
+  from_listing(listing)
 }
 
 proof fn parts_keep_order(words: [Word]) {

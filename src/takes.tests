@@ -1,31 +1,31 @@
 import ./samples { paced }
 
-fn entry_json(name: Str, day: Str = "2027-01-04", words: Str = "", more: Str = "") -> Text {
+fn take_json(name: Str, day: Str = "2027-01-04", words: Str = "", more: Str = "") -> Text {
   "\{\"name\": \"{name}\", \"day\": \"{day}\", \"length_ms\": 1000, \"words\": [{words}]{more}}"
 }
 
-fn word_json(text: Str, start_ms: Int, end_ms: Int) -> Text {
+fn entry_json(text: Str, start_ms: Int, end_ms: Int) -> Text {
   "\{\"text\": \"{text}\", \"start_ms\": {start_ms}, \"end_ms\": {end_ms}}"
 }
 
-fn problem_with(entries: Str) -> Text {
-  _ = parse("[{entries}]") catch e { return e.message }
+fn problem_with(listing: Str) -> Text {
+  _ = parse("[{listing}]") catch e { return e.message }
   "none"
 }
 
 fn problem_with_times(first: (Int, Int), second: (Int, Int)) -> Text {
-  words = "{word_json("x", first.0, first.1)}, {word_json("y", second.0, second.1)}"
-  problem_with(entry_json("a", words: words))
+  words = "{entry_json("x", first.0, first.1)}, {entry_json("y", second.0, second.1)}"
+  problem_with(take_json("a", words: words))
 }
 
 test "takes are sorted by day, and then stay in the file's order" {
-  entries = [entry_json("z", "2999-01-01"), entry_json("b"), entry_json("a")]
-  expect parse("[{entries.join(",")}]").map(each_take => each_take.name) == ["b", "a", "z"]
+  listing = [take_json("z", "2999-01-01"), take_json("b"), take_json("a")]
+  expect parse("[{listing.join(",")}]").map(each_take => each_take.name) == ["b", "a", "z"]
 }
 
 test "a take may be rejected, and may say where in the script it belongs" {
-  marked = entry_json("b", more: `, "rejected": true, "near_word": 7`)
-  all = parse("[{entry_json("a")}, {marked}]")
+  marked = take_json("b", more: `, "rejected": true, "near_word": 7`)
+  all = parse("[{take_json("a")}, {marked}]")
   expect not all[0].is_rejected and all[0].near_word is none
   expect all[1].is_rejected and all[1].near_word == 6
 }
@@ -41,13 +41,13 @@ data Listed { day: Day, is_rejected: Bool, start_ms: u8, end_ms: u8 }
 test "each take has what the file says of it, and a day's takes keep their order" (
   file: List<Listed>,
 ) {
-  var entries = List<Text>()
+  var listing = List<Text>()
   for index, one in file {
-    word = word_json("w{index}", one.start_ms, 500 + Int(one.end_ms))
-    entries.push(entry_json("{index}", one.day.text, word, ", \"rejected\": {one.is_rejected}"))
+    word = entry_json("w{index}", one.start_ms, 500 + Int(one.end_ms))
+    listing.push(take_json("{index}", one.day.text, word, ", \"rejected\": {one.is_rejected}"))
   }
 
-  all = parse("[{entries.join(",")}]")
+  all = parse("[{listing.join(",")}]")
   var at = 0
   for day in Day.all {
     for index, one in file {
@@ -64,7 +64,7 @@ test "each take has what the file says of it, and a day's takes keep their order
 }
 
 test "the parts of a compound share its times" {
-  all = parse("[{entry_json("a", words: word_json(" well-known", 100, 700))}]")
+  all = parse("[{take_json("a", words: entry_json(" well-known", 100, 700))}]")
   expect all[0].words == [
     Word { text: "well-", start_ms: 100, end_ms: 700 },
     Word { text: "known", start_ms: 100, end_ms: 700, is_later_part: true },
@@ -96,27 +96,27 @@ type Item =
 test "a take is the same with or without its lone punctuation, whatever times that has" (
   items: List<Item>,
 ) {
-  var listed = List<Text>(), said = List<Word>(), now = 0
+  var entries = List<Text>(), said = List<Word>(), now = 0
   for item in items {
     match item {
       :word(pause_ms, length_ms) => {
         word = Word { text: "go", start_ms: now + pause_ms, end_ms: now + pause_ms + length_ms }
         if word.end_ms > 1000 { continue }
-        listed.push(word_json(word.text, word.start_ms, word.end_ms))
+        entries.push(entry_json(word.text, word.start_ms, word.end_ms))
         said.push(word)
         now = word.end_ms
       }
       :punctuation(before, sign, after, start_ms, end_ms) =>
-        listed.push(word_json("{before.text}{sign.text}{after.text}", start_ms, end_ms))
+        entries.push(entry_json("{before.text}{sign.text}{after.text}", start_ms, end_ms))
     }
   }
 
-  expect parse("[{entry_json("a", words: listed.join(","))}]")[0].words == said
+  expect parse("[{take_json("a", words: entries.join(","))}]")[0].words == said
 }
 
 test "any other entry that takes time is a sound" {
   text = each("...", "…", "****", "?!", ", ,", ",,", "-", "”", "，", "[.]", "a,", "")
-  expect parse("[{entry_json("a", words: word_json(text, 100, 200))}]")[0].words
+  expect parse("[{take_json("a", words: entry_json(text, 100, 200))}]")[0].words
     == [Word { text, start_ms: 100, end_ms: 200 }]
 }
 
@@ -136,14 +136,14 @@ test "impossible times are refused" {
 }
 
 test "a mistake that could let a rejected take in is refused" {
-  expect problem_with(entry_json("a", more: `, "reject": true`)).contains("reject")
-  expect problem_with(entry_json("a", more: `, "rejected": null`)).contains("rejected")
-  expect problem_with(entry_json("a", more: `, "rejected": true, "rejected": false`)) != "none"
-  expect problem_with("{entry_json("a")}, {entry_json("a")}") == "two takes are named a"
+  expect problem_with(take_json("a", more: `, "reject": true`)).contains("reject")
+  expect problem_with(take_json("a", more: `, "rejected": null`)).contains("rejected")
+  expect problem_with(take_json("a", more: `, "rejected": true, "rejected": false`)) != "none"
+  expect problem_with("{take_json("a")}, {take_json("a")}") == "two takes are named a"
 }
 
 test "a damaged file is read or refused, and never panics" (position: u16, new_byte: u8?) {
-  var source = copy "[{entry_json("a", words: word_json("x-y", 10, 20))}]".bytes
+  var source = copy "[{take_json("a", words: entry_json("x-y", 10, 20))}]".bytes
   at = Int(position) % source.size
   if new_byte is some(byte) { source[at] = byte } else { source.truncate(at) }
   _ = parse(source) catch _ {}
