@@ -66,7 +66,7 @@ reject mon-1 0:05.000-0:05.400
 Times are written as the report prints them, and a take's name may have spaces. The new text is all that follows the first " = ". An entry is one item of a take's `words`.
 - **fix** replaces the entries that start at that time, or at or after a stretch's start and before its end. They become one entry with the new text, from the first one's start to the last one's end. That's matched like any other, and if it has several words they can't be cut apart.
 - **always** does the same in every take, to each run of whole entries that has just those words, so it also finds "Eighty-four". It goes from the take's start, and uses the longest run that begins at each entry. Every fix goes first. A run has no mark, no entry that another note replaced, and no pause of over 3,000 ms. It's fine if there's none.
-- **reject** bars a stretch of a take, and changes no matching. Neither edit uses a word that overlaps it after the corrections, though one may touch it. No clip plays through it, so going on beyond it is a splice. For a cut beside it, the pause is only the silence between the word and the stretch. Stretches may overlap.
+- **reject** rules out a stretch of a take, and changes no matching. Neither edit uses a word that overlaps it after the corrections, though one may touch it. No clip plays through it, so going on beyond it is a splice. For a cut beside it, the pause is only the silence between the word and the stretch. Stretches may overlap.
 
 Both edits use the corrected takes. Notes on a rejected take are checked, and never bring it back. The notes are refused, with exit 2 and the line's number, for:
 - a line in none of these forms, an unknown take, or new text with no word or mark

@@ -62,7 +62,7 @@ pub type Assembly {
 
   // No clip holds any part of a stretch that the editor rejected.
   claim every piece in @pieces {
-    if piece.clip is some(clip) { edit_list.avoids_bars(@chapter, clip) }
+    if piece.clip is some(clip) { edit_list.avoids_rejected(@chapter, clip) }
   }
 
   // The edit is valid and has README.md's score, and no valid edit of the takes scores better.
@@ -140,16 +140,16 @@ pub fn Assembly.new(whole: Chapter, lead_in_ms: LeadIn = 0) -> Assembly {
   }
 
   prove every piece in pieces {
-    if piece.clip is some(clip) { edit_list.avoids_bars(whole, clip) }
+    if piece.clip is some(clip) { edit_list.avoids_rejected(whole, clip) }
   } by {
-    edit_list.clips_avoid_bars(whole, path, piece)
+    edit_list.clips_avoid_rejected(whole, path, piece)
   }
 
   led_in = pieces.map(piece => lead_in.added_to(whole, piece, lead_in_ms))
   prove every index, piece in led_in {
     lead_in.has_its_times(whole, path, piece, lead_in_ms)
       and if piece.clip is some(clip) {
-        edit_list.supplies(whole, piece, clip) and edit_list.avoids_bars(whole, clip)
+        edit_list.supplies(whole, piece, clip) and edit_list.avoids_rejected(whole, clip)
       }
   } by {
     lead_in.keeps_clips_clean(whole, path, pieces[index], lead_in_ms)

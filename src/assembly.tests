@@ -18,12 +18,12 @@ table Gap | ms: Int {
 type Start = Int where 0 <= it <= 3
 type Said = List<(Slip, Gap)> where it.size <= 5
 
-// A barred stretch is in steps of 50 ms, as the words are, so it often touches one.
+// A rejected stretch is in steps of 50 ms, as the words are, so it often touches one.
 type Step = Int where 0 <= it <= 40
 type Length = Int where 1 <= it <= 8
-type Bars = List<(Step, Length)> where it.size <= 2
+type Rejects = List<(Step, Length)> where it.size <= 2
 
-data Retake { start: Start, said: Said, bars: Bars, is_second_day: Bool, is_rejected: Bool }
+data Retake { start: Start, said: Said, rejects: Rejects, is_second_day: Bool, is_rejected: Bool }
 type Retakes = List<Retake> where it.size <= 4
 
 // Builds the places by hand, so the test covers matches that the stand-in would never make.
@@ -51,12 +51,12 @@ fn chapter_from(retakes: [Retake]) -> Chapter {
       words,
     }
 
-    stretches = retake.bars.map(((step, length)) => Stretch {
+    stretches = retake.rejects.map(((step, length)) => Stretch {
       start_ms: 10 + 50 * step,
       end_ms: 10 + 50 * (step + length),
     })
 
-    all.push(Take.new(listed).barring(stretches))
+    all.push(Take.new(listed).with_rejected_stretches(stretches))
     places.push(row)
   }
 
@@ -66,13 +66,13 @@ fn chapter_from(retakes: [Retake]) -> Chapter {
 // A take and a word in it.
 type Source = (Int, Int)
 
-fn is_barred(recording: Take, from: Int, to: Int) -> Bool {
-  recording.barred.any(stretch => max(from, stretch.start_ms) < min(to, stretch.end_ms))
+fn has_rejected(recording: Take, from: Int, to: Int) -> Bool {
+  recording.rejected_stretches.any(stretch => max(from, stretch.start_ms) < min(to, stretch.end_ms))
 }
 
 fn can_use(recording: Take, word: Int) -> Bool {
   heard = recording.words[word]
-  not recording.is_rejected and not is_barred(recording, heard.start_ms, heard.end_ms)
+  not recording.is_rejected and not has_rejected(recording, heard.start_ms, heard.end_ms)
 }
 
 fn every_edit(whole: Chapter) -> List<List<Source?>> {
@@ -96,15 +96,15 @@ fn every_edit(whole: Chapter) -> List<List<Source?>> {
 fn model_cut(recording: Take, word: Int, ends_clip: Bool) -> Int? {
   var from: Int = recording.words.get(word - 1)?.end_ms else 0
   var to: Int = recording.words.get(word)?.start_ms else recording.length_ms
-  while is_barred(recording, from, to) {
+  while has_rejected(recording, from, to) {
     if ends_clip { to -= 10 } else { from += 10 }
   }
 
   if to < from { none } else if to - from >= 300 { 0 } else { (305 - (to - from)) / 6 }
 }
 
-fn is_barred_before(recording: Take, word: Int) -> Bool {
-  is_barred(recording, recording.words[word - 1].end_ms, recording.words[word].start_ms)
+fn has_rejected_before(recording: Take, word: Int) -> Bool {
+  has_rejected(recording, recording.words[word - 1].end_ms, recording.words[word].start_ms)
 }
 
 fn model_score(whole: Chapter, sources: [Source?]) -> Int? {
@@ -117,11 +117,11 @@ fn model_score(whole: Chapter, sources: [Source?]) -> Int? {
 
     recording = whole.takes[index]
     if recording.words[word].text != script_words[at] { points += 200 }
-    if at == 3 or sources[at + 1] != (index, word + 1) or is_barred_before(recording, word + 1) {
+    if at == 3 or sources[at + 1] != (index, word + 1) or has_rejected_before(recording, word + 1) {
       points += try model_cut(recording, word + 1, ends_clip: true)
     }
 
-    if at == 0 or sources[at - 1] != (index, word - 1) or is_barred_before(recording, word) {
+    if at == 0 or sources[at - 1] != (index, word - 1) or has_rejected_before(recording, word) {
       points += try model_cut(recording, word, ends_clip: false)
       if at > 0 and sources[at - 1] is some((other, _)) {
         points += if whole.takes[other].day == recording.day { 10 } else { 40 }
@@ -161,7 +161,7 @@ test "the edit list plays as the best of all edits, and both scores are the mode
   expect edits.has(played(made))
   for piece in made.pieces {
     clip = piece.clip else continue
-    expect not is_barred(whole.takes[clip.take_index], clip.from_ms, clip.to_ms)
+    expect not has_rejected(whole.takes[clip.take_index], clip.from_ms, clip.to_ms)
   }
 
   expect model_score(whole, played(made)) == best and score.total(made.path) == best

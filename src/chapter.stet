@@ -60,7 +60,7 @@ pub spec fn is_reading_of(
       == (spelling.is_mark(heard.text) or spelling.key(heard.text) != written.key)
     and readings.is_cut_before(recording, reading.word_index, reading.cut_before)
     and readings.is_cut_after(recording, reading.word_index, reading.cut_after)
-    and reading.precedes_bar != readings.is_clear_after(recording, reading.word_index)
+    and reading.precedes_rejected != readings.is_clear_after(recording, reading.word_index)
 }
 
 pub spec fn has_reading(found: [Reading], take_index: Int, word_index: Int) -> Bool {
@@ -91,7 +91,7 @@ pub fn Chapter.new(words: [script.Word], all: [Take], places: [List<Int?>]) -> C
     if recording.is_rejected { continue }
     for word_index, heard in recording.words {
       at = places[take_index][word_index] else continue
-      if recording.bars(heard.start_ms, heard.end_ms) { continue }
+      if recording.overlaps_rejected(heard.start_ms, heard.end_ms) { continue }
       found[at].push(Reading {
         take_index,
         word_index,
@@ -99,7 +99,7 @@ pub fn Chapter.new(words: [script.Word], all: [Take], places: [List<Int?>]) -> C
         is_misread: spelling.heard_key(heard.text) != words[at].key,
         cut_before: readings.cut_before(recording, word_index),
         cut_after: readings.cut_after(recording, word_index),
-        precedes_bar: readings.precedes_bar(recording, word_index),
+        precedes_rejected: readings.precedes_rejected(recording, word_index),
       })
     }
   }

@@ -1,4 +1,4 @@
-import ./samples { barred, chapter_of, spoken }
+import ./samples { chapter_of, rejecting, spoken }
 
 test "each script word has its readings, apart from those in rejected takes" {
   found = chapter_of("The cat sat on the mat.", [
@@ -46,20 +46,20 @@ test "words that the script has in brackets are spoken like any others" {
 
 // The words are at 400-600, 600-800, 1200, and 1600-1800.
 fn reading_counts(from_ms: Size, to_ms: Size) -> List<Int> {
-  recording = barred(spoken("a", "one two | ^three | four"), [(from_ms, to_ms)])
+  recording = rejecting(spoken("a", "one two | ^three | four"), [(from_ms, to_ms)])
   whole = Chapter.matched(script.parse("One two three four."), [recording])
   expect whole.places == [[0, 1, 2, 3]]
   whole.readings.map(found => found.size)
 }
 
-test "a word that overlaps a barred stretch is still matched, but isn't a reading" {
+test "a word that overlaps a rejected stretch is still matched, but isn't a reading" {
   expect reading_counts(599, 601) == [0, 0, 1, 1]
   expect reading_counts(700, 701) == [1, 0, 1, 1]
   expect reading_counts(1199, 1201) == [1, 1, 0, 1]
   expect reading_counts(0, 2200) == [0, 0, 0, 0]
 }
 
-test "a word that only touches a barred stretch is a reading" {
+test "a word that only touches a rejected stretch is a reading" {
   expect reading_counts(600, 1200) == [1, 0, 1, 1]
   expect reading_counts(1200, 1600) == [1, 1, 1, 1]
 }

@@ -115,18 +115,18 @@ pub proof fn clips_supply_their_words(whole: Chapter, path: [Pick], piece: Piece
   claim if piece.clip is some(clip) { supplies(whole, piece, clip) }
 }
 
-// No part of a barred stretch is in the clip, even in the pause that it keeps.
-pub spec fn avoids_bars(whole: Chapter, clip: Clip) -> Bool {
+// No part of a rejected stretch is in the clip, even in the pause that it keeps.
+pub spec fn avoids_rejected(whole: Chapter, clip: Clip) -> Bool {
   recording = whole.takes.get(clip.take_index) else return false
-  every stretch in recording.barred {
+  every stretch in recording.rejected_stretches {
     stretch.end_ms <= clip.from_ms or clip.to_ms <= stretch.start_ms
   }
 }
 
-pub proof fn clips_avoid_bars(whole: Chapter, path: [Pick], piece: Piece) {
+pub proof fn clips_avoid_rejected(whole: Chapter, path: [Pick], piece: Piece) {
   require score.is_valid(whole.readings, path), piece.start < piece.end <= path.size
   require follows(path, piece), has_its_cuts(path, piece), is_unbroken(path, piece)
-  claim if piece.clip is some(clip) { avoids_bars(whole, clip) }
+  claim if piece.clip is some(clip) { avoids_rejected(whole, clip) }
 
   if piece.clip is some(clip)
       and path[piece.start] is some(first)

@@ -1,4 +1,4 @@
-import ./samples { barred, chapter_of, spoken }
+import ./samples { chapter_of, rejecting, spoken }
 import ./script
 import ./search
 import ./takes { ListedTake }
@@ -29,8 +29,8 @@ test "a false start is cut out of a take, at the pause" {
 
 test "an empty path has no pieces" { expect pieces_of([]) == [] }
 
-test "no clip plays through a barred stretch, so going on beyond it is a splice" {
-  recording = barred(spoken("a", "one two | three four"), [(each(800, 1000), each(1001, 1200))])
+test "no clip plays through a rejected stretch, so going on beyond it is a splice" {
+  recording = rejecting(spoken("a", "one two | three four"), [(each(800, 1000), each(1001, 1200))])
   whole = Chapter.matched(script.parse("One two three four."), [recording])
   path = search.best_path(whole.readings)
   expect pieces_of(path).map(piece => piece.clip?.first_word) == [0, 2]

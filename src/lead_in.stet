@@ -11,7 +11,7 @@ pub type LeadIn = Int where 0 <= it <= 2000
 // to one without a lead-in: half of the 300 ms that it needs.
 const least_gap_after_untimed_ms = 150
 
-// Returns how far back the clip could start, and take in no other word and no barred stretch.
+// Returns how far back the clip could start, and take in no other word and no rejected stretch.
 fn earliest_start_ms(recording: Take, clip: Clip) -> Milliseconds {
   require clip.first_word < recording.words.size
   claim if can_start_at(recording, clip, clip.from_ms) and clip.from_ms < clip.to_ms {
@@ -26,7 +26,7 @@ fn earliest_start_ms(recording: Take, clip: Clip) -> Milliseconds {
     if previous.takes_no_time() { earliest_ms += least_gap_after_untimed_ms }
   }
 
-  for stretch in recording.barred {
+  for stretch in recording.rejected_stretches {
     if earliest_ms < stretch.end_ms <= clip.from_ms { earliest_ms = stretch.end_ms }
   }
 
@@ -52,7 +52,7 @@ pub fn added_to(whole: Chapter, piece: Piece, lead_in_ms: LeadIn) -> Piece {
   Piece { ..piece, clip: Clip { ..clip, from_ms } }
 }
 
-// From this time on, the clip would hold no part of an earlier word or of a barred stretch.
+// From this time on, the clip would hold no part of an earlier word or of a rejected stretch.
 spec fn can_start_at(recording: Take, clip: Clip, at_ms: Int) -> Bool {
   at_ms >= 0
     and readings.divides(recording.words, clip.first_word, at_ms)
@@ -94,11 +94,11 @@ pub spec fn is_as_cut(whole: Chapter, path: [Pick], piece: Piece) -> Bool {
 
 pub spec fn is_clean(whole: Chapter, piece: Piece) -> Bool {
   if piece.clip is some(clip) {
-    edit_list.supplies(whole, piece, clip) and edit_list.avoids_bars(whole, clip)
+    edit_list.supplies(whole, piece, clip) and edit_list.avoids_rejected(whole, clip)
   }
 }
 
-// A lead-in that's added to one of the path's pieces lets in no other word and no barred stretch.
+// A lead-in that's added to one of the path's pieces lets in no other word and no rejected stretch.
 pub proof fn keeps_clips_clean(whole: Chapter, path: [Pick], piece: Piece, lead_in_ms: LeadIn) {
   require is_as_cut(whole, path, piece)
   claim if added_to(whole, piece, lead_in_ms) returns led {

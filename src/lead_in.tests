@@ -1,5 +1,5 @@
 import ./readings
-import ./samples { barred, chapter_of, paced, spoken }
+import ./samples { chapter_of, paced, rejecting, spoken }
 
 // Where a clip of the take's last word starts.
 fn last_start(recording: Take, lead_in_ms: LeadIn) -> Milliseconds {
@@ -39,18 +39,18 @@ test "a lead-in stays 150 ms clear of an earlier word that takes no time" {
   expect last_start(recording, each(250, 251, 400, 2000)) == 550
 }
 
-test "a lead-in stops at the nearest barred stretch, and minds no other" {
+test "a lead-in stops at the nearest rejected stretch, and minds no other" {
   listed = paced("a", "um +1200 one")
-  expect last_start(barred(listed, [(900, 1000), (1100, 1300), (950, 1200)]), 2000) == 1300
-  expect last_start(barred(listed, [(1100, 1300)]), 699) == 1301
-  expect last_start(barred(listed, [(1900, 2000)]), 2000) == 2000
-  expect last_start(barred(listed, [(0, 700), (2200, 2300)]), 2000) == 800
+  expect last_start(rejecting(listed, [(900, 1000), (1100, 1300), (950, 1200)]), 2000) == 1300
+  expect last_start(rejecting(listed, [(1100, 1300)]), 699) == 1301
+  expect last_start(rejecting(listed, [(1900, 2000)]), 2000) == 2000
+  expect last_start(rejecting(listed, [(0, 700), (2200, 2300)]), 2000) == 800
 }
 
 test "after a rejected word that takes no time, a lead-in keeps clear of both word and stretch" {
   listed = spoken("a", "^[cough] | one")
-  expect last_start(barred(listed, [(350, 450)]), 2000) == 550
-  expect last_start(barred(listed, [(350, 600)]), 2000) == 600
+  expect last_start(rejecting(listed, [(350, 450)]), 2000) == 550
+  expect last_start(rejecting(listed, [(350, 600)]), 2000) == 600
 }
 
 test "a piece changes only in where its clip starts, and a gap doesn't change" {

@@ -5,7 +5,11 @@ import ./script
 import ./takes { Correction, Stretch, Take }
 
 // All of the notes so far. Each list has an item for each take.
-data Notes { fixes: List<List<Correction>>, barred: List<List<Stretch>>, phrases: Phrases }
+data Notes {
+  fixes: List<List<Correction>>,
+  rejected_stretches: List<List<Stretch>>,
+  phrases: Phrases,
+}
 
 pub data Refusal { line: Int, problem: Problem }
 
@@ -23,20 +27,21 @@ spec fn rejects(line: Str, name: Str, stretch: Stretch) -> Bool {
 }
 
 // The line's take is the first that has its name, and a takes file has no name twice.
-spec fn bars(line: Str, all: [Take], index: Int, stretch: Stretch) -> Bool {
+spec fn rejects_in_take(line: Str, all: [Take], index: Int, stretch: Stretch) -> Bool {
   all.get(index) is some(recording)
     and rejects(line, recording.name, stretch)
     and every earlier in 0..index { all[earlier].name != recording.name }
 }
 
 fn Notes.add(edit self, line: Str, written: [script.Word], all: [Take]) {
-  require @barred.size == all.size
-  claim @barred.size == all.size
+  require @rejected_stretches.size == all.size
+  claim @rejected_stretches.size == all.size
   claim if succeeds {
     every index in 0..all.size {
       every stretch: Stretch {
-        @barred[index].has(stretch)
-          == ((old @barred)[index].has(stretch) or bars(line, all, index, stretch))
+        @rejected_stretches[index].has(stretch)
+          == ((old @rejected_stretches)[index].has(stretch)
+            or rejects_in_take(line, all, index, stretch))
       }
     }
   }
@@ -52,7 +57,7 @@ fn Notes.add(edit self, line: Str, written: [script.Word], all: [Take]) {
     :reject(name, stretch) => {
       index = find_take(all, name)
       check_within(all[index], stretch)
-      @barred[index].push(stretch)
+      @rejected_stretches[index].push(stretch)
     }
   }
 }
@@ -67,41 +72,43 @@ spec fn is_same_recording(listed: Take, heard: Take) -> Bool {
 
 // Nothing is changed until all of the notes have been read, so their order can't matter.
 pub fn apply(text: Str, written: [script.Word], all: [Take]) -> List<Take> {
-  // Only words and barred stretches change, so a rejected take stays rejected.
+  // Only words and rejected stretches change, so a rejected take stays rejected.
   claim if succeeds {
     result.size == all.size
       and every index, heard in result { is_same_recording(all[index], heard) }
   }
 
-  // A take is barred wherever a line rejects it, and nowhere else.
+  // A take has a rejected stretch wherever a line says so, and nowhere else.
   claim if succeeds {
     every index, heard in result {
       every stretch: Stretch {
-        heard.barred.has(stretch) == any line in text.lines() { bars(line, all, index, stretch) }
+        heard.rejected_stretches.has(stretch)
+          == any line in text.lines() { rejects_in_take(line, all, index, stretch) }
       }
     }
   }
 
   var notes = Notes {
     fixes: List.filled(all.size, []),
-    barred: List.filled(all.size, []),
+    rejected_stretches: List.filled(all.size, []),
     phrases: Map(),
   }
 
   lines = text.lines()
   for index, line in lines {
-    invariant notes.barred.size == all.size and every take_index, stretches in notes.barred {
-      every stretch: Stretch {
-        stretches.has(stretch)
-          == any done in 0..index { bars(lines[done], all, take_index, stretch) }
+    invariant notes.rejected_stretches.size == all.size
+      and every take_index, stretches in notes.rejected_stretches {
+        every stretch: Stretch {
+          stretches.has(stretch)
+            == any done in 0..index { rejects_in_take(lines[done], all, take_index, stretch) }
+        }
       }
-    }
 
     notes.add(line, written, all) catch problem { fail Refusal { line: index + 1, problem } }
   }
 
   List.filled_by(all.size, index => {
     found = corrections.all_for(all[index].words, notes.fixes[index], notes.phrases)
-    all[index].corrected(found).barring(notes.barred[index])
+    all[index].corrected(found).with_rejected_stretches(notes.rejected_stretches[index])
   })
 }

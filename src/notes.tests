@@ -136,11 +136,12 @@ test "an always is refused if the script has its words in a row" {
   expect refusal_of(text, spoken("a", "")) is none
 }
 
-test "a reject bars a stretch of its own take, and changes no word" {
+test "a reject rules out a stretch of its own take, and changes no word" {
   listing = [spoken("a", "one two"), spoken("b", "one two")]
   all = noted("reject b 0:00.500-0:01.200\nreject b 0:00.000-0:00.600", listing)
-  expect all[0].barred == [] and all[1].words == all[0].words
-  expect all[1].barred.map(stretch => (stretch.start_ms, stretch.end_ms)) == [(500, 1200), (0, 600)]
+  expect all[0].rejected_stretches == [] and all[1].words == all[0].words
+  expect all[1].rejected_stretches.map(stretch => (stretch.start_ms, stretch.end_ms))
+    == [(500, 1200), (0, 600)]
 }
 
 test "a reject has to be within a take that exists, even a rejected one" {

@@ -35,7 +35,7 @@ spec fn are_clear_places(recording: Take, places: [Int?], offered: [Int?]) -> Bo
 }
 
 // The old rule gets the places of every take that isn't rejected, and of no other. It gets none for
-// a word that overlaps a barred stretch.
+// a word that overlaps a rejected stretch.
 pub spec fn is_fair_offer(whole: Chapter, offered: [List<Int?>?]) -> Bool {
   offered.size == whole.takes.size and every index, offer in offered {
     match offer {
@@ -76,7 +76,9 @@ fn clear_places(recording: Take, places: [Int?]) -> List<Int?> {
 
   var offered = List<Int?>()
   for index, word in recording.words {
-    offered.push(if recording.bars(word.start_ms, word.end_ms) { none } else { places[index] })
+    offered.push(
+      if recording.overlaps_rejected(word.start_ms, word.end_ms) { none } else { places[index] }
+    )
   }
 
   offered

@@ -1,4 +1,4 @@
-import ./samples { barred, chapter_of, spoken }
+import ./samples { chapter_of, rejecting, spoken }
 import ./script
 
 fn sample(retake: Str) -> Chapter {
@@ -38,20 +38,20 @@ test "an old edit of the wrong length is invalid" {
   expect of(whole) == :invalid(:wrong_length, none)
 }
 
-fn with_barred_words() -> Chapter {
+fn with_rejected_words() -> Chapter {
   Chapter.matched(script.parse("One two three four."), [
-    barred(spoken("a", "one two three four"), [(1100, 1200)]),
-    barred(spoken("b", "one two three four"), [(700, 701), (1000, 1001)]),
+    rejecting(spoken("a", "one two three four"), [(1100, 1200)]),
+    rejecting(spoken("b", "one two three four"), [(700, 701), (1000, 1001)]),
   ])
 }
 
-test "the old rule goes back to an older take for a barred word, or leaves it out" {
-  :valid(path) = of(with_barred_words()) else panic("it should be valid")
+test "the old rule goes back to an older take for a rejected word, or leaves it out" {
+  :valid(path) = of(with_rejected_words()) else panic("it should be valid")
   expect path.map(pick => pick?.take_index) == [1, 0, 1, none]
 }
 
-test "an old edit that uses a barred word is invalid" {
-  whole = with_barred_words()
+test "an old edit that uses a rejected word is invalid" {
+  whole = with_rejected_words()
   Studio.latest_take_wins.answer_next([(1, 0), (1, 1), (1, 2), none])
   expect of(whole) == :invalid(:not_a_reading(1), none)
 }

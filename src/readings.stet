@@ -18,7 +18,8 @@ pub data Reading {
   is_misread: Bool,
   cut_before: Cut?,  // none if a cut there could clip a word
   cut_after: Cut?,
-  precedes_bar: Bool,  // a barred stretch keeps a clip from playing on to the take's next word
+  // A rejected stretch keeps a clip from playing on to the take's next word.
+  precedes_rejected: Bool,
 }
 
 // The first `count` words are over by this time, and none of the others has begun.
@@ -28,28 +29,30 @@ pub spec fn divides(words: [Word], count: Int, at_ms: Int) -> Bool {
   }
 }
 
-// Each barred stretch is over by the first time, or hasn't begun by the second.
+// Each rejected stretch is over by the first time, or hasn't begun by the second.
 pub spec fn is_clear(recording: Take, from_ms: Int, to_ms: Int) -> Bool {
-  every stretch in recording.barred { stretch.end_ms <= from_ms or to_ms <= stretch.start_ms }
+  every stretch in recording.rejected_stretches {
+    stretch.end_ms <= from_ms or to_ms <= stretch.start_ms
+  }
 }
 
 pub spec fn is_word_clear(recording: Take, index: Int) -> Bool {
   recording.words.get(index) is some(word) and is_clear(recording, word.start_ms, word.end_ms)
 }
 
-// No barred stretch lies between this word and the next, if there is one.
+// No rejected stretch lies between this word and the next, if there is one.
 pub spec fn is_clear_after(recording: Take, index: Int) -> Bool {
   if recording.words.get(index) is some(word) and recording.words.get(index + 1) is some(next) {
     is_clear(recording, word.end_ms, next.start_ms)
   }
 }
 
-pub fn precedes_bar(recording: Take, index: Size) -> Bool {
+pub fn precedes_rejected(recording: Take, index: Size) -> Bool {
   require index < recording.words.size
   claim result == not is_clear_after(recording, index)
 
   next = recording.words.get(index + 1) else return false
-  recording.bars(recording.words[index].end_ms, next.start_ms)
+  recording.overlaps_rejected(recording.words[index].end_ms, next.start_ms)
 }
 
 // How long the take is silent after its first `count` words. It's negative if two words overlap.
@@ -65,11 +68,11 @@ pub spec fn distance_ms(word: Word, side: Int, stretch: Stretch) -> Int {
   if side == 0 { word.start_ms - stretch.end_ms } else { stretch.start_ms - word.end_ms }
 }
 
-// The silence on that side of a word, as far as the nearest barred stretch.
+// The silence on that side of a word, as far as the nearest rejected stretch.
 pub spec fn pause_ms(recording: Take, index: Int, side: Int) -> Int {
   word = recording.words.get(index) else return 0
   silent_ms = silence_ms(recording, index + side)
-  distances = recording.barred.map(stretch => distance_ms(word, side, stretch))
+  distances = recording.rejected_stretches.map(stretch => distance_ms(word, side, stretch))
   min(silent_ms, distances.filter(ms => ms >= 0).min() else silent_ms)
 }
 
@@ -89,7 +92,7 @@ spec fn can_cut(recording: Take, count: Int) -> Bool {
 }
 
 // A clip can start at this word if `side` is 0, or end with it if that's 1. If the word takes no
-// time, its 300 ms have to be clear of any barred stretch too.
+// time, its 300 ms have to be clear of any rejected stretch too.
 pub spec fn can_cut_at(recording: Take, index: Int, side: Int) -> Bool {
   word = recording.words.get(index) else return false
   can_cut(recording, index + side)
@@ -162,7 +165,7 @@ pub fn cut_before(recording: Take, index: Size) -> Cut? {
   claim is_cut_before(recording, index, result)
 
   var pause = try pause_after(recording, index)
-  for stretch in recording.barred {
+  for stretch in recording.rejected_stretches {
     if pause.start_ms < stretch.end_ms <= pause.end_ms { pause.start_ms = stretch.end_ms }
   }
 
@@ -175,7 +178,7 @@ pub fn cut_after(recording: Take, index: Size) -> Cut? {
   claim is_cut_after(recording, index, result)
 
   var pause = try pause_after(recording, index + 1)
-  for stretch in recording.barred {
+  for stretch in recording.rejected_stretches {
     if pause.start_ms <= stretch.start_ms < pause.end_ms { pause.end_ms = stretch.start_ms }
   }
 
@@ -198,7 +201,7 @@ pub proof fn run_is_clear(recording: Take, first: Int, last: Int) {
 
 pub proof fn kept_pause_is_clear(recording: Take, index: Int, side: Int) {
   require 0 <= index < recording.words.size
-  claim every stretch in recording.barred {
+  claim every stretch in recording.rejected_stretches {
     distance = distance_ms(recording.words[index], side, stretch)
     distance < 0 or kept_ms(recording, index, side) <= distance
   }

@@ -1,4 +1,4 @@
-import ./samples { barred, spoken }
+import ./samples { rejecting, spoken }
 
 test "a cut falls in the middle of a pause, or where two words touch" {
   recording = Take.new(spoken("a", "one | two three"))
@@ -35,7 +35,7 @@ test "a cut beside a word that takes no time needs a pause of 300 ms" {
   expect (cut_after(recording, 1) is none) == (pause_ms < 300)
 }
 
-test "a pause stops at the nearest barred stretch" {
+test "a pause stops at the nearest rejected stretch" {
   var times: List<(Milliseconds, Milliseconds)> = [
     (750, 900),
     (0, 100),
@@ -44,28 +44,28 @@ test "a pause stops at the nearest barred stretch" {
     (1900, 2000),
   ]
   if each(true, false) { times.reverse() }
-  recording = barred(spoken("a", "one | | two"), times)
+  recording = rejecting(spoken("a", "one | | two"), times)
   expect cut_before(recording, 0) == Cut { at_ms: 250, pause_ms: 300 }
   expect cut_after(recording, 0) == Cut { at_ms: 650, pause_ms: 100 }
   expect cut_before(recording, 1) == Cut { at_ms: 1200, pause_ms: 400 }
   expect cut_after(recording, 1) == Cut { at_ms: 1750, pause_ms: 300 }
 }
 
-test "a barred stretch leaves no pause if it touches the word, and all of it if it's beyond" {
-  recording = barred(spoken("a", "one | two | three"), [(450, 550), (1200, 1700)])
+test "a rejected stretch leaves no pause if it touches the word, and all of it if it's beyond" {
+  recording = rejecting(spoken("a", "one | two | three"), [(450, 550), (1200, 1700)])
   expect cut_before(recording, 1) == Cut { at_ms: 800, pause_ms: 400 }
   expect cut_after(recording, 1) == Cut { at_ms: 1200, pause_ms: 0 }
 }
 
-test "a word that takes no time needs 300 ms clear of a barred stretch" {
+test "a word that takes no time needs 300 ms clear of a rejected stretch" {
   pause_ms = each(0, 299, 300)
-  recording = barred(spoken("a", "| ^one |"), [(0, 800 - pause_ms), (800 + pause_ms, 1600)])
+  recording = rejecting(spoken("a", "| ^one |"), [(0, 800 - pause_ms), (800 + pause_ms, 1600)])
   expect (cut_before(recording, 0) is none) == (pause_ms < 300)
   expect (cut_after(recording, 0) is none) == (pause_ms < 300)
 }
 
-test "barring a cough that takes no time doesn't cost its neighbors their cuts" {
-  recording = barred(spoken("a", "one | ^[cough] | two"), [(700, 1300)])
+test "rejecting a cough that takes no time doesn't cost its neighbors their cuts" {
+  recording = rejecting(spoken("a", "one | ^[cough] | two"), [(700, 1300)])
   expect cut_after(recording, 0) == Cut { at_ms: 650, pause_ms: 100 }
   expect cut_before(recording, 2) == Cut { at_ms: 1350, pause_ms: 100 }
 }

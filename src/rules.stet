@@ -14,7 +14,7 @@ pub spec fn source_at(sources: [Source], at: Int) -> Source {
   if 0 <= at < sources.size { sources[at] } else { none }
 }
 
-// The word is in a take that isn't rejected, overlaps no barred stretch, and was matched to the
+// The word is in a take that isn't rejected, overlaps no rejected stretch, and was matched to the
 // script word `at`.
 pub spec fn is_usable(whole: Chapter, at: Int, source: Source) -> Bool {
   (take_index, word_index) = source else return true

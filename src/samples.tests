@@ -45,8 +45,9 @@ pub fn paced(name: Str, said: Str, day: Int = 1) -> ListedTake {
   ListedTake { ..spoken(name, "", day), length_ms: now + 600, words }
 }
 
-pub fn barred(listed: ListedTake, times: [(Milliseconds, Milliseconds)]) -> Take {
-  Take.new(listed).barring(times.map(((start_ms, end_ms)) => Stretch { start_ms, end_ms }))
+pub fn rejecting(listed: ListedTake, times: [(Milliseconds, Milliseconds)]) -> Take {
+  Take.new(listed)
+    .with_rejected_stretches(times.map(((start_ms, end_ms)) => Stretch { start_ms, end_ms }))
 }
 
 // The takes go from the oldest to the newest. This runs the real Python.

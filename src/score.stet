@@ -15,12 +15,12 @@ const clean_pause_ms = 300
 const ms_per_point = 6
 
 // The second pick carries on from the first with no splice: it's the take's very next word, with
-// nothing barred between them, or both are missing.
+// nothing rejected between them, or both are missing.
 pub fn continues(before: Pick, after: Pick) -> Bool {
   match (before, after) {
     (some(left), some(right)) => left.take_index == right.take_index
       and left.word_index == right.word_index - 1
-      and not left.precedes_bar
+      and not left.precedes_rejected
     (none, none) => true
     else => false
   }

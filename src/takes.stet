@@ -24,16 +24,18 @@ pub type Take {
   pub readonly length_ms: Milliseconds,
   pub readonly near_word: Size?,  // an index into the script, for a passage that it has twice
   pub readonly words: List<Word>,
-  pub readonly barred: List<Stretch> = [],  // what the editor rejected, in any order
+  pub readonly rejected_stretches: List<Stretch> = [],  // from the notes, in any order
 }
   claim are_in_order(@words)
   claim every word in @words { word.end_ms <= @length_ms }
 
-pub fn Take.barring(self, stretches: [Stretch]) -> Take { Take { ..self, barred: stretches } }
+pub fn Take.with_rejected_stretches(self, stretches: [Stretch]) -> Take {
+  Take { ..self, rejected_stretches: stretches }
+}
 
-// A barred stretch overlaps the time between these two. Touching at an edge isn't overlapping.
-pub fn Take.bars(self, from_ms: Milliseconds, to_ms: Milliseconds) -> Bool {
-  @barred.any(stretch => stretch.start_ms < to_ms and from_ms < stretch.end_ms)
+// A rejected stretch overlaps the time between these two. Touching at an edge isn't overlapping.
+pub fn Take.overlaps_rejected(self, from_ms: Milliseconds, to_ms: Milliseconds) -> Bool {
+  @rejected_stretches.any(stretch => stretch.start_ms < to_ms and from_ms < stretch.end_ms)
 }
 
 // Words may overlap, but a later one never starts or ends before an earlier one does.
@@ -130,7 +132,7 @@ spec fn is_take_of(listed: ListedTake, recording: Take) -> Bool {
     and recording.is_rejected == listed.rejected
     and recording.length_ms == listed.length_ms
     and recording.near_word.map(index => index + 1) == listed.near_word
-    and recording.barred.is_empty()
+    and recording.rejected_stretches.is_empty()
     and recording.words == listed.words.filter_map(entry => entry.sound()).flat_map(split_compound)
 }
 

@@ -130,8 +130,8 @@ reports, used, starts = "", collections.Counter(), collections.Counter()
 for seed, make_chapter in enumerate(MAKERS):
     rng = random.Random(seed)
     chapter = with_words(make_chapter(rng), lambda take: with_compounds(rng, take["words"]))
-    chapter = chapter._replace(barred={take["name"]: stretches(rng, take) for take in chapter.takes})
-    rejects = [f"reject {name} {clock(start)}-{clock(end)}" for name, bars in chapter.barred.items() for start, end in bars]
+    chapter = chapter._replace(rejected_stretches={take["name"]: stretches(rng, take) for take in chapter.takes})
+    rejects = [f"reject {name} {clock(start)}-{clock(end)}" for name, times in chapter.rejected_stretches.items() for start, end in times]
     phrases = choose_phrases(rng, chapter)
     notes = rejects + [f"always {' '.join(words)} = {text}" for words, text in phrases.items()]
     by_hand = with_words(chapter, lambda take: replace_phrases(fix_some(rng, chapter.script, take, notes), phrases))

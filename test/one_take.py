@@ -38,14 +38,14 @@ playback.check(chapter, report)
 # The recognizer gets every word wrong. The editor mends half of them one at a time, and the rest by
 # their spelling, and rejects each "sorry".
 misheard = [{**word, "text": "x" + word["text"]} for word in words]
-barred = [(word["start_ms"] - 20, word["end_ms"] + 20) for word in words if word["text"] == "sorry"]
+rejected_stretches = [(word["start_ms"] - 20, word["end_ms"] + 20) for word in words if word["text"] == "sorry"]
 notes = [f"fix all {clock(word['start_ms'])} = {word['text']}" for word in words[::2]]
 notes += [f"always x{text} = {text}" for text in sorted(set(said))]
-notes += [f"reject all {clock(start)}-{clock(end)}" for start, end in barred]
+notes += [f"reject all {clock(start)}-{clock(end)}" for start, end in rejected_stretches]
 random.Random(2).shuffle(notes)
 report = playback.run(chapter._replace(takes=[{**take, "words": misheard}]), notes, timeout=60)
 assert "To rerecord\nNothing.\n" in report, report
-playback.check(chapter._replace(barred={"all": barred}), report)
+playback.check(chapter._replace(rejected_stretches={"all": rejected_stretches}), report)
 
 
 def seconds_to_match(said):

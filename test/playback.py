@@ -21,7 +21,7 @@ class Chapter(NamedTuple):
     script: list  # plain words, each its own key
     has_stop: list  # whether each word ends its sentence, and with it its line
     takes: list  # as in the takes file
-    barred: dict = {}  # for a take's name, the (start, end) of each stretch that the notes reject
+    rejected_stretches: dict = {}  # for a take's name, the (start, end) of each stretch that the notes reject
 
     def quote(self, numbers):
         return " ".join(self.script[at] + "." * self.has_stop[at] for at in numbers)
@@ -40,26 +40,26 @@ class Chapter(NamedTuple):
         end = words[word]["start_ms"] if word < len(words) else self.takes[take]["length_ms"]
         return end - (words[word - 1]["end_ms"] if word > 0 else 0)
 
-    def bars(self, take):
-        return self.barred.get(self.takes[take]["name"], [])
+    def stretches(self, take):
+        return self.rejected_stretches.get(self.takes[take]["name"], [])
 
-    def is_barred(self, take, start, end):
-        return any(max(start, bar[0]) < min(end, bar[1]) for bar in self.bars(take))
+    def has_rejected(self, take, start, end):
+        return any(max(start, since) < min(end, until) for since, until in self.stretches(take))
 
     def opening_pause(self, take, word):
         start = self.heard((take, word))["start_ms"]
-        return min([self.pause_before(take, word)] + [start - end for _, end in self.bars(take) if end <= start])
+        return min([self.pause_before(take, word)] + [start - end for _, end in self.stretches(take) if end <= start])
 
     def closing_pause(self, take, word):
         end = self.heard((take, word))["end_ms"]
-        return min([self.pause_before(take, word + 1)] + [start - end for start, _ in self.bars(take) if start >= end])
+        return min([self.pause_before(take, word + 1)] + [start - end for start, _ in self.stretches(take) if start >= end])
 
     def plays_on(self, left, right):
         if not (left and right):
             return left == right
         if right != (left[0], left[1] + 1):
             return False
-        return not self.is_barred(left[0], self.heard(left)["end_ms"], self.heard(right)["start_ms"])
+        return not self.has_rejected(left[0], self.heard(left)["end_ms"], self.heard(right)["start_ms"])
 
 
 def run(chapter, notes=None, timeout=None, lead_in=None):
@@ -143,7 +143,7 @@ def play(chapter, rows):
 def play_clip(chapter, take, cut_in, cut_out):
     words = chapter.takes[take]["words"]
     clip = (chapter.takes[take]["name"], cut_in, cut_out)
-    assert not chapter.takes[take]["rejected"] and not chapter.is_barred(take, cut_in, cut_out), clip
+    assert not chapter.takes[take]["rejected"] and not chapter.has_rejected(take, cut_in, cut_out), clip
     assert not any(word["start_ms"] < cut < word["end_ms"] for word in words for cut in (cut_in, cut_out)), clip
 
     inside = [index for index, word in enumerate(words) if cut_in <= word["start_ms"] < cut_out]
@@ -235,9 +235,9 @@ def ear_lines(chapter, places, edit):
     return lines
 
 
-def without_barred(chapter, take, row):
+def without_rejected(chapter, take, row):
     words = chapter.takes[take]["words"]
-    return [None if chapter.is_barred(take, word["start_ms"], word["end_ms"]) else at for word, at in zip(words, row)]
+    return [None if chapter.has_rejected(take, word["start_ms"], word["end_ms"]) else at for word, at in zip(words, row)]
 
 
 def expect_lines(printed, expected):
@@ -259,7 +259,7 @@ def check(chapter, report):
     edit = play(chapter, cells(edit_list[2:]))
     assert all(places[source[0]][source[1]] == at for at, source in enumerate(edit) if source)
 
-    offered = [row and without_barred(chapter, take, row) for take, row in enumerate(places)]
+    offered = [row and without_rejected(chapter, take, row) for take, row in enumerate(places)]
     old_edit = latest_take.latest_take_wins(len(edit), offered)
     old, new = measures(chapter, old_edit), measures(chapter, edit)
     table = [["Scores (lower is better)"], ["Old", "New"]] + [[label, str(old[label]), str(new[label])] for label in new]
@@ -288,7 +288,7 @@ def led_in_start(chapter, take, cut_in, lead_in):
             return ms, "take's start"
         if any(word["start_ms"] < ms <= word["end_ms"] for word in near):
             return ms, "word"
-        if chapter.is_barred(take, ms - 1, ms):
+        if chapter.has_rejected(take, ms - 1, ms):
             return ms, "stretch"
     return wanted, "in full"
 
