@@ -134,20 +134,20 @@ fn model_score(whole: Chapter, sources: [Source?]) -> Int? {
 
 // What's heard when the edit list is played, going by its times alone.
 fn played(made: Assembly) -> List<Source?> {
-  var heard = List<Source?>()
+  var sources = List<Source?>()
   for piece in made.pieces {
     if piece.clip is some(clip) {
       for index, word in made.chapter.takes[clip.take_index].words {
         if word.end_ms > clip.from_ms and word.start_ms < clip.to_ms {
-          heard.push((clip.take_index, index))
+          sources.push((clip.take_index, index))
         }
       }
     } else {
-      heard.grow_by(piece.end - piece.start, none)
+      sources.grow_by(piece.end - piece.start, none)
     }
   }
 
-  heard
+  sources
 }
 
 test "the edit list plays as the best of all edits, and both scores are the model's" (

@@ -116,7 +116,7 @@ pub fn Chapter.matched(words: [script.Word], all: [Take]) -> Chapter {
     Studio.match_take.calls.size == all.size and every index, call in Studio.match_take.calls {
       call.args.script == words.map(word => word.key)
         and call.args.sentence_starts == script.sentence_starts(words)
-        and call.args.heard == all[index].words.map(word => spelling.heard_key(word.text))
+        and call.args.take_words == all[index].words.map(word => spelling.heard_key(word.text))
         and call.args.near == all[index].near_word
         and call.result == result.places[index]
     }
@@ -126,8 +126,8 @@ pub fn Chapter.matched(words: [script.Word], all: [Take]) -> Chapter {
   starts = script.sentence_starts(words)
   var places = Places()
   for recording in all {
-    heard = recording.words.map(word => spelling.heard_key(word.text))
-    places.push(Studio.match_take(keys, starts, heard, recording.near_word))
+    take_words = recording.words.map(word => spelling.heard_key(word.text))
+    places.push(Studio.match_take(keys, starts, take_words, recording.near_word))
   }
 
   Chapter.new(words, all, places)

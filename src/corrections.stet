@@ -1,5 +1,5 @@
 // Finds the words of a take that the editor's notes replace.
-import ./note { Phrase, Problem, Target }
+import ./note_syntax { Phrase, Problem, Target }
 import ./script
 import ./spelling
 import ./takes { Correction, Word }

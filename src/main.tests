@@ -83,20 +83,20 @@ test "notes that are missing or aren't UTF-8 are refused" with scenarios {
 fn expect_result(
   page: Str,
   listing: [ListedTake],
-  heard: Str,
+  notes_text: Str,
   expected: CommandResult,
   options: Str = "--notes notes",
 ) {
   with_tool(() => {
     write_file("script", page)
     write_file("takes", json.encode(copy listing))
-    write_file("notes", heard)
+    write_file("notes", notes_text)
     expect run_command("script takes {options}") == expected
   })
 }
 
-fn expect_report(page: Str, listing: [ListedTake], heard: Str, printed: Str) {
-  expect_result(page, listing, heard, CommandResult { stdout: printed })
+fn expect_report(page: Str, listing: [ListedTake], notes_text: Str, printed: Str) {
+  expect_result(page, listing, notes_text, CommandResult { stdout: printed })
 }
 
 const tide_page = "The tide was out. Mara walked to the old pier. Nobody had seen the boat."
@@ -112,7 +112,7 @@ test "a fix can clear a word, join several, or show up a misreading" with scenar
         + "+600 she never saw it go out",
     ),
   ]
-  heard = """
+  notes_text = """
     # Heard on Tuesday
     fix mon 1 0:04.040 = harbour
 
@@ -120,7 +120,7 @@ test "a fix can clear a word, join several, or show up a misreading" with scenar
     fix mon 1 0:05.500 = ever
     """
 
-  expect_report(page, listing, heard, """
+  expect_report(page, listing, notes_text, """
     Edit list
     Words  Take       From        To  Text
     1-21   mon 1  0:00.300  0:06.880  The ferry ran Monday– … saw it go out.
@@ -142,11 +142,11 @@ test "a fix can clear a word, join several, or show up a misreading" with scenar
 
 test "a note that's refused is named by its line, and there's no report" with scenarios {
   listing = [paced("a", tide_said.replace("tide", "time"))]
-  heard = "reject a 0:00.000-0:00.200\nfix a 0:00.821 = tide\n"
+  notes_text = "reject a 0:00.000-0:00.200\nfix a 0:00.821 = tide\n"
   expect_result(
     tide_page,
     listing,
-    heard,
+    notes_text,
     refusal("notes: line 2: no word of the take starts there"),
   )
 }
@@ -160,7 +160,7 @@ test "an always clears a number or a name in every take, after the fixes" with s
     ),
     paced("b", "then shivawn went home to shivawn", day: 2),
   ]
-  heard = """
+  notes_text = """
     always nineteen = 19
     always nineteen eighty four = 1984
     always Shivawn = Siobhan
@@ -170,7 +170,7 @@ test "an always clears a number or a name in every take, after the fixes" with s
     fix b 0:01.700 = Shevaun
     """
 
-  expect_report(page, listing, heard, """
+  expect_report(page, listing, notes_text, """
     Edit list
     Words  Take      From        To  Text
     1-10   a     0:00.300  0:04.320  Chapter 19 In 1984 … $5 to Dr. Grey.
@@ -193,7 +193,7 @@ test "an always clears a number or a name in every take, after the fixes" with s
 test "an always that would spoil a right reading is refused" with scenarios {
   page = "Dr. Grey was the only doctor on the island."
   listing = [paced("a", "doctor Grey was the only doctor on the island")]
-  heard = """
+  notes_text = """
     # The book's names
     always mister = Mr.
     always doctor = Dr.
@@ -202,20 +202,20 @@ test "an always that would spoil a right reading is refused" with scenarios {
   expect_result(
     page,
     listing,
-    heard,
+    notes_text,
     refusal("notes: line 3: the script itself has those words, so this would spoil right readings"),
   )
 }
 
 test "both edits go to another take for a word that's rejected" with scenarios {
   listing = [paced("a", tide_said), paced("b", tide_said)]
-  heard = """
+  notes_text = """
     reject a 0:00.700-0:00.900
     reject a 0:04.000-0:05.000
     reject b 0:02.300-0:02.700
     """
 
-  expect_report(tide_page, listing, heard, """
+  expect_report(tide_page, listing, notes_text, """
     Edit list
     Words  Take      From        To  Text
     1-4    b     0:00.300  0:01.760  The tide was out.
@@ -238,14 +238,14 @@ test "both edits go to another take for a word that's rejected" with scenarios {
 
 test "a rejected pause is cut out, and the clips keep half of what's left" with scenarios {
   listing = [paced("a", tide_said.replace("to the", "to +60000 the"))]
-  heard = """
+  notes_text = """
     reject a 0:01.560-0:01.700
     reject a 0:01.650-0:01.820
     reject a 0:03.100-1:02.300
     reject a 0:00.000-0:00.200
     """
 
-  expect_report(tide_page, listing, heard, """
+  expect_report(tide_page, listing, notes_text, """
     Edit list
     Words  Take      From        To  Text
     1-4    a     0:00.400  0:01.510  The tide was out.
@@ -271,12 +271,12 @@ test "a rejected word may be missing, and a fix brings back no rejected take" wi
     paced("a", tide_said),
     ListedTake { ..paced("b", "Mara walked to the old beer"), rejected: true },
   ]
-  heard = """
+  notes_text = """
     reject a 0:02.920-0:02.950
     fix b 0:01.700 = pier
     """
 
-  expect_report(tide_page, listing, heard, """
+  expect_report(tide_page, listing, notes_text, """
     Edit list
     Words  Take            From        To  Text
     1-8    a           0:00.300  0:02.920  The tide was out. Mara walked to the
@@ -303,12 +303,12 @@ test "a reject takes the whole of a word that an always made" with scenarios {
   listing = [
     paced("a", "she was born in nineteen eighty four in a house by the sea +600 the tide was out"),
   ]
-  heard = """
+  notes_text = """
     reject a 0:01.750-0:01.800
     always nineteen eighty four = 1984
     """
 
-  expect_report(page, listing, heard, """
+  expect_report(page, listing, notes_text, """
     Edit list
     Words  Take            From        To  Text
     1-4    a           0:00.300  0:01.470  She was born in
@@ -332,8 +332,8 @@ test "a reject takes the whole of a word that an always made" with scenarios {
 
 test "rejected speech is still listed by ear, but not a rejected silence" with scenarios {
   listing = [paced("a", "one two three four +600 um +600 five +9000 six")]
-  heard = "reject a 0:01.760-0:02.560\nreject a 0:04.000-0:05.000"
-  expect_report("One two three four five six.", listing, heard, """
+  notes_text = "reject a 0:01.760-0:02.560\nreject a 0:04.000-0:05.000"
+  expect_report("One two three four five six.", listing, notes_text, """
     Edit list
     Words  Take      From        To  Text
     1-4    a     0:00.300  0:01.610  One two three four
@@ -357,8 +357,14 @@ test "rejected speech is still listed by ear, but not a rejected silence" with s
     """)
 }
 
-fn expect_led_in(page: Str, listing: [ListedTake], options: Str, printed: Str, heard: Str = "") {
-  expect_result(page, listing, heard, CommandResult { stdout: printed }, options)
+fn expect_led_in(
+  page: Str,
+  listing: [ListedTake],
+  options: Str,
+  printed: Str,
+  notes_text: Str = "",
+) {
+  expect_result(page, listing, notes_text, CommandResult { stdout: printed }, options)
 }
 
 fn tide_with_pickup() -> List<ListedTake> {
@@ -486,7 +492,7 @@ test "a lead-in is measured from the first word as corrected" with scenarios {
     paced("a", "the tide was out"),
     paced("b", "+700 nineteen eighty four was the last year of the ferry"),
   ]
-  heard = "always nineteen eighty four = 1984\n"
+  notes_text = "always nineteen eighty four = 1984\n"
 
   expect_led_in(
     page,
@@ -512,7 +518,7 @@ test "a lead-in is measured from the first word as corrected" with scenarios {
         missing: "Mara walked to the old pier."
 
       """,
-    heard,
+    notes_text,
   )
 }
 
@@ -549,7 +555,7 @@ test "a lead-in changes no score, and nothing that's to be checked by ear" with 
 
 test "a lead-in takes in no word that's cut out, and no rejected stretch" with scenarios {
   listing = [paced("a", "one two +600 um +600 three four +1600 five six")]
-  heard = "reject a 0:00.000-0:00.100\nreject a 0:03.000-0:03.600"
+  notes_text = "reject a 0:00.000-0:00.100\nreject a 0:03.000-0:03.600"
   expect_led_in(
     "One two. Three four. Five six.",
     listing,
@@ -573,7 +579,7 @@ test "a lead-in takes in no word that's cut out, and no rejected stretch" with s
       Nothing.
 
       """,
-    heard,
+    notes_text,
   )
 }
 

@@ -1,6 +1,6 @@
 // Checks the editor's notes against the takes, and gives the takes as the editor heard them.
 import ./corrections { Phrases }
-import ./note { Note, Problem }
+import ./note_syntax { Note, Problem }
 import ./script
 import ./takes { Correction, Stretch, Take }
 
@@ -23,7 +23,9 @@ fn check_within(recording: Take, stretch: Stretch) {
 
 // The line rejects this stretch of the take that has this name.
 spec fn rejects(line: Str, name: Str, stretch: Stretch) -> Bool {
-  note.parse(line) returns some(:reject(named, rejected)) and named == name and rejected == stretch
+  note_syntax.parse(line) returns some(:reject(named, rejected))
+    and named == name
+    and rejected == stretch
 }
 
 // The line's take is the first that has its name, and a takes file has no name twice.
@@ -46,8 +48,8 @@ fn Notes.add(edit self, line: Str, written: [script.Word], all: [Take]) {
     }
   }
 
-  heard: Note = note.parse(line) else return
-  match heard {
+  note: Note = note_syntax.parse(line) else return
+  match note {
     :fix(name, target, text) => {
       index = find_take(all, name)
       if target is :within(stretch) { check_within(all[index], stretch) }
@@ -62,12 +64,12 @@ fn Notes.add(edit self, line: Str, written: [script.Word], all: [Take]) {
   }
 }
 
-spec fn is_same_recording(listed: Take, heard: Take) -> Bool {
-  heard.name == listed.name
-    and heard.day == listed.day
-    and heard.is_rejected == listed.is_rejected
-    and heard.length_ms == listed.length_ms
-    and heard.near_word == listed.near_word
+spec fn is_same_recording(listed: Take, noted: Take) -> Bool {
+  noted.name == listed.name
+    and noted.day == listed.day
+    and noted.is_rejected == listed.is_rejected
+    and noted.length_ms == listed.length_ms
+    and noted.near_word == listed.near_word
 }
 
 // Nothing is changed until all of the notes have been read, so their order can't matter.
@@ -75,14 +77,14 @@ pub fn apply(text: Str, written: [script.Word], all: [Take]) -> List<Take> {
   // Only words and rejected stretches change, so a rejected take stays rejected.
   claim if succeeds {
     result.size == all.size
-      and every index, heard in result { is_same_recording(all[index], heard) }
+      and every index, noted in result { is_same_recording(all[index], noted) }
   }
 
   // A take has a rejected stretch wherever a line says so, and nowhere else.
   claim if succeeds {
-    every index, heard in result {
+    every index, noted in result {
       every stretch: Stretch {
-        heard.rejected_stretches.has(stretch)
+        noted.rejected_stretches.has(stretch)
           == any line in text.lines() { rejects_in_take(line, all, index, stretch) }
       }
     }

@@ -142,9 +142,9 @@ fn describe_passage(made: Assembly, passage: Passage) -> Text {
 fn describe_spot(whole: Chapter, spot: Spot) -> Text {
   (what, take_index, start_ms) = match spot.finding {
     :cut_out(run) => {
-      heard = whole.takes[run.take_index].words[run.start..run.end]
-      said = shorten(heard, words => words.map(word => word.text).join(" "))
-      ("cut out \"{said}\"", run.take_index, heard[0].start_ms)
+      cut_out = whole.takes[run.take_index].words[run.start..run.end]
+      said = shorten(cut_out, words => words.map(word => word.text).join(" "))
+      ("cut out \"{said}\"", run.take_index, cut_out[0].start_ms)
     }
     :silence(pause) => ("silence of {clock(pause.length_ms)}", pause.take_index, pause.start_ms)
   }

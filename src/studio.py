@@ -2,8 +2,8 @@
 import latest_take
 
 
-def match_take(script, sentence_starts, heard, near):
-    return latest_take.match(script, sentence_starts, heard, near)
+def match_take(script, sentence_starts, take_words, near):
+    return latest_take.match(script, sentence_starts, take_words, near)
 
 
 def latest_take_wins(word_count, takes):

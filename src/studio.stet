@@ -2,9 +2,9 @@
 import glue
 
 pub port Studio {
-  // For each word that was heard, returns the index of the script word that it's a reading of, or
+  // For each word of a take, returns the index of the script word that it's a reading of, or
   // none for a fumble or an aside. `near` chooses between passages that have the same words.
-  match_take(script: [Text], sentence_starts: [Size], heard: [Text], near: Int?) readonly
+  match_take(script: [Text], sentence_starts: [Size], take_words: [Text], near: Int?) readonly
     -> List<Int?> fails glue.LibraryError
 
   // The old rule. `takes` has each take's places, oldest first, or none for a rejected one. For

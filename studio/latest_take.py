@@ -22,23 +22,23 @@ from matching.sentences import Sentences
 FEWEST_RIGHT = 4
 
 
-def match(script, sentence_starts, heard, near=None):
-    """Returns, for each heard word, the index of the script word that it's a reading of, or None.
+def match(script, sentence_starts, take_words, near=None):
+    """Returns, for each word of a take, the index of the script word that it's a reading of, or None.
 
     A narrator may go back or skip ahead within a take, so the indexes needn't rise. If the script
     has a passage twice, the index `near` says where the one that's meant begins. A sound that isn't
     speech is empty, and has no say in where the words go.
     """
-    spoken_at = [said for said, word in enumerate(heard) if word]
+    spoken_at = [said for said, word in enumerate(take_words) if word]
     sentences = Sentences(sentence_starts, len(script))
-    right = _place_speech(script, sentences, [heard[said] for said in spoken_at], near)
+    right = _place_speech(script, sentences, [take_words[said] for said in spoken_at], near)
     right = {spoken_at[said]: written for said, written in right.items()}
-    placed = right | misreadings.find(script, heard, right)
-    return [placed.get(said) for said in range(len(heard))]
+    placed = right | misreadings.find(script, take_words, right)
+    return [placed.get(said) for said in range(len(take_words))]
 
 
 def latest_take_wins(word_count, takes):
-    """Returns, for each script word, the (take, heard word) indexes of its newest reading, or None.
+    """Returns, for each script word, the (take, word) indexes of its newest reading, or None.
 
     `takes` has the result of `match` for each take, oldest first, or None for a rejected one.
     """
@@ -50,11 +50,11 @@ def latest_take_wins(word_count, takes):
     return choices
 
 
-def _place_speech(script, sentences, heard, near):
+def _place_speech(script, sentences, speech, near):
     """Returns a placing of the right words."""
-    fewest_right = min(FEWEST_RIGHT, max((len(heard) + 1) // 2, min(len(heard), 2)))
-    places_of = passages.places_of_words(script, heard)
+    fewest_right = min(FEWEST_RIGHT, max((len(speech) + 1) // 2, min(len(speech), 2)))
+    places_of = passages.places_of_words(script, speech)
     hint = Hint(script, near, fewest_right)
-    right = passages.place(script, places_of, heard, fewest_right, hint)
-    right = rivals.settle(script, sentences, heard, right, fewest_right, hint)
+    right = passages.place(script, places_of, speech, fewest_right, hint)
+    right = rivals.settle(script, sentences, speech, right, fewest_right, hint)
     return repeats.pick(script, places_of, sentences, right, hint)

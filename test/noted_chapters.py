@@ -146,10 +146,10 @@ for seed, make_chapter in enumerate(MAKERS):
 
     try:
         assert by_hand_report == report, "correcting by hand gives another report"
-        heard = with_words(by_hand, lambda take: split_up(take["words"]))
-        playback.check(heard, report)
+        split = with_words(by_hand, lambda take: split_up(take["words"]))
+        playback.check(split, report)
         assert shuffled_report == report, "the order of the notes matters"
-        starts.update(playback.check_lead_in(heard, report, lead_in, led_in_report))
+        starts.update(playback.check_lead_in(split, report, lead_in, led_in_report))
     except Exception:
         print(f"The report on chapter {seed} is wrong.\n{listed}\n{notes}\n{shuffled}\n{report}", file=sys.stderr)
         raise

@@ -63,7 +63,7 @@ broken_takes = {
     "pages from last to first": [word for page in reversed(pages) for word in page],
     "one page again and again": pages[0] * len(pages),
     "sentences in any order": [word for sentence in rng.sample(sentences, len(sentences)) for word in sentence],
-    "a mark after each word": [heard for word in script for heard in (word, "")],
+    "a mark after each word": [key for word in script for key in (word, "")],
     "another chapter": prose(len(script)),
 }
 

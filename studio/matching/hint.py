@@ -21,14 +21,14 @@ class Hint:
         """Says whether these indexes into the script have the hinted word. There may be none."""
         return bool(self._opening) and self._word in places
 
-    def anchors_if_missed(self, script, heard, passages):
+    def anchors_if_missed(self, script, speech, passages):
         """Returns where the take has the opening, unless a passage reads the hinted word, even wrongly."""
         if not self._opening:
             return []
 
         for right in passages:
-            if self.is_among(right.values()) or self.is_among(misreadings.find(script, heard, right).values()):
+            if self.is_among(right.values()) or self.is_among(misreadings.find(script, speech, right).values()):
                 return []
 
         size = len(self._opening)
-        return [(at, self.start) for at in range(len(heard)) if heard[at : at + size] == self._opening]
+        return [(at, self.start) for at in range(len(speech)) if speech[at : at + size] == self._opening]

@@ -4,7 +4,7 @@ from itertools import pairwise
 from .passages import LONGEST_SLIP
 
 
-def find(script, heard, right):
+def find(script, take_words, right):
     """Returns a placing of the misread words.
 
     Between two right words, as many wrong ones as the script has there are misreadings. Marks are
@@ -14,9 +14,9 @@ def find(script, heard, right):
     for before, after in pairwise(sorted(right)):
         unread, wrong = range(right[before] + 1, right[after]), range(before + 1, after)
         if len(wrong) > len(unread):
-            wrong = [said for said in wrong if heard[said]]
+            wrong = [said for said in wrong if take_words[said]]
         if len(wrong) == len(unread) <= LONGEST_SLIP:
             for said, written in zip(wrong, unread):
-                if heard[said] != script[written]:  # Or a mark would have made a word right.
+                if take_words[said] != script[written]:  # Or a mark would have made a word right.
                     misread[said] = written
     return misread

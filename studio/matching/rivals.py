@@ -13,13 +13,13 @@ RESTART = 1  # within a sentence
 LOOSE_END = 2  # where a reading starts or stops in mid-sentence
 
 
-def settle(script, sentences, heard, right, fewest_right, hint):
+def settle(script, sentences, speech, right, fewest_right, hint):
     """Returns the right words, after each sentence has had the chance to claim its own."""
-    rivals = _rivals(script, sentences, heard, right, fewest_right, hint)
-    return _share_out(sentences, len(heard), right, rivals)
+    rivals = _rivals(script, sentences, speech, right, fewest_right, hint)
+    return _share_out(sentences, len(speech), right, rivals)
 
 
-def _rivals(script, sentences, heard, right, fewest_right, hint):
+def _rivals(script, sentences, speech, right, fewest_right, hint):
     """Returns readings of single sentences, each of which wants words that are placed already.
 
     A passage is followed for as long as words fit, so it may have run on into the next reading.
@@ -32,14 +32,14 @@ def _rivals(script, sentences, heard, right, fewest_right, hint):
                 settled.update(range(said, said + len(sentence)))
 
     whole, flawed = [], []
-    ways_from = _ways_in(script, sentences, pairwise(heard))
-    for at, pair in enumerate(pairwise(heard)):
+    ways_from = _ways_in(script, sentences, pairwise(speech))
+    for at, pair in enumerate(pairwise(speech)):
         if not ways_from[pair] or settled.issuperset((at, at + 1)):
             continue
 
         # Of equals, the nearest is used, so that the words stay at their repeat.
         ways = sorted(ways_from[pair], key=lambda way: abs(way[0] - right.get(at, 0)))
-        is_whole, reading = max((_read(script, heard, at, way) for way in ways), key=lambda one: (one[0], len(one[1])))
+        is_whole, reading = max((_read(script, speech, at, way) for way in ways), key=lambda one: (one[0], len(one[1])))
         placed = [said for said in range(min(reading), max(reading) + 1) if said in right]
         taken = [right[said] for said in placed if right[said] != reading.get(said)]
         if hint.is_among(taken):
@@ -64,15 +64,15 @@ def _ways_in(script, sentences, pairs):
     return ways_from
 
 
-def _read(script, heard, at, way):
-    """Follows a sentence from the pair at heard[at], up to a second wrong word.
+def _read(script, speech, at, way):
+    """Follows a sentence from the pair at speech[at], up to a second wrong word.
 
     Returns whether none was wrong, and the right words.
     """
     reading, offset = {}, at - min(way[:2])
     for count, written in enumerate(way):
         said = written + offset
-        if 0 <= said < len(heard) and heard[said] == script[written]:
+        if 0 <= said < len(speech) and speech[said] == script[written]:
             reading[said] = written
         elif count > len(reading):
             break
@@ -84,7 +84,7 @@ def _read(script, heard, at, way):
 Route = namedtuple("Route", "cost rival_count piece before")
 
 
-def _share_out(sentences, heard_count, right, rivals):
+def _share_out(sentences, word_count, right, rivals):
     """Returns the right words, with the rivals in their place wherever that costs less."""
     if not rivals:
         return right
@@ -94,11 +94,11 @@ def _share_out(sentences, heard_count, right, rivals):
         return Route(route.cost + cost, route.rival_count + (len(piece) > 1), piece, route)
 
     pieces_from = defaultdict(list)
-    for words in [{said: written} for said, written in right.items()] + rivals + [{heard_count: None}]:
+    for words in [{said: written} for said, written in right.items()] + rivals + [{word_count: None}]:
         pieces_from[min(words)].append(sorted(words.items()))
 
     routes, routes_to = [Route(0, 0, [(-1, None)], None)], defaultdict(list)
-    for said in range(heard_count + 1):
+    for said in range(word_count + 1):
         for piece in pieces_from[said]:
             best = min((extended(route, piece) for route in routes), key=lambda route: (route.cost, route.rival_count))
             routes_to[piece[-1][0]].append(best)
@@ -106,7 +106,7 @@ def _share_out(sentences, heard_count, right, rivals):
         # Only a rival can take a word that was placed.
         routes = routes_to[said] if said in right else routes + routes_to[said]
 
-    chosen, route = {}, routes_to[heard_count][0].before
+    chosen, route = {}, routes_to[word_count][0].before
     while route.before:
         chosen.update(route.piece)
         route = route.before

@@ -1,4 +1,4 @@
-// One line of the editor's notes, as it's written.
+// Parses one line of the editor's notes. notes.stet checks it against the takes, and applies it.
 import unicode
 import ./spelling
 import ./takes { Milliseconds, Stretch }
