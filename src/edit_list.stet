@@ -143,7 +143,7 @@ pub proof fn clips_avoid_rejected(whole: Chapter, path: [Pick], piece: Piece) {
     }
 
     readings.run_is_clear(recording, first.word_index, last.word_index)
-    readings.kept_pause_is_clear(recording, first.word_index, 0)
-    readings.kept_pause_is_clear(recording, last.word_index, 1)
+    readings.kept_pause_is_clear(recording, first.word_index, :before)
+    readings.kept_pause_is_clear(recording, last.word_index, :after)
   }
 }

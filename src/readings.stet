@@ -22,6 +22,17 @@ pub data Reading {
   precedes_rejected: Bool,
 }
 
+// Which side of a word a pause or a cut is on.
+pub type Side = before | after
+
+// How many of a take's words come before the pause on that side of this one.
+spec fn words_before(index: Int, side: Side) -> Int {
+  match side {
+    :before => index
+    :after => index + 1
+  }
+}
+
 // The first `count` words are over by this time, and none of the others has begun.
 pub spec fn divides(words: [Word], count: Int, at_ms: Int) -> Bool {
   every index, word in words {
@@ -62,22 +73,24 @@ pub spec fn silence_ms(recording: Take, count: Int) -> Int {
   to_ms - from_ms
 }
 
-// How far the stretch is before the word if `side` is 0, or after it if that's 1. It's negative if
-// the stretch isn't wholly on that side.
-pub spec fn distance_ms(word: Word, side: Int, stretch: Stretch) -> Int {
-  if side == 0 { word.start_ms - stretch.end_ms } else { stretch.start_ms - word.end_ms }
+// How far the stretch is from that side of the word. It's negative if it isn't wholly on that side.
+pub spec fn distance_ms(word: Word, side: Side, stretch: Stretch) -> Int {
+  match side {
+    :before => word.start_ms - stretch.end_ms
+    :after => stretch.start_ms - word.end_ms
+  }
 }
 
 // The silence on that side of a word, as far as the nearest rejected stretch.
-pub spec fn pause_ms(recording: Take, index: Int, side: Int) -> Int {
+pub spec fn pause_ms(recording: Take, index: Int, side: Side) -> Int {
   word = recording.words.get(index) else return 0
-  silent_ms = silence_ms(recording, index + side)
+  silent_ms = silence_ms(recording, words_before(index, side))
   distances = recording.rejected_stretches.map(stretch => distance_ms(word, side, stretch))
   min(silent_ms, distances.filter(ms => ms >= 0).min() else silent_ms)
 }
 
 // How much of that pause a clip keeps: half, and at most a second.
-pub spec fn kept_ms(recording: Take, index: Int, side: Int) -> Int {
+pub spec fn kept_ms(recording: Take, index: Int, side: Side) -> Int {
   min(pause_ms(recording, index, side) / 2, 1000)
 }
 
@@ -91,11 +104,11 @@ spec fn can_cut(recording: Take, count: Int) -> Bool {
   }
 }
 
-// A clip can start at this word if `side` is 0, or end with it if that's 1. If the word takes no
-// time, its 300 ms have to be clear of any rejected stretch too.
-pub spec fn can_cut_at(recording: Take, index: Int, side: Int) -> Bool {
+// A clip can start just before this word, or end just after it. If the word takes no time, its
+// 300 ms have to be clear of any rejected stretch too.
+pub spec fn can_cut_at(recording: Take, index: Int, side: Side) -> Bool {
   word = recording.words.get(index) else return false
-  can_cut(recording, index + side)
+  can_cut(recording, words_before(index, side))
     and if word.start_ms == word.end_ms { pause_ms(recording, index, side) >= 300 }
 }
 
@@ -139,25 +152,29 @@ pub spec fn has_no_word_just_at(words: [Word], at_ms: Int) -> Bool {
 }
 
 // There's a cut wherever there can be one. It has the take's own pause, and is in no word.
-pub spec fn is_cut(recording: Take, index: Int, side: Int, cut: Cut?) -> Bool {
+pub spec fn is_cut(recording: Take, index: Int, side: Side, cut: Cut?) -> Bool {
   made = cut else return not can_cut_at(recording, index, side)
   can_cut_at(recording, index, side)
     and made.pause_ms == pause_ms(recording, index, side)
-    and divides(recording.words, index + side, made.at_ms)
+    and divides(recording.words, words_before(index, side), made.at_ms)
     and has_no_word_just_at(recording.words, made.at_ms)
     and made.at_ms <= recording.length_ms
 }
 
 pub spec fn is_cut_before(recording: Take, index: Int, cut: Cut?) -> Bool {
   word = recording.words.get(index) else return false
-  is_cut(recording, index, 0, cut)
-    and if cut is some(made) { made.at_ms == word.start_ms - kept_ms(recording, index, 0) }
+  is_cut(recording, index, :before, cut)
+    and if cut is some(made) {
+      made.at_ms == word.start_ms - kept_ms(recording, index, :before)
+    }
 }
 
 pub spec fn is_cut_after(recording: Take, index: Int, cut: Cut?) -> Bool {
   word = recording.words.get(index) else return false
-  is_cut(recording, index, 1, cut)
-    and if cut is some(made) { made.at_ms == word.end_ms + kept_ms(recording, index, 1) }
+  is_cut(recording, index, :after, cut)
+    and if cut is some(made) {
+      made.at_ms == word.end_ms + kept_ms(recording, index, :after)
+    }
 }
 
 pub fn cut_before(recording: Take, index: Size) -> Cut? {
@@ -199,7 +216,7 @@ pub proof fn run_is_clear(recording: Take, first: Int, last: Int) {
   if first < last { run_is_clear(recording, first, last - 1) }
 }
 
-pub proof fn kept_pause_is_clear(recording: Take, index: Int, side: Int) {
+pub proof fn kept_pause_is_clear(recording: Take, index: Int, side: Side) {
   require 0 <= index < recording.words.size
   claim every stretch in recording.rejected_stretches {
     distance = distance_ms(recording.words[index], side, stretch)

@@ -2,7 +2,7 @@
 // straight from the takes' words and times, and shares no code with score.stet, which is proved to
 // agree.
 import ./chapter { Chapter }
-import ./readings { can_cut_at, is_clear_after, is_word_clear }
+import ./readings { Side, can_cut_at, is_clear_after, is_word_clear }
 import ./spelling
 
 // The indexes of a take and of a word in it, or none for a word that's left for rerecording. An
@@ -31,29 +31,29 @@ pub spec fn has_usable_words(whole: Chapter, sources: [Source]) -> Bool {
 }
 
 // One clip plays straight through both words.
-pub spec fn plays_on(whole: Chapter, before: Source, after: Source) -> Bool {
-  (some(left), some(right)) = (before, after) else return false
+pub spec fn plays_on(whole: Chapter, earlier: Source, later: Source) -> Bool {
+  (some(left), some(right)) = (earlier, later) else return false
   recording = whole.takes.get(left.0) else return false
   right.0 == left.0 and right.1 == left.1 + 1 and is_clear_after(recording, left.1)
 }
 
-// The pause at the word's start if `side` is 0, or at its end if that's 1. It's negative where two
-// words overlap, and a gap has none to measure.
-spec fn pause_beside(whole: Chapter, source: Source, side: Int) -> Int? {
+// The pause on that side of the word. It's negative where two words overlap, and a gap has none to
+// measure.
+spec fn pause_beside(whole: Chapter, source: Source, side: Side) -> Int? {
   (take_index, word_index) = source else return none
   recording = whole.takes.get(take_index) else return none
   readings.pause_ms(recording, word_index, side)
 }
 
-spec fn can_cut_beside(whole: Chapter, source: Source, side: Int) -> Bool {
+spec fn can_cut_beside(whole: Chapter, source: Source, side: Side) -> Bool {
   (take_index, word_index) = source else return true
   recording = whole.takes.get(take_index) else return true
   can_cut_at(recording, word_index, side)
 }
 
-pub spec fn cuts_no_word(whole: Chapter, before: Source, after: Source) -> Bool {
-  plays_on(whole, before, after)
-    or (can_cut_beside(whole, before, 1) and can_cut_beside(whole, after, 0))
+pub spec fn cuts_no_word(whole: Chapter, earlier: Source, later: Source) -> Bool {
+  plays_on(whole, earlier, later)
+    or (can_cut_beside(whole, earlier, :after) and can_cut_beside(whole, later, :before))
 }
 
 pub spec fn is_valid(whole: Chapter, sources: [Source]) -> Bool {
@@ -77,20 +77,22 @@ pub spec fn word_points(whole: Chapter, at: Int, source: Source) -> Int {
 
 // A point for each 6 ms, rounded up, by which the pause is under 300 ms. A cut that isn't allowed
 // has no pause.
-spec fn cut_points(whole: Chapter, source: Source, side: Int) -> Int {
+spec fn cut_points(whole: Chapter, source: Source, side: Side) -> Int {
   pause_ms = pause_beside(whole, source, side) else return 0
   if not can_cut_beside(whole, source, side) { return 50 }
   if pause_ms >= 300 { 0 } else { (305 - pause_ms) / 6 }
 }
 
-spec fn splice_points(whole: Chapter, before: Source, after: Source) -> Int {
-  (some(left), some(right)) = (before, after) else return 0
+spec fn splice_points(whole: Chapter, earlier: Source, later: Source) -> Int {
+  (some(left), some(right)) = (earlier, later) else return 0
   if whole.takes.get(left.0)?.day == whole.takes.get(right.0)?.day { 10 } else { 40 }
 }
 
-pub spec fn join_points(whole: Chapter, before: Source, after: Source) -> Int {
-  if plays_on(whole, before, after) { return 0 }
-  cut_points(whole, before, 1) + cut_points(whole, after, 0) + splice_points(whole, before, after)
+pub spec fn join_points(whole: Chapter, earlier: Source, later: Source) -> Int {
+  if plays_on(whole, earlier, later) { return 0 }
+  cut_points(whole, earlier, :after)
+    + cut_points(whole, later, :before)
+    + splice_points(whole, earlier, later)
 }
 
 // The points for the first `count` words, and for the join before each.
