@@ -1,4 +1,7 @@
-// Everything that the command reports. The claims here are the rules in NOTES.md.
+// Everything that the command reports, and the main claims about it. They prove some of the rules
+// in NOTES.md, and README.md says which others are only tested.
+part proofs/assembly
+
 import ./agreement { sources_of }
 import ./by_ear { Spot }
 import ./chapter { Chapter }
@@ -11,6 +14,7 @@ import ./score { Pick }
 import ./search
 import ./spelling
 import ./studio { Studio }
+import ./takes { Take }
 
 pub type Assembly {
   pub readonly chapter: Chapter,
@@ -38,7 +42,7 @@ pub type Assembly {
   // The listener hears the right word, or it's listed for rerecording.
   claim every piece in @pieces {
     every at in piece.start..piece.end {
-      is_read_right(@chapter, piece, at) or rerecord.is_listed(@passages, at)
+      plays_right_word(@chapter, piece, at) or rerecord.is_listed(@passages, at)
     }
   }
 
@@ -57,7 +61,11 @@ pub type Assembly {
 
   // No splice falls inside a word, and no rejected take is used.
   claim every piece in @pieces {
-    if piece.clip is some(clip) { does_no_harm(@chapter, clip) }
+    if piece.clip is some(clip) {
+      @chapter.takes.get(clip.take_index) is some(recording)
+        and splits_no_word(recording, clip)
+        and not recording.is_rejected
+    }
   }
 
   // No clip holds any part of a stretch that the editor rejected.
@@ -75,7 +83,7 @@ pub type Assembly {
   // The new edit never scores worse than a valid old one.
   claim if @old_edit is :valid(old_path) { score.cost(@path) <= score.cost(old_path) }
 
-spec fn is_read_right(whole: Chapter, piece: Piece, at: Int) -> Bool {
+spec fn plays_right_word(whole: Chapter, piece: Piece, at: Int) -> Bool {
   clip = piece.clip else return false
   recording = whole.takes.get(clip.take_index) else return false
   heard = recording.words.get(clip.first_word + at - piece.start) else return false
@@ -91,9 +99,8 @@ spec fn has_wrong_word(whole: Chapter, path: [Pick], sentence: Int) -> Bool {
   }
 }
 
-spec fn does_no_harm(whole: Chapter, clip: Clip) -> Bool {
-  recording = whole.takes.get(clip.take_index) else return false
-  not recording.is_rejected and every word in recording.words {
+spec fn splits_no_word(recording: Take, clip: Clip) -> Bool {
+  every word in recording.words {
     not (word.start_ms < clip.from_ms < word.end_ms)
       and not (word.start_ms < clip.to_ms < word.end_ms)
   }
@@ -124,56 +131,19 @@ pub fn Assembly.new(whole: Chapter, lead_in_ms: LeadIn = 0) -> Assembly {
   }
 
   path = search.best_path(whole.readings)
-  proof agreement.paths_agree(whole, path, sources_of(path))
-  prove every rival: [rules.Source] {
-    if rules.is_valid(whole, rival) { score.cost(path) <= rules.points(whole, rival) }
-  } by {
-    agreement.every_edit_is_a_path(whole, rival)
-    agreement.paths_agree(whole, agreement.path_of(whole, rival), rival)
-  }
+  pieces = lead_in.pieces_of(whole, path, lead_in_ms)
+  passages = rerecord.passages_for(whole.script, path)
+  spots = by_ear.spots_in(whole, path)
 
-  pieces = edit_list.pieces_of(path)
-  prove every piece in pieces {
-    if piece.clip is some(clip) { edit_list.supplies(whole, piece, clip) }
-  } by {
-    edit_list.clips_supply_their_words(whole, path, piece)
-  }
-
-  prove every piece in pieces {
-    if piece.clip is some(clip) { edit_list.avoids_rejected(whole, clip) }
-  } by {
-    edit_list.clips_avoid_rejected(whole, path, piece)
-  }
-
-  led_in = pieces.map(piece => lead_in.added_to(whole, piece, lead_in_ms))
-  prove every index, piece in led_in {
-    lead_in.has_its_times(whole, path, piece, lead_in_ms)
-      and if piece.clip is some(clip) {
-        edit_list.supplies(whole, piece, clip) and edit_list.avoids_rejected(whole, clip)
-      }
-  } by {
-    lead_in.keeps_clips_clean(whole, path, pieces[index], lead_in_ms)
-  }
-
-  prove every word in whole.script {
-    rerecord.has_fault(whole.script, path, word.sentence)
-      == has_wrong_word(whole, path, word.sentence)
-  } by {
-    faults_are_wrong_words(whole, path, word.sentence)
-  }
-
+  proof cheapest_path_is_best_edit(whole, path)
+  proof wrong_words_are_listed(whole, path, pieces, passages)
   Assembly {
     chapter: whole,
     lead_in_ms,
     path,
-    pieces: led_in,
-    passages: rerecord.passages_for(whole.script, path),
-    spots: by_ear.spots_in(whole, path),
+    pieces,
+    passages,
+    spots,
     old_edit: old_edit.of(whole),
   }
-}
-
-proof fn faults_are_wrong_words(whole: Chapter, path: [Pick], sentence: Int) {
-  require score.is_valid(whole.readings, path)
-  claim rerecord.has_fault(whole.script, path, sentence) == has_wrong_word(whole, path, sentence)
 }

@@ -37,6 +37,21 @@ pub spec fn supplies(whole: Chapter, piece: Piece, clip: Clip) -> Bool {
     }
 }
 
+// No part of a rejected stretch is in the clip, even in the pause that it keeps.
+pub spec fn avoids_rejected(whole: Chapter, clip: Clip) -> Bool {
+  recording = whole.takes.get(clip.take_index) else return false
+  every stretch in recording.rejected_stretches {
+    stretch.end_ms <= clip.from_ms or clip.to_ms <= stretch.start_ms
+  }
+}
+
+// The piece's clip, if it has one, plays its words, and no other word or rejected stretch.
+pub spec fn is_clean(whole: Chapter, piece: Piece) -> Bool {
+  if piece.clip is some(clip) {
+    supplies(whole, piece, clip) and avoids_rejected(whole, clip)
+  }
+}
+
 // The piece has just what the path picked, so the path's score is the edit list's.
 pub spec fn follows(path: [Pick], piece: Piece) -> Bool {
   every at in piece.start..piece.end {
@@ -109,24 +124,18 @@ pub fn pieces_of(path: [Pick]) -> List<Piece> {
   pieces
 }
 
-pub proof fn clips_supply_their_words(whole: Chapter, path: [Pick], piece: Piece) {
-  require score.is_valid(whole.readings, path), piece.start < piece.end <= path.size
-  require follows(path, piece), has_its_cuts(path, piece)
-  claim if piece.clip is some(clip) { supplies(whole, piece, clip) }
+// The piece is one of a valid path's, just as `pieces_of` cuts it.
+pub spec fn is_as_cut(whole: Chapter, path: [Pick], piece: Piece) -> Bool {
+  score.is_valid(whole.readings, path)
+    and piece.start < piece.end <= path.size
+    and follows(path, piece)
+    and has_its_cuts(path, piece)
+    and is_unbroken(path, piece)
 }
 
-// No part of a rejected stretch is in the clip, even in the pause that it keeps.
-pub spec fn avoids_rejected(whole: Chapter, clip: Clip) -> Bool {
-  recording = whole.takes.get(clip.take_index) else return false
-  every stretch in recording.rejected_stretches {
-    stretch.end_ms <= clip.from_ms or clip.to_ms <= stretch.start_ms
-  }
-}
-
-pub proof fn clips_avoid_rejected(whole: Chapter, path: [Pick], piece: Piece) {
-  require score.is_valid(whole.readings, path), piece.start < piece.end <= path.size
-  require follows(path, piece), has_its_cuts(path, piece), is_unbroken(path, piece)
-  claim if piece.clip is some(clip) { avoids_rejected(whole, clip) }
+pub proof fn cut_is_clean(whole: Chapter, path: [Pick], piece: Piece) {
+  require is_as_cut(whole, path, piece)
+  claim is_clean(whole, piece)
 
   if piece.clip is some(clip)
       and path[piece.start] is some(first)

@@ -52,6 +52,23 @@ pub fn added_to(whole: Chapter, piece: Piece, lead_in_ms: LeadIn) -> Piece {
   Piece { ..piece, clip: Clip { ..clip, from_ms } }
 }
 
+// Returns the path's pieces, each with its lead-in.
+pub fn pieces_of(whole: Chapter, path: [Pick], lead_in_ms: LeadIn) -> List<Piece> {
+  proved require score.is_valid(whole.readings, path)
+  claim edit_list.spans(result, path.size)
+  claim every piece in result {
+    edit_list.follows(path, piece) and edit_list.is_boundary(path, piece.end)
+  }
+
+  claim every index, piece in result {
+    has_its_times(whole, path, piece, lead_in_ms) and edit_list.is_clean(whole, piece)
+  } by {
+    keeps_clips_clean(whole, path, edit_list.pieces_of(path)[index], lead_in_ms)
+  }
+
+  edit_list.pieces_of(path).map(piece => added_to(whole, piece, lead_in_ms))
+}
+
 // From this time on, the clip would hold no part of an earlier word or of a rejected stretch.
 spec fn can_start_at(recording: Take, clip: Clip, at_ms: Int) -> Bool {
   at_ms >= 0
@@ -83,28 +100,14 @@ pub spec fn has_its_times(whole: Chapter, path: [Pick], piece: Piece, lead_in_ms
   }
 }
 
-// The piece is one of the path's, with no lead-in yet.
-pub spec fn is_as_cut(whole: Chapter, path: [Pick], piece: Piece) -> Bool {
-  score.is_valid(whole.readings, path)
-    and piece.start < piece.end <= path.size
-    and edit_list.follows(path, piece)
-    and edit_list.has_its_cuts(path, piece)
-    and is_clean(whole, piece)
-}
-
-pub spec fn is_clean(whole: Chapter, piece: Piece) -> Bool {
-  if piece.clip is some(clip) {
-    edit_list.supplies(whole, piece, clip) and edit_list.avoids_rejected(whole, clip)
-  }
-}
-
 // A lead-in that's added to one of the path's pieces lets in no other word and no rejected stretch.
-pub proof fn keeps_clips_clean(whole: Chapter, path: [Pick], piece: Piece, lead_in_ms: LeadIn) {
-  require is_as_cut(whole, path, piece)
+proof fn keeps_clips_clean(whole: Chapter, path: [Pick], piece: Piece, lead_in_ms: LeadIn) {
+  require edit_list.is_as_cut(whole, path, piece)
   claim if added_to(whole, piece, lead_in_ms) returns led {
-    has_its_times(whole, path, led, lead_in_ms) and is_clean(whole, led)
+    has_its_times(whole, path, led, lead_in_ms) and edit_list.is_clean(whole, led)
   }
 
+  edit_list.cut_is_clean(whole, path, piece)
   if piece.clip is some(clip) and path[piece.start] is some(first) {
     recording = whole.takes[clip.take_index]
     prove readings.is_cut_before(recording, clip.first_word, first.cut_before)
