@@ -13,7 +13,7 @@ test "each script word has its readings, apart from those in rejected takes" {
 }
 
 test "a take's hint reaches the matcher" {
-  hinted = takes.ListedTake { ..spoken("a", "no"), near_word: 3 }
+  hinted = spoken("a", "no", near_word: 3)
   expect chapter_of("No. Why? No.", [hinted]).places == [[2]]
 }
 
@@ -46,7 +46,8 @@ test "words that the script has in brackets are spoken like any others" {
 
 // The words are at 400-600, 600-800, 1200, and 1600-1800.
 fn reading_counts(from_ms: Size, to_ms: Size) -> List<Int> {
-  recording = rejecting(spoken("a", "one two | ^three | four"), [(from_ms, to_ms)])
+  recording =
+    rejecting(spoken("a", "one two +400 ^three +400 four", pace: :tight), [(from_ms, to_ms)])
   whole = Chapter.matched(script.parse("One two three four."), [recording])
   expect whole.places == [[0, 1, 2, 3]]
   whole.readings.map(found => found.size)

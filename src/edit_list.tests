@@ -13,7 +13,7 @@ fn clipped(words: (Size, Size), take_index: Size, first_word: Size, times: (Size
 }
 
 test "words that follow each other in a take make one clip, and missing words make one gap" {
-  listing = [spoken("a", "one two"), spoken("b", "um | five six")]
+  listing = [spoken("a", "one two", pace: :tight), spoken("b", "um +400 five six", pace: :tight)]
   expect pieces_for("One two. Three four. Five six.", listing) == [
     clipped((0, 2), 0, 0, (200, 1000)),
     Piece { start: 2, end: 4, clip: none },
@@ -22,7 +22,7 @@ test "words that follow each other in a take make one clip, and missing words ma
 }
 
 test "a false start is cut out of a take, at the pause" {
-  restarted = spoken("a", "one two | three fo | three four five")
+  restarted = spoken("a", "one two +400 three fo +400 three four five", pace: :tight)
   expect pieces_for("One two. Three four five.", [restarted])
     == [clipped((0, 2), 0, 0, (200, 1000)), clipped((2, 5), 0, 4, (1800, 2800))]
 }
@@ -30,7 +30,9 @@ test "a false start is cut out of a take, at the pause" {
 test "an empty path has no pieces" { expect pieces_of([]) == [] }
 
 test "no clip plays through a rejected stretch, so going on beyond it is a splice" {
-  recording = rejecting(spoken("a", "one two | three four"), [(each(800, 1000), each(1001, 1200))])
+  recording = rejecting(spoken("a", "one two +400 three four", pace: :tight), [
+    (each(800, 1000), each(1001, 1200)),
+  ])
   whole = Chapter.matched(script.parse("One two three four."), [recording])
   path = search.best_path(whole.readings)
   expect pieces_of(path).map(piece => piece.clip?.first_word) == [0, 2]

@@ -2,7 +2,7 @@
 import json
 import system { FakeDisk, FakeEnv, FakeLog, FakeStdout }
 import server/scenarios { CommandResult, run_command, start_command, write_file }
-import ./samples { paced }
+import ./samples { spoken }
 import ./studio { Studio }
 import ./takes { ListedTake }
 
@@ -106,7 +106,7 @@ test "a fix can clear a word, join several, or show up a misreading" with scenar
   page = "The ferry ran Monday–Friday in the summer. It left the old harbour at dawn. "
     + "She never saw it go out."
   listing = [
-    paced(
+    spoken(
       "mon 1",
       "the ferry ran Monday to Friday in the summer +600 it left the old harbor at dawn "
         + "+600 she never saw it go out",
@@ -141,7 +141,7 @@ test "a fix can clear a word, join several, or show up a misreading" with scenar
 }
 
 test "a note that's refused is named by its line, and there's no report" with scenarios {
-  listing = [paced("a", tide_said.replace("tide", "time"))]
+  listing = [spoken("a", tide_said.replace("tide", "time"))]
   notes_text = "reject a 0:00.000-0:00.200\nfix a 0:00.821 = tide\n"
   expect_result(
     tide_page,
@@ -154,11 +154,11 @@ test "a note that's refused is named by its line, and there's no report" with sc
 test "an always clears a number or a name in every take, after the fixes" with scenarios {
   page = "Chapter 19\n\nIn 1984 Siobhan paid $5 to Dr. Grey. Then Siobhan went home to Shevaun."
   listing = [
-    paced(
+    spoken(
       "a",
       "chapter nineteen +600 in nineteen , Eighty-four shivawn paid five dollars to doctor gray",
     ),
-    paced("b", "then shivawn went home to shivawn", day: 2),
+    spoken("b", "then shivawn went home to shivawn", day: 2),
   ]
   notes_text = """
     always nineteen = 19
@@ -192,7 +192,7 @@ test "an always clears a number or a name in every take, after the fixes" with s
 
 test "an always that would spoil a right reading is refused" with scenarios {
   page = "Dr. Grey was the only doctor on the island."
-  listing = [paced("a", "doctor Grey was the only doctor on the island")]
+  listing = [spoken("a", "doctor Grey was the only doctor on the island")]
   notes_text = """
     # The book's names
     always mister = Mr.
@@ -208,7 +208,7 @@ test "an always that would spoil a right reading is refused" with scenarios {
 }
 
 test "both edits go to another take for a word that's rejected" with scenarios {
-  listing = [paced("a", tide_said), paced("b", tide_said)]
+  listing = [spoken("a", tide_said), spoken("b", tide_said)]
   notes_text = """
     reject a 0:00.700-0:00.900
     reject a 0:04.000-0:05.000
@@ -237,7 +237,7 @@ test "both edits go to another take for a word that's rejected" with scenarios {
 }
 
 test "a rejected pause is cut out, and the clips keep half of what's left" with scenarios {
-  listing = [paced("a", tide_said.replace("to the", "to +60000 the"))]
+  listing = [spoken("a", tide_said.replace("to the", "to +60000 the"))]
   notes_text = """
     reject a 0:01.560-0:01.700
     reject a 0:01.650-0:01.820
@@ -267,10 +267,7 @@ test "a rejected pause is cut out, and the clips keep half of what's left" with 
 }
 
 test "a rejected word may be missing, and a fix brings back no rejected take" with scenarios {
-  listing = [
-    paced("a", tide_said),
-    ListedTake { ..paced("b", "Mara walked to the old beer"), rejected: true },
-  ]
+  listing = [spoken("a", tide_said), spoken("b", "Mara walked to the old beer", rejected: true)]
   notes_text = """
     reject a 0:02.920-0:02.950
     fix b 0:01.700 = pier
@@ -301,7 +298,7 @@ test "a rejected word may be missing, and a fix brings back no rejected take" wi
 test "a reject takes the whole of a word that an always made" with scenarios {
   page = "She was born in 1984 in a house by the sea. The tide was out."
   listing = [
-    paced("a", "she was born in nineteen eighty four in a house by the sea +600 the tide was out"),
+    spoken("a", "she was born in nineteen eighty four in a house by the sea +600 the tide was out"),
   ]
   notes_text = """
     reject a 0:01.750-0:01.800
@@ -331,7 +328,7 @@ test "a reject takes the whole of a word that an always made" with scenarios {
 }
 
 test "rejected speech is still listed by ear, but not a rejected silence" with scenarios {
-  listing = [paced("a", "one two three four +600 um +600 five +9000 six")]
+  listing = [spoken("a", "one two three four +600 um +600 five +9000 six")]
   notes_text = "reject a 0:01.760-0:02.560\nreject a 0:04.000-0:05.000"
   expect_report("One two three four five six.", listing, notes_text, """
     Edit list
@@ -368,7 +365,10 @@ fn expect_led_in(
 }
 
 fn tide_with_pickup() -> List<ListedTake> {
-  [paced("mon-1", tide_said.replace("old", "cold")), paced("mon-2", "Mara walked to the old pier")]
+  [
+    spoken("mon-1", tide_said.replace("old", "cold")),
+    spoken("mon-2", "Mara walked to the old pier"),
+  ]
 }
 
 test "a lead-in moves the start of every clip, and nothing else" with scenarios {
@@ -422,9 +422,9 @@ test "a lead-in of 0 is the same as none" with scenarios {
 
 test "the longest lead-in keeps two seconds, or all that the take has" with scenarios {
   listing = [
-    paced("a", "+150 the tide was out"),
-    paced("b", "pickup two +5000 Mara walked to the old pier"),
-    paced("c", "+1400 nobody had seen the boat", day: 2),
+    spoken("a", "+150 the tide was out"),
+    spoken("b", "pickup two +5000 Mara walked to the old pier"),
+    spoken("c", "+1400 nobody had seen the boat", day: 2),
   ]
 
   expect_led_in(
@@ -455,9 +455,9 @@ test "the longest lead-in keeps two seconds, or all that the take has" with scen
 
 test "a clip that starts earlier than its lead-in stays" with scenarios {
   listing = [
-    paced("a", "+1600 the tide was out"),
-    paced("b", "+5000 Mara walked to the old pier"),
-    paced("c", "+999 nobody had seen the boat"),
+    spoken("a", "+1600 the tide was out"),
+    spoken("b", "+5000 Mara walked to the old pier"),
+    spoken("c", "+999 nobody had seen the boat"),
   ]
 
   expect_led_in(
@@ -489,8 +489,8 @@ test "a clip that starts earlier than its lead-in stays" with scenarios {
 test "a lead-in is measured from the first word as corrected" with scenarios {
   page = "The tide was out. Mara walked to the old pier. 1984 was the last year of the ferry."
   listing = [
-    paced("a", "the tide was out"),
-    paced("b", "+700 nineteen eighty four was the last year of the ferry"),
+    spoken("a", "the tide was out"),
+    spoken("b", "+700 nineteen eighty four was the last year of the ferry"),
   ]
   notes_text = "always nineteen eighty four = 1984\n"
 
@@ -526,7 +526,7 @@ test "a lead-in changes no score, and nothing that's to be checked by ear" with 
   said = tide_said.replace("to the", "to +200 uh +280 the").replace("+600 nobody", "+3500 nobody")
   expect_led_in(
     tide_page,
-    [paced("a", said)],
+    [spoken("a", said)],
     "--lead-in 250",
     """
       Edit list
@@ -554,7 +554,7 @@ test "a lead-in changes no score, and nothing that's to be checked by ear" with 
 }
 
 test "a lead-in takes in no word that's cut out, and no rejected stretch" with scenarios {
-  listing = [paced("a", "one two +600 um +600 three four +1600 five six")]
+  listing = [spoken("a", "one two +600 um +600 three four +1600 five six")]
   notes_text = "reject a 0:00.000-0:00.100\nreject a 0:03.000-0:03.600"
   expect_led_in(
     "One two. Three four. Five six.",
@@ -600,12 +600,12 @@ test "the help describes the lead-in" with scenarios {
 test "right words between marks are used, and the marks are cut out" with scenarios {
   page = "The tide was out. No. Mara bought ripe apples, pears, plums, figs. She waited."
   listing = [
-    paced(
+    spoken(
       "a",
       "The tide was out +300 [breath] +300 No +300 [breath] +300 Mara bought ripe "
         + "apples +300 [breath] +300 pears +300 [breath] +300 plums +300 [breath] +240 figs",
     ),
-    paced("b", "[breath] [click] +400 She waited +600 [breath]"),
+    spoken("b", "[breath] [click] +400 She waited +600 [breath]"),
   ]
 
   expect_report(
@@ -641,7 +641,7 @@ test "right words between marks are used, and the marks are cut out" with scenar
 test "a mark is only a misreading where a word wasn't said" with scenarios {
   page = "The tide was far out. Mara walked to the old pier and looked down. No, no, no! She ran."
   listing = [
-    paced(
+    spoken(
       "a",
       "The tide [cough] far out +600 Mara walked to the old pier and looked down +300 "
         + "[breath] +300 No no no +600 She ran",
@@ -678,12 +678,12 @@ test "each pickup in a take supplies just its own sentence" with scenarios {
   page = "Mara walked to the old pier. She waited there all night. Nobody came. She went back "
     + "home alone."
   listing = [
-    paced(
+    spoken(
       "main",
       "Mara talked to the old pier +600 He waited there all night +600 Nobody came +600 "
         + "She went back hone alone",
     ),
-    paced("p", "Mara walked to the old pier +600 She went back home alone", day: 2),
+    spoken("p", "Mara walked to the old pier +600 She went back home alone", day: 2),
   ]
 
   expect_report(
@@ -716,8 +716,8 @@ test "each pickup in a take supplies just its own sentence" with scenarios {
 test "a reread keeps its first word, though the next sentence begins with it too" with scenarios {
   page = "She walked to the old pier. She waited there all night."
   listing = [
-    paced("a", "He walked to the old pier +600 She walked to the old pier"),
-    paced("b", "She waited there all night"),
+    spoken("a", "He walked to the old pier +600 She walked to the old pier"),
+    spoken("b", "She waited there all night"),
   ]
 
   expect_report(
@@ -749,20 +749,18 @@ test "a second try goes to the repeat that near_word names" with scenarios {
   page = "Row the boat home before the dark comes down. Mara sang it again, more softly. Row the "
     + "boat home before the dark comes down. Then she slept."
   listing = [
-    paced(
+    spoken(
       "main",
       "Row the boat home before the dog comes down +600 Mara sang it again more softly "
         + "+600 Row the boat home before the dark comes down +600 Then she slept",
     ),
-    ListedTake {
-      ..paced(
-        "p",
-        "Row the boat home before the dog +300 sorry +600 Row the boat home before the "
-          + "dark comes down",
-        day: 2,
-      ),
+    spoken(
+      "p",
+      "Row the boat home before the dog +300 sorry +600 Row the boat home before the "
+        + "dark comes down",
+      day: 2,
       near_word: 1,
-    },
+    ),
   ]
 
   expect_report(
@@ -794,20 +792,18 @@ test "a line that's said twice supplies only one repeat" with scenarios {
   page = "Row the boat home before the dark comes down. Mara sang it again, more softly. Row the "
     + "boat home before the dark comes down. Then she slept."
   listing = [
-    paced(
+    spoken(
       "main",
       "Row the boat home before the dark comes down +600 Mara sang it again more softly "
         + "+600 Row the boat home before the dog comes down +600 Then she slept",
     ),
-    ListedTake {
-      ..paced(
-        "p",
-        "Row the boat home before the dark comes down +600 Row the boat home before the "
-          + "dark comes down",
-        day: 2,
-      ),
+    spoken(
+      "p",
+      "Row the boat home before the dark comes down +600 Row the boat home before the "
+        + "dark comes down",
+      day: 2,
       near_word: 1,
-    },
+    ),
   ]
 
   expect_report(
@@ -844,7 +840,7 @@ test "an option that's given twice is refused, by its name" with scenarios {
   )
 
   with_tool(() => {
-    write_file("takes", json.encode([paced("a", "the cat sat")]))
+    write_file("takes", json.encode([spoken("a", "the cat sat")]))
     write_file("monday", "reject a 0:00.000-0:01.000\n")
     write_file("tuesday", "# Nothing more\n")
     result = run_command("script takes {options}")
@@ -856,7 +852,7 @@ test "an option that's given twice is refused, by its name" with scenarios {
 test "silent punctuation is no word, and makes no word wrong" with scenarios {
   page = "<I will find you—> said the voice. The tide was out — Mara ran. « Wait, » she called."
   listing = [
-    paced(
+    spoken(
       "a",
       "I will find you said the voice +600 The tide was out_— Mara ran +600 weight she called",
     ),

@@ -3,9 +3,9 @@ import ./script
 
 fn sample(retake: Str) -> Chapter {
   chapter_of("One two three four five six.", [
-    spoken("a", "one two three four five"),
-    spoken("b", retake),
-    spoken("c", "one two three four five six", rejected: true),
+    spoken("a", "one two three four five", pace: :tight),
+    spoken("b", retake, pace: :tight),
+    spoken("c", "one two three four five six", rejected: true, pace: :tight),
   ])
 }
 
@@ -16,7 +16,7 @@ test "the old rule uses the newest take that isn't rejected, even in mid-breath 
 }
 
 test "an old edit that cuts inside a word is invalid" {
-  expect of(sample("um ~ three four five")) is :invalid(:cut_in_word(2), some(_))
+  expect of(sample("um -50 three four five")) is :invalid(:cut_in_word(2), some(_))
 }
 
 test "an old edit is invalid if it uses a rejected take, another word or one that doesn't exist" {
@@ -40,8 +40,8 @@ test "an old edit of the wrong length is invalid" {
 
 fn with_rejected_words() -> Chapter {
   Chapter.matched(script.parse("One two three four."), [
-    rejecting(spoken("a", "one two three four"), [(1100, 1200)]),
-    rejecting(spoken("b", "one two three four"), [(700, 701), (1000, 1001)]),
+    rejecting(spoken("a", "one two three four", pace: :tight), [(1100, 1200)]),
+    rejecting(spoken("b", "one two three four", pace: :tight), [(700, 701), (1000, 1001)]),
   ])
 }
 

@@ -1,4 +1,4 @@
-import ./samples { chapter_of, paced, spoken }
+import ./samples { chapter_of, spoken }
 import ./studio { Studio }
 import ./takes { ListedTake }
 
@@ -9,10 +9,14 @@ fn report_on(page: Str, listing: [ListedTake]) -> Text {
 test "a report has the edit list, both scores, the passages to rerecord and the stray takes" {
   page = "The cat sat down. The dog ran off.\nIt was late. We slept well.\nThe end."
   report = report_on(page, [
-    spoken("first", "the cat sat down | the dog run off | it was light | we"),
-    spoken("stray", "testing testing"),
-    spoken("bad", "the end", rejected: true),
-    spoken("pickup", "down | the dog ran off", day: 2),
+    spoken(
+      "first",
+      "the cat sat down +400 the dog run off +400 it was light +400 we",
+      pace: :tight,
+    ),
+    spoken("stray", "testing testing", pace: :tight),
+    spoken("bad", "the end", rejected: true, pace: :tight),
+    spoken("pickup", "down +400 the dog ran off", day: 2, pace: :tight),
   ])
 
   expect report == """
@@ -43,7 +47,10 @@ test "a report has the edit list, both scores, the passages to rerecord and the 
 }
 
 test "an invalid old edit is scored, with the reason that it's invalid" {
-  listing = [spoken("a", "one two three four"), spoken("b", "two three ~ um")]
+  listing = [
+    spoken("a", "one two three four", pace: :tight),
+    spoken("b", "two three -50 um", pace: :tight),
+  ]
   expect report_on("One two three four.", listing) == """
     Edit list
     Words  Take      From        To  Text
@@ -86,8 +93,8 @@ test "control characters in a name or the script aren't printed" {
 
 test "commas and stops that a take lists with times count as pause" {
   report = report_on("Yes, sir, I did see it there. The tide was out.", [
-    paced("a", "yes , sir , I did see it there . +600 the time was out ."),
-    paced("b", "the tide was out ."),
+    spoken("a", "yes , sir , I did see it there . +600 the time was out ."),
+    spoken("b", "the tide was out ."),
   ])
 
   expect report == """
@@ -114,7 +121,7 @@ test "the word for a dash or a slash is listed where it's cut out" {
   page =
     "The ferry ran Monday–Friday in the summer. The wind blew ninety miles/hour all that night."
   report = report_on(page, [
-    paced(
+    spoken(
       "a",
       "the ferry ran Monday to Friday in the summer "
         + "+600 the wind blew ninety miles per hour all that night",
@@ -149,12 +156,12 @@ test "the word for a dash or a slash is listed where it's cut out" {
 test "speech is listed on both sides of a splice, unless that's between sentences" {
   page = "The tide was out. When the rain had stopped, Mara walked to the old pier."
   report = report_on(page, [
-    paced(
+    spoken(
       "a",
       "page one +600 the tide was out +600 um +600 when the rain had stopped +400 oh no sorry",
     ),
-    paced("b", "pickup take two +600 Mara walked to the old pier"),
-    paced("c", "testing testing"),
+    spoken("b", "pickup take two +600 Mara walked to the old pier"),
+    spoken("c", "testing testing"),
   ])
 
   expect report == """
@@ -188,7 +195,7 @@ test "speech is listed on both sides of a splice, unless that's between sentence
 test "marks that are cut out are only listed along with speech" {
   page = "Nobody had seen the boat since the storm on Sunday night."
   report = report_on(page, [
-    paced("a", "nobody had seen the [click] boat since the storm [breath] **** on Sunday night"),
+    spoken("a", "nobody had seen the [click] boat since the storm [breath] **** on Sunday night"),
   ])
 
   expect report == """
@@ -218,7 +225,7 @@ test "marks that are cut out are only listed along with speech" {
 test "a long aside shows its first and last words" {
   page = "Mara walked down to the old pier and sat on the wall."
   report = report_on(page, [
-    paced(
+    spoken(
       "a",
       "Mara walked down to the old pier +600 sorry could somebody please shut that door out there "
         + "thank you +600 and sat on the wall",
@@ -249,7 +256,7 @@ test "a long aside shows its first and last words" {
 }
 
 test "speech that's cut out is quoted by its parts, and can't forge a line" {
-  var listed = paced("a", "one two three four uh-oh um five six")
+  var listed = spoken("a", "one two three four uh-oh um five six")
   listed.words[5].text = "\u{1b}[2J\nb"
   report = report_on("One two three four five six.", [listed])
   expect report.contains("\nBefore word 5: cut out \"uh- oh ")
@@ -259,7 +266,7 @@ test "speech that's cut out is quoted by its parts, and can't forge a line" {
 test "a silence of over three seconds in a clip is listed, even between sentences" {
   page = "Mara walked to the old pier. Nobody had seen the boat. She waited."
   report = report_on(page, [
-    paced(
+    spoken(
       "a",
       "+5000 Mara walked to +60000 the old pier +3000 nobody had seen the boat "
         + "+3001 she waited",
@@ -292,7 +299,7 @@ test "a silence of over three seconds in a clip is listed, even between sentence
 test "a sentence is listed whole, though it has titles" {
   page = "Mrs. Hale met Ms. Grey and Dr. Ash on St. Anne's pier that night. She waited."
   report = report_on(page, [
-    paced("a", "Mrs Hale met Ms Grey and Dr Ash on St Anne's beer that night +600 she waited"),
+    spoken("a", "Mrs Hale met Ms Grey and Dr Ash on St Anne's beer that night +600 she waited"),
   ])
 
   expect report == """

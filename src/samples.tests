@@ -4,45 +4,38 @@ import ./chapter { Chapter }
 import ./script
 import ./takes { Entry, ListedTake, Milliseconds, Stretch, Take }
 
-// Each word lasts 200 ms and touches the next, unless a mark stands between them: | is a pause of
-// 400 ms, and ~ is an overlap of 50 ms. A word that begins with ^ takes no time. The take begins
-// and ends with 400 ms of silence.
-pub fn spoken(name: Str, said: Str, day: Int = 1, rejected: Bool = false) -> ListedTake {
-  var words = List<Entry>(), now = 400
-  for text in said.words() {
-    match text {
-      "|" => now += 400
-      "~" => now -= 50
-      else => {
-        end_ms = if text.starts_with("^") { now } else { now + 200 }
-        words.push(Entry { text: text.trim_prefix("^"), start_ms: now, end_ms })
-        now = end_ms
-      }
-    }
-  }
-
-  date = Date.of(2027, 1, day) else panic("a day in January")
-  ListedTake { name, day: date, rejected, length_ms: now + 400, words }
+// The pause between two words, and the silence at each end of a take, where a sample doesn't say.
+pub table Pace | gap_ms: Int | edge_ms: Int {
+  natural      | 20          | 600
+  tight        | 0           | 400
 }
 
-// Each word lasts 200 ms and starts 20 ms after the last, unless a pause such as +600 stands
-// between them. The take has 600 ms of silence at its end, and at its start unless it begins with a
-// pause. An underscore is a space within an entry.
-pub fn paced(name: Str, said: Str, day: Int = 1) -> ListedTake {
-  var words = List<Entry>(), now = 0, pause_ms = 600
+// Each word lasts 200 ms, or takes no time if it begins with ^. An underscore is a space within an
+// entry. A number with a sign sets the pause there, so +600 is a silence and -50 is an overlap.
+pub fn spoken(
+  name: Str,
+  said: Str,
+  day: Int = 1,
+  rejected: Bool = false,
+  near_word: Size? = none,
+  pace: Pace = :natural,
+) -> ListedTake {
+  var words = List<Entry>(), now = 0, pause_ms: Int? = none
   for text in said.words() {
-    if text.strip_prefix("+")?.to_int() is some(ms) {
+    if text[0] is '+' | '-' and text.to_int() is some(ms) {
       pause_ms = ms
       continue
     }
 
-    start_ms = now + pause_ms
-    now = start_ms + 200
-    words.push(Entry { text: text.replace("_", " "), start_ms, end_ms: now })
-    pause_ms = 20
+    usual_ms = if words.is_empty() { pace.edge_ms } else { pace.gap_ms }
+    start_ms = now + (pause_ms.take() else usual_ms)
+    now = if text.starts_with("^") { start_ms } else { start_ms + 200 }
+    words.push(Entry { text: text.trim_prefix("^").replace("_", " "), start_ms, end_ms: now })
   }
 
-  ListedTake { ..spoken(name, "", day), length_ms: now + 600, words }
+  date = Date.of(2027, 1, day) else panic("a day in January")
+  length_ms = now + (pause_ms else pace.edge_ms)
+  ListedTake { name, day: date, rejected, length_ms, near_word, words }
 }
 
 pub fn rejecting(listed: ListedTake, times: [(Milliseconds, Milliseconds)]) -> Take {

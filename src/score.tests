@@ -13,9 +13,9 @@ fn path_through(whole: Chapter, names: Str) -> List<Pick> {
 
 fn sample() -> Chapter {
   chapter_of("One two. Three four.", [
-    spoken("a", "one two | three four"),
-    spoken("b", "one two | tree four"),
-    spoken("c", "one ~ two | three four", day: 2),
+    spoken("a", "one two +400 three four", pace: :tight),
+    spoken("b", "one two +400 tree four", pace: :tight),
+    spoken("c", "one -50 two +400 three four", day: 2, pace: :tight),
   ])
 }
 

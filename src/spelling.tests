@@ -21,11 +21,16 @@ test "text is split at spaces and after dashes" {
   expect split("so....5") == ["so....", "5 "]
 }
 
-// Goes through both readers, since a word may be split before its key is taken.
-fn passes_for(heard: Str, written: Str) -> Bool {
-  Take.new(spoken("a", heard)).words.map(word => heard_key(word.text))
+// Goes through both readers, since a word may be split before its key is taken. The entries are
+// taken as they are, since the samples' notation has its own meaning for "+35" and "_C_".
+fn entries_pass_for(texts: [Str], written: Str) -> Bool {
+  words = texts.map(text => Entry { text, start_ms: 0, end_ms: 200 })
+  Take.new(ListedTake { ..spoken("a", ""), words }).words.map(word => heard_key(word.text))
     == script.parse(written).map(word => word.key)
 }
+
+// Each word that's said is an entry.
+fn passes_for(said: Str, written: Str) -> Bool { entries_pass_for(said.words().list(), written) }
 
 // The spellings on one line are read aloud alike, and those on different lines aren't.
 const spellings = """
@@ -121,13 +126,6 @@ fn chars_in(categories: [unicode.Category]) -> List<Char> {
   found
 }
 
-// As `passes_for`, but all of the text is one entry.
-fn entry_passes_for(text: Str, written: Str) -> Bool {
-  listed = ListedTake { ..spoken("a", ""), words: [Entry { text, start_ms: 0, end_ms: 200 }] }
-  Take.new(listed).words.map(word => heard_key(word.text))
-    == script.parse(written).map(word => word.key)
-}
-
 test "no silent punctuation counts in an entry, on either side and with any space or none" {
   space = each("", " ", "  ", "\u{a0}", "\u{202f}")
   var counted = ""
@@ -135,7 +133,7 @@ test "no silent punctuation counts in an entry, on either side and with any spac
     c = Char.of(u32(code)) else continue
     if not unicode.is_punctuation_or_symbol(c) or keys("{c}") != [] or is_mark("{c}") { continue }
     texts = ["{c}{space}out", "out{space}{c}", "{c}{space}{c}{space}out{space}{c}{space}{c}"]
-    if not texts.all(text => entry_passes_for(text, "out")) { counted.push_char(c) }
+    if not texts.all(text => entries_pass_for([text], "out")) { counted.push_char(c) }
   }
 
   expect counted == if space == "" { "#" } else { "" }  // As in "C#".
@@ -145,7 +143,7 @@ test "every spelling stays the same word with punctuation spaced off from it" {
   before = each("", "« ", "— ", "- ", ". . . ", "# ")
   after = each("", " »", " —", " ?", " . . .", " #")
   all = spellings.lines().flat_map(line => line.split_text(" | ").list())
-  expect all.filter(word => not entry_passes_for("{before}{word}{after}", word)) == []
+  expect all.filter(word => not entries_pass_for(["{before}{word}{after}"], word)) == []
 }
 
 test "no mathematical or currency sign can be left unsaid" {

@@ -1,7 +1,6 @@
 // These tests run the real Python.
 import random
 import ./samples { chapter_of, spoken }
-import ./takes { ListedTake }
 
 // The script is all one sentence.
 fn match_take(script: [Text], heard: [Text], near: Int?) -> List<Int?> {
@@ -125,7 +124,7 @@ test "a take of one word is placed, even beside a mark" {
 
 // Where each word of one take is matched.
 fn places_in(page: Str, said: [Text], near: Size? = none) -> List<Int?> {
-  listed = ListedTake { ..spoken("a", said.join(" ")), near_word: near.map(index => index + 1) }
+  listed = spoken("a", said.join(" "), near_word: near.map(index => index + 1))
   chapter_of(page, [listed]).places[0]
 }
 

@@ -1,4 +1,4 @@
-import ./samples { paced }
+import ./samples { spoken }
 
 fn take_json(name: Str, day: Str = "2027-01-04", words: Str = "", more: Str = "") -> Text {
   "\{\"name\": \"{name}\", \"day\": \"{day}\", \"length_ms\": 1000, \"words\": [{words}]{more}}"
@@ -150,7 +150,7 @@ test "a damaged file is read or refused, and never panics" (position: u16, new_b
 }
 
 test "a correction takes the place of its words, from the first's start to the last's end" {
-  recording = Take.new(paced("a", "from Monday to Friday in may"))
+  recording = Take.new(spoken("a", "from Monday to Friday in may"))
   corrections = [
     Correction { start: 1, end: 4, text: "Monday–Friday" },
     Correction { start: 5, end: 6, text: " [a door slams] " },
