@@ -80,27 +80,40 @@ test "notes that are missing or aren't UTF-8 are refused" with scenarios {
   })
 }
 
-fn expect_result(
+fn report(printed: Str) -> CommandResult { CommandResult { stdout: printed } }
+
+// An option is only passed if it's given here.
+fn run_on(
   page: Str,
   listing: [ListedTake],
-  notes_text: Str,
-  expected: CommandResult,
-  options: Str = "--notes notes",
-) {
+  notes_text: Str? = none,
+  lead_in_ms: Int? = none,
+) -> CommandResult {
+  var result = CommandResult {}
   with_tool(() => {
+    var command = "script takes"
     write_file("script", page)
     write_file("takes", json.encode(copy listing))
-    write_file("notes", notes_text)
-    expect run_command("script takes {options}") == expected
-  })
-}
+    if lead_in_ms is some(ms) { command.add(" --lead-in {ms}") }
+    if notes_text is some(text) {
+      write_file("notes", text)
+      command.add(" --notes notes")
+    }
 
-fn expect_report(page: Str, listing: [ListedTake], notes_text: Str, printed: Str) {
-  expect_result(page, listing, notes_text, CommandResult { stdout: printed })
+    result = run_command(command)
+  })
+
+  result
 }
 
 const tide_page = "The tide was out. Mara walked to the old pier. Nobody had seen the boat."
 const tide_said = "the tide was out +600 Mara walked to the old pier +600 nobody had seen the boat"
+
+test "an empty file of notes is the same as none" with scenarios {
+  listing = [spoken("a", tide_said.replace("old", "cold"))]
+  plain = run_on(tide_page, listing)
+  expect plain.exit_code == 0 and run_on(tide_page, listing, "") == plain
+}
 
 test "a fix can clear a word, join several, or show up a misreading" with scenarios {
   page = "The ferry ran Monday–Friday in the summer. It left the old harbour at dawn. "
@@ -120,7 +133,7 @@ test "a fix can clear a word, join several, or show up a misreading" with scenar
     fix mon 1 0:05.500 = ever
     """
 
-  expect_report(page, listing, notes_text, """
+  expect run_on(page, listing, notes_text) == report("""
     Edit list
     Words  Take       From        To  Text
     1-21   mon 1  0:00.300  0:06.880  The ferry ran Monday– … saw it go out.
@@ -143,12 +156,8 @@ test "a fix can clear a word, join several, or show up a misreading" with scenar
 test "a note that's refused is named by its line, and there's no report" with scenarios {
   listing = [spoken("a", tide_said.replace("tide", "time"))]
   notes_text = "reject a 0:00.000-0:00.200\nfix a 0:00.821 = tide\n"
-  expect_result(
-    tide_page,
-    listing,
-    notes_text,
-    refusal("notes: line 2: no word of the take starts there"),
-  )
+  expect run_on(tide_page, listing, notes_text)
+    == refusal("notes: line 2: no word of the take starts there")
 }
 
 test "an always clears a number or a name in every take, after the fixes" with scenarios {
@@ -170,7 +179,7 @@ test "an always clears a number or a name in every take, after the fixes" with s
     fix b 0:01.700 = Shevaun
     """
 
-  expect_report(page, listing, notes_text, """
+  expect run_on(page, listing, notes_text) == report("""
     Edit list
     Words  Take      From        To  Text
     1-10   a     0:00.300  0:04.320  Chapter 19 In 1984 … $5 to Dr. Grey.
@@ -199,11 +208,8 @@ test "an always that would spoil a right reading is refused" with scenarios {
     always doctor = Dr.
     """
 
-  expect_result(
-    page,
-    listing,
-    notes_text,
-    refusal("notes: line 3: the script itself has those words, so this would spoil right readings"),
+  expect run_on(page, listing, notes_text) == refusal(
+    "notes: line 3: the script itself has those words, so this would spoil right readings"
   )
 }
 
@@ -215,7 +221,7 @@ test "both edits go to another take for a word that's rejected" with scenarios {
     reject b 0:02.300-0:02.700
     """
 
-  expect_report(tide_page, listing, notes_text, """
+  expect run_on(tide_page, listing, notes_text) == report("""
     Edit list
     Words  Take      From        To  Text
     1-4    b     0:00.300  0:01.760  The tide was out.
@@ -245,7 +251,7 @@ test "a rejected pause is cut out, and the clips keep half of what's left" with 
     reject a 0:00.000-0:00.200
     """
 
-  expect_report(tide_page, listing, notes_text, """
+  expect run_on(tide_page, listing, notes_text) == report("""
     Edit list
     Words  Take      From        To  Text
     1-4    a     0:00.400  0:01.510  The tide was out.
@@ -273,7 +279,7 @@ test "a rejected word may be missing, and a fix brings back no rejected take" wi
     fix b 0:01.700 = pier
     """
 
-  expect_report(tide_page, listing, notes_text, """
+  expect run_on(tide_page, listing, notes_text) == report("""
     Edit list
     Words  Take            From        To  Text
     1-8    a           0:00.300  0:02.920  The tide was out. Mara walked to the
@@ -305,7 +311,7 @@ test "a reject takes the whole of a word that an always made" with scenarios {
     always nineteen eighty four = 1984
     """
 
-  expect_report(page, listing, notes_text, """
+  expect run_on(page, listing, notes_text) == report("""
     Edit list
     Words  Take            From        To  Text
     1-4    a           0:00.300  0:01.470  She was born in
@@ -330,7 +336,7 @@ test "a reject takes the whole of a word that an always made" with scenarios {
 test "rejected speech is still listed by ear, but not a rejected silence" with scenarios {
   listing = [spoken("a", "one two three four +600 um +600 five +9000 six")]
   notes_text = "reject a 0:01.760-0:02.560\nreject a 0:04.000-0:05.000"
-  expect_report("One two three four five six.", listing, notes_text, """
+  expect run_on("One two three four five six.", listing, notes_text) == report("""
     Edit list
     Words  Take      From        To  Text
     1-4    a     0:00.300  0:01.610  One two three four
@@ -354,16 +360,6 @@ test "rejected speech is still listed by ear, but not a rejected silence" with s
     """)
 }
 
-fn expect_led_in(
-  page: Str,
-  listing: [ListedTake],
-  options: Str,
-  printed: Str,
-  notes_text: Str = "",
-) {
-  expect_result(page, listing, notes_text, CommandResult { stdout: printed }, options)
-}
-
 fn tide_with_pickup() -> List<ListedTake> {
   [
     spoken("mon-1", tide_said.replace("old", "cold")),
@@ -372,34 +368,29 @@ fn tide_with_pickup() -> List<ListedTake> {
 }
 
 test "a lead-in moves the start of every clip, and nothing else" with scenarios {
-  expect_led_in(
-    tide_page,
-    tide_with_pickup(),
-    "--lead-in 400",
-    """
-      Edit list
-      Words  Take       From        To  Text
-      1-4    mon-1  0:00.200  0:01.760  The tide was out.
-      5-10   mon-2  0:00.200  0:02.200  Mara walked to the old pier.
-      11-15  mon-1  0:03.560  0:05.340  Nobody had seen the boat.
+  expect run_on(tide_page, tide_with_pickup(), lead_in_ms: 400) == report("""
+    Edit list
+    Words  Take       From        To  Text
+    1-4    mon-1  0:00.200  0:01.760  The tide was out.
+    5-10   mon-2  0:00.200  0:02.200  Mara walked to the old pier.
+    11-15  mon-1  0:03.560  0:05.340  Nobody had seen the boat.
 
-      Scores (lower is better)
-                      Old  New
-      Score            20   20
-      Splices           2    2
-      Changes of day    0    0
-      Misread words     0    0
-      Missing words     0    0
+    Scores (lower is better)
+                    Old  New
+    Score            20   20
+    Splices           2    2
+    Changes of day    0    0
+    Misread words     0    0
+    Missing words     0    0
 
-      To rerecord
-      Nothing.
+    To rerecord
+    Nothing.
 
-      """,
-  )
+    """)
 }
 
 test "a lead-in of 0 is the same as none" with scenarios {
-  expect_led_in(tide_page, tide_with_pickup(), each("--lead-in 0", ""), """
+  expect run_on(tide_page, tide_with_pickup(), lead_in_ms: each(some(0), none)) == report("""
     Edit list
     Words  Take       From        To  Text
     1-4    mon-1  0:00.300  0:01.760  The tide was out.
@@ -427,30 +418,25 @@ test "the longest lead-in keeps two seconds, or all that the take has" with scen
     spoken("c", "+1400 nobody had seen the boat", day: 2),
   ]
 
-  expect_led_in(
-    tide_page,
-    listing,
-    "--lead-in 2000",
-    """
-      Edit list
-      Words  Take      From        To  Text
-      1-4    a     0:00.000  0:01.310  The tide was out.
-      5-10   b     0:04.020  0:07.620  Mara walked to the old pier.
-      11-15  c     0:00.000  0:02.780  Nobody had seen the boat.
+  expect run_on(tide_page, listing, lead_in_ms: 2000) == report("""
+    Edit list
+    Words  Take      From        To  Text
+    1-4    a     0:00.000  0:01.310  The tide was out.
+    5-10   b     0:04.020  0:07.620  Mara walked to the old pier.
+    11-15  c     0:00.000  0:02.780  Nobody had seen the boat.
 
-      Scores (lower is better)
-                      Old  New
-      Score            75   75
-      Splices           2    2
-      Changes of day    1    1
-      Misread words     0    0
-      Missing words     0    0
+    Scores (lower is better)
+                    Old  New
+    Score            75   75
+    Splices           2    2
+    Changes of day    1    1
+    Misread words     0    0
+    Missing words     0    0
 
-      To rerecord
-      Nothing.
+    To rerecord
+    Nothing.
 
-      """,
-  )
+    """)
 }
 
 test "a clip that starts earlier than its lead-in stays" with scenarios {
@@ -460,30 +446,25 @@ test "a clip that starts earlier than its lead-in stays" with scenarios {
     spoken("c", "+999 nobody had seen the boat"),
   ]
 
-  expect_led_in(
-    tide_page,
-    listing,
-    "--lead-in 500",
-    """
-      Edit list
-      Words  Take      From        To  Text
-      1-4    a     0:00.800  0:02.760  The tide was out.
-      5-10   b     0:04.000  0:06.600  Mara walked to the old pier.
-      11-15  c     0:00.499  0:02.379  Nobody had seen the boat.
+  expect run_on(tide_page, listing, lead_in_ms: 500) == report("""
+    Edit list
+    Words  Take      From        To  Text
+    1-4    a     0:00.800  0:02.760  The tide was out.
+    5-10   b     0:04.000  0:06.600  Mara walked to the old pier.
+    11-15  c     0:00.499  0:02.379  Nobody had seen the boat.
 
-      Scores (lower is better)
-                      Old  New
-      Score            20   20
-      Splices           2    2
-      Changes of day    0    0
-      Misread words     0    0
-      Missing words     0    0
+    Scores (lower is better)
+                    Old  New
+    Score            20   20
+    Splices           2    2
+    Changes of day    0    0
+    Misread words     0    0
+    Missing words     0    0
 
-      To rerecord
-      Nothing.
+    To rerecord
+    Nothing.
 
-      """,
-  )
+    """)
 }
 
 test "a lead-in is measured from the first word as corrected" with scenarios {
@@ -494,73 +475,59 @@ test "a lead-in is measured from the first word as corrected" with scenarios {
   ]
   notes_text = "always nineteen eighty four = 1984\n"
 
-  expect_led_in(
-    page,
-    listing,
-    "--lead-in 450 --notes notes",
-    """
-      Edit list
-      Words  Take            From        To  Text
-      1-4    a           0:00.150  0:01.760  The tide was out.
-      5-10   (rerecord)         -         -  Mara walked to the old pier.
-      11-18  b           0:00.250  0:03.180  1984 was the last year of the ferry.
+  expect run_on(page, listing, notes_text, lead_in_ms: 450) == report("""
+    Edit list
+    Words  Take            From        To  Text
+    1-4    a           0:00.150  0:01.760  The tide was out.
+    5-10   (rerecord)         -         -  Mara walked to the old pier.
+    11-18  b           0:00.250  0:03.180  1984 was the last year of the ferry.
 
-      Scores (lower is better)
-                       Old   New
-      Score           6000  6000
-      Splices            0     0
-      Changes of day     0     0
-      Misread words      0     0
-      Missing words      6     6
+    Scores (lower is better)
+                     Old   New
+    Score           6000  6000
+    Splices            0     0
+    Changes of day     0     0
+    Misread words      0     0
+    Missing words      6     6
 
-      To rerecord
-      Words 5-10 (line 1): Mara walked to the old pier.
-        missing: "Mara walked to the old pier."
+    To rerecord
+    Words 5-10 (line 1): Mara walked to the old pier.
+      missing: "Mara walked to the old pier."
 
-      """,
-    notes_text,
-  )
+    """)
 }
 
 test "a lead-in changes no score, and nothing that's to be checked by ear" with scenarios {
   said = tide_said.replace("to the", "to +200 uh +280 the").replace("+600 nobody", "+3500 nobody")
-  expect_led_in(
-    tide_page,
-    [spoken("a", said)],
-    "--lead-in 250",
-    """
-      Edit list
-      Words  Take      From        To  Text
-      1-7    a     0:00.300  0:02.800  The tide was out. Mara walked to
-      8-15   a     0:03.130  0:08.900  the old pier. Nobody had seen the boat.
+  expect run_on(tide_page, [spoken("a", said)], lead_in_ms: 250) == report("""
+    Edit list
+    Words  Take      From        To  Text
+    1-7    a     0:00.300  0:02.800  The tide was out. Mara walked to
+    8-15   a     0:03.130  0:08.900  the old pier. Nobody had seen the boat.
 
-      Scores (lower is better)
-                      Old  New
-      Score            31   31
-      Splices           1    1
-      Changes of day    0    0
-      Misread words     0    0
-      Missing words     0    0
+    Scores (lower is better)
+                    Old  New
+    Score            31   31
+    Splices           1    1
+    Changes of day    0    0
+    Misread words     0    0
+    Missing words     0    0
 
-      To rerecord
-      Nothing.
+    To rerecord
+    Nothing.
 
-      To check by ear
-      Before word 8: cut out "uh" (take a at 0:02.900)
-      Before word 11: silence of 0:03.500 (take a at 0:04.020)
+    To check by ear
+    Before word 8: cut out "uh" (take a at 0:02.900)
+    Before word 11: silence of 0:03.500 (take a at 0:04.020)
 
-      """,
-  )
+    """)
 }
 
 test "a lead-in takes in no word that's cut out, and no rejected stretch" with scenarios {
   listing = [spoken("a", "one two +600 um +600 three four +1600 five six")]
   notes_text = "reject a 0:00.000-0:00.100\nreject a 0:03.000-0:03.600"
-  expect_led_in(
-    "One two. Three four. Five six.",
-    listing,
-    "--lead-in 2000 --notes notes",
-    """
+  expect run_on("One two. Three four. Five six.", listing, notes_text, lead_in_ms: 2000)
+    == report("""
       Edit list
       Words  Take      From        To  Text
       1-2    a     0:00.100  0:01.320  One two.
@@ -578,9 +545,7 @@ test "a lead-in takes in no word that's cut out, and no rejected stretch" with s
       To rerecord
       Nothing.
 
-      """,
-    notes_text,
-  )
+      """)
 }
 
 test "a lead-in that isn't a whole number from 0 to 2000 is refused" with scenarios {
@@ -608,34 +573,29 @@ test "right words between marks are used, and the marks are cut out" with scenar
     spoken("b", "[breath] [click] +400 She waited +600 [breath]"),
   ]
 
-  expect_report(
-    page,
-    listing,
-    "",
-    """
-      Edit list
-      Words  Take      From        To  Text
-      1-4    a     0:00.300  0:01.610  The tide was out.
-      5      a     0:02.110  0:02.610  No.
-      6-9    a     0:03.110  0:04.270  Mara bought ripe apples,
-      10     a     0:04.770  0:05.270  pears,
-      11     a     0:05.770  0:06.270  plums,
-      12     a     0:06.740  0:07.360  figs.
-      13-14  b     0:01.220  0:02.140  She waited.
+  expect run_on(page, listing) == report("""
+    Edit list
+    Words  Take      From        To  Text
+    1-4    a     0:00.300  0:01.610  The tide was out.
+    5      a     0:02.110  0:02.610  No.
+    6-9    a     0:03.110  0:04.270  Mara bought ripe apples,
+    10     a     0:04.770  0:05.270  pears,
+    11     a     0:05.770  0:06.270  plums,
+    12     a     0:06.740  0:07.360  figs.
+    13-14  b     0:01.220  0:02.140  She waited.
 
-      Scores (lower is better)
-                      Old  New
-      Score            70   70
-      Splices           6    6
-      Changes of day    0    0
-      Misread words     0    0
-      Missing words     0    0
+    Scores (lower is better)
+                    Old  New
+    Score            70   70
+    Splices           6    6
+    Changes of day    0    0
+    Misread words     0    0
+    Missing words     0    0
 
-      To rerecord
-      Nothing.
+    To rerecord
+    Nothing.
 
-      """,
-  )
+    """)
 }
 
 test "a mark is only a misreading where a word wasn't said" with scenarios {
@@ -648,30 +608,25 @@ test "a mark is only a misreading where a word wasn't said" with scenarios {
     ),
   ]
 
-  expect_report(
-    page,
-    listing,
-    "",
-    """
-      Edit list
-      Words  Take      From        To  Text
-      1-14   a     0:00.300  0:04.390  The tide was far … pier and looked down.
-      15-19  a     0:04.890  0:07.000  No, no, no! She ran.
+  expect run_on(page, listing) == report("""
+    Edit list
+    Words  Take      From        To  Text
+    1-14   a     0:00.300  0:04.390  The tide was far … pier and looked down.
+    15-19  a     0:04.890  0:07.000  No, no, no! She ran.
 
-      Scores (lower is better)
-                      Old  New
-      Score           210  210
-      Splices           1    1
-      Changes of day    0    0
-      Misread words     1    1
-      Missing words     0    0
+    Scores (lower is better)
+                    Old  New
+    Score           210  210
+    Splices           1    1
+    Changes of day    0    0
+    Misread words     1    1
+    Missing words     0    0
 
-      To rerecord
-      Words 1-5 (line 1): The tide was far out.
-        misread: "was" (take a has "[cough]" at 0:01.040)
+    To rerecord
+    Words 1-5 (line 1): The tide was far out.
+      misread: "was" (take a has "[cough]" at 0:01.040)
 
-      """,
-  )
+    """)
 }
 
 test "each pickup in a take supplies just its own sentence" with scenarios {
@@ -686,31 +641,26 @@ test "each pickup in a take supplies just its own sentence" with scenarios {
     spoken("p", "Mara walked to the old pier +600 She went back home alone", day: 2),
   ]
 
-  expect_report(
-    page,
-    listing,
-    "",
-    """
-      Edit list
-      Words  Take      From        To  Text
-      1-6    p     0:00.300  0:02.200  Mara walked to the old pier.
-      7-13   main  0:02.200  0:04.900  She waited there all night. Nobody came.
-      14-18  p     0:02.200  0:03.880  She went back home alone.
+  expect run_on(page, listing) == report("""
+    Edit list
+    Words  Take      From        To  Text
+    1-6    p     0:00.300  0:02.200  Mara walked to the old pier.
+    7-13   main  0:02.200  0:04.900  She waited there all night. Nobody came.
+    14-18  p     0:02.200  0:03.880  She went back home alone.
 
-      Scores (lower is better)
-                      Old  New
-      Score           280  280
-      Splices           2    2
-      Changes of day    2    2
-      Misread words     1    1
-      Missing words     0    0
+    Scores (lower is better)
+                    Old  New
+    Score           280  280
+    Splices           2    2
+    Changes of day    2    2
+    Misread words     1    1
+    Missing words     0    0
 
-      To rerecord
-      Words 7-11 (line 1): She waited there all night.
-        misread: "She" (take main has "He" at 0:02.500)
+    To rerecord
+    Words 7-11 (line 1): She waited there all night.
+      misread: "She" (take main has "He" at 0:02.500)
 
-      """,
-  )
+    """)
 }
 
 test "a reread keeps its first word, though the next sentence begins with it too" with scenarios {
@@ -720,29 +670,24 @@ test "a reread keeps its first word, though the next sentence begins with it too
     spoken("b", "She waited there all night"),
   ]
 
-  expect_report(
-    page,
-    listing,
-    "",
-    """
-      Edit list
-      Words  Take      From        To  Text
-      1-6    a     0:02.200  0:04.100  She walked to the old pier.
-      7-11   b     0:00.300  0:01.980  She waited there all night.
+  expect run_on(page, listing) == report("""
+    Edit list
+    Words  Take      From        To  Text
+    1-6    a     0:02.200  0:04.100  She walked to the old pier.
+    7-11   b     0:00.300  0:01.980  She waited there all night.
 
-      Scores (lower is better)
-                      Old  New
-      Score            10   10
-      Splices           1    1
-      Changes of day    0    0
-      Misread words     0    0
-      Missing words     0    0
+    Scores (lower is better)
+                    Old  New
+    Score            10   10
+    Splices           1    1
+    Changes of day    0    0
+    Misread words     0    0
+    Missing words     0    0
 
-      To rerecord
-      Nothing.
+    To rerecord
+    Nothing.
 
-      """,
-  )
+    """)
 }
 
 test "a second try goes to the repeat that near_word names" with scenarios {
@@ -763,29 +708,24 @@ test "a second try goes to the repeat that near_word names" with scenarios {
     ),
   ]
 
-  expect_report(
-    page,
-    listing,
-    "",
-    """
-      Edit list
-      Words  Take      From        To  Text
-      1-9    p     0:02.920  0:05.480  Row the boat home before the dark comes down.
-      10-27  main  0:02.860  0:08.560  Mara sang it again, … down. Then she slept.
+  expect run_on(page, listing) == report("""
+    Edit list
+    Words  Take      From        To  Text
+    1-9    p     0:02.920  0:05.480  Row the boat home before the dark comes down.
+    10-27  main  0:02.860  0:08.560  Mara sang it again, … down. Then she slept.
 
-      Scores (lower is better)
-                      Old  New
-      Score            40   40
-      Splices           1    1
-      Changes of day    1    1
-      Misread words     0    0
-      Missing words     0    0
+    Scores (lower is better)
+                    Old  New
+    Score            40   40
+    Splices           1    1
+    Changes of day    1    1
+    Misread words     0    0
+    Missing words     0    0
 
-      To rerecord
-      Nothing.
+    To rerecord
+    Nothing.
 
-      """,
-  )
+    """)
 }
 
 test "a line that's said twice supplies only one repeat" with scenarios {
@@ -806,29 +746,24 @@ test "a line that's said twice supplies only one repeat" with scenarios {
     ),
   ]
 
-  expect_report(
-    page,
-    listing,
-    "",
-    """
-      Edit list
-      Words  Take      From        To  Text
-      1-27   main  0:00.300  0:08.560  Row the boat home … down. Then she slept.
+  expect run_on(page, listing) == report("""
+    Edit list
+    Words  Take      From        To  Text
+    1-27   main  0:00.300  0:08.560  Row the boat home … down. Then she slept.
 
-      Scores (lower is better)
-                      Old  New
-      Score           240  200
-      Splices           1    0
-      Changes of day    1    0
-      Misread words     1    1
-      Missing words     0    0
+    Scores (lower is better)
+                    Old  New
+    Score           240  200
+    Splices           1    0
+    Changes of day    1    0
+    Misread words     1    1
+    Missing words     0    0
 
-      To rerecord
-      Words 16-24 (line 1): Row the boat home before the dark comes down.
-        misread: "dark" (take main has "dog" at 0:06.380)
+    To rerecord
+    Words 16-24 (line 1): Row the boat home before the dark comes down.
+      misread: "dark" (take main has "dog" at 0:06.380)
 
-      """,
-  )
+    """)
 }
 
 test "an option that's given twice is refused, by its name" with scenarios {
@@ -858,26 +793,21 @@ test "silent punctuation is no word, and makes no word wrong" with scenarios {
     ),
   ]
 
-  expect_report(
-    page,
-    listing,
-    "fix a 0:04.620 = « Wait\n",
-    """
-      Edit list
-      Words  Take      From        To  Text
-      1-16   a     0:00.300  0:05.560  <I will find you—> … ran. « Wait, » she called.
+  expect run_on(page, listing, "fix a 0:04.620 = « Wait\n") == report("""
+    Edit list
+    Words  Take      From        To  Text
+    1-16   a     0:00.300  0:05.560  <I will find you—> … ran. « Wait, » she called.
 
-      Scores (lower is better)
-                      Old  New
-      Score             0    0
-      Splices           0    0
-      Changes of day    0    0
-      Misread words     0    0
-      Missing words     0    0
+    Scores (lower is better)
+                    Old  New
+    Score             0    0
+    Splices           0    0
+    Changes of day    0    0
+    Misread words     0    0
+    Missing words     0    0
 
-      To rerecord
-      Nothing.
+    To rerecord
+    Nothing.
 
-      """,
-  )
+    """)
 }
