@@ -4,6 +4,11 @@ import ./chapter { Chapter }
 import ./script
 import ./takes { Entry, ListedTake, Milliseconds, Stretch, Take }
 
+pub const tide_page = "The tide was out. Mara walked to the old pier. Nobody had seen the boat."
+
+pub const tide_said =
+  "the tide was out +600 Mara walked to the old pier +600 nobody had seen the boat"
+
 // The pause between two words, and the silence at each end of a take, where a sample doesn't say.
 pub table Pace | gap_ms: Int | edge_ms: Int {
   natural      | 20          | 600
