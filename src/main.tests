@@ -71,6 +71,16 @@ test "takes that are missing or malformed are refused" with scenarios {
   })
 }
 
+test "two takes with one name are refused, even if one is rejected" with scenarios {
+  page = "The tide was out. Mara walked to the old pier."
+  listing = [
+    spoken("mon-1", "The tide was out +600 Mara walked to the old pier"),
+    spoken("mon-1", "Mara walked to the old pier", rejected: true),
+  ]
+
+  expect run_on(page, listing) == refusal("takes: two takes are named mon-1")
+}
+
 test "notes that are missing or aren't UTF-8 are refused" with scenarios {
   with_tool(() => {
     expect run_command("script takes --notes x") == refusal("x: no such file or folder")

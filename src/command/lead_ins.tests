@@ -191,3 +191,37 @@ test "a lead-in takes in no word that's cut out, and no rejected stretch" with s
 
       """)
 }
+
+test "a lead-in stops at a word, a mark, a word that takes no time and a rejected stretch"
+    with scenarios {
+  page = "The tide was out. Mara walked to the old pier. Nobody had seen the boat. She waited "
+    + "there all night."
+  listing = [
+    spoken(
+      "a",
+      "slate The tide was out +600 [breath] +400 Mara walked to the old pier +600 ^um +600 "
+        + "Nobody had seen the boat +2000 She waited there all night",
+    ),
+  ]
+
+  expect run_on(page, listing, "reject a 0:07.400-0:08.000\n", lead_in_ms: 2000) == report("""
+    Edit list
+    Words  Take      From        To  Text
+    1-4    a     0:00.800  0:01.980  The tide was out.
+    5-10   a     0:02.480  0:04.480  Mara walked to the old pier.
+    11-15  a     0:04.930  0:06.930  Nobody had seen the boat.
+    16-20  a     0:08.000  0:09.840  She waited there all night.
+
+    Scores (lower is better)
+                    Old  New
+    Score            77   77
+    Splices           3    3
+    Changes of day    0    0
+    Misread words     0    0
+    Missing words     0    0
+
+    To rerecord
+    Nothing.
+
+    """)
+}

@@ -64,9 +64,10 @@ test "a reread keeps its first word, though the next sentence begins with it too
     """)
 }
 
+const song_page = "Row the boat home before the dark comes down. Mara sang it again, more softly. "
+  + "Row the boat home before the dark comes down. Then she slept."
+
 test "a second try goes to the repeat that near_word names" with scenarios {
-  page = "Row the boat home before the dark comes down. Mara sang it again, more softly. Row the "
-    + "boat home before the dark comes down. Then she slept."
   listing = [
     spoken(
       "main",
@@ -82,7 +83,7 @@ test "a second try goes to the repeat that near_word names" with scenarios {
     ),
   ]
 
-  expect run_on(page, listing) == report("""
+  expect run_on(song_page, listing) == report("""
     Edit list
     Words  Take      From        To  Text
     1-9    p     0:02.920  0:05.480  Row the boat home before the dark comes down.
@@ -103,8 +104,6 @@ test "a second try goes to the repeat that near_word names" with scenarios {
 }
 
 test "a line that's said twice supplies only one repeat" with scenarios {
-  page = "Row the boat home before the dark comes down. Mara sang it again, more softly. Row the "
-    + "boat home before the dark comes down. Then she slept."
   listing = [
     spoken(
       "main",
@@ -120,7 +119,7 @@ test "a line that's said twice supplies only one repeat" with scenarios {
     ),
   ]
 
-  expect run_on(page, listing) == report("""
+  expect run_on(song_page, listing) == report("""
     Edit list
     Words  Take      From        To  Text
     1-27   main  0:00.300  0:08.560  Row the boat home … down. Then she slept.
@@ -136,6 +135,70 @@ test "a line that's said twice supplies only one repeat" with scenarios {
     To rerecord
     Words 16-24 (line 1): Row the boat home before the dark comes down.
       misread: "dark" (take main has "dog" at 0:06.380)
+
+    """)
+}
+
+test "a pickup goes to the first repeat, or to the last if near_word is past the end"
+    with scenarios {
+  listing = [
+    spoken(
+      "main",
+      "Row the boat home before the dog comes down +600 Mara sang it again more softly +600 "
+        + "Row the boat home before the dog comes down +600 Then she slept",
+    ),
+    spoken("p", "Row the boat home before the dark comes down"),
+    spoken("q", "Row the boat home before the dark comes down", near_word: 99),
+  ]
+
+  expect run_on(song_page, listing) == report("""
+    Edit list
+    Words  Take      From        To  Text
+    1-9    p     0:00.300  0:02.860  Row the boat home before the dark comes down.
+    10-15  main  0:02.860  0:04.760  Mara sang it again, more softly.
+    16-24  q     0:00.300  0:02.860  Row the boat home before the dark comes down.
+    25-27  main  0:07.320  0:08.560  Then she slept.
+
+    Scores (lower is better)
+                    Old  New
+    Score            30   30
+    Splices           3    3
+    Changes of day    0    0
+    Misread words     0    0
+    Missing words     0    0
+
+    To rerecord
+    Nothing.
+
+    """)
+}
+
+test "both tries at a repeated line go where the words after them belong" with scenarios {
+  listing = [
+    spoken(
+      "p",
+      "Row the boat home before the dog comes down +600 sorry +600 Row the boat home before "
+        + "the dark comes down +600 Then she slept",
+    ),
+  ]
+
+  expect run_on(song_page, listing) == report("""
+    Edit list
+    Words  Take            From        To  Text
+    1-15   (rerecord)         -         -  Row the boat home … it again, more softly.
+    16-27  p           0:03.660  0:07.460  Row the boat home … down. Then she slept.
+
+    Scores (lower is better)
+                      Old    New
+    Score           15000  15000
+    Splices             0      0
+    Changes of day      0      0
+    Misread words       0      0
+    Missing words      15     15
+
+    To rerecord
+    Words 1-15 (line 1): Row the boat home before the dark comes down. Mara sang it again, more softly.
+      missing: "Row the boat home … it again, more softly."
 
     """)
 }

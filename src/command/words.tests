@@ -97,3 +97,35 @@ test "silent punctuation is no word, and makes no word wrong" with scenarios {
 
     """)
 }
+
+test "spellings are the same word only if they're read aloud alike" with scenarios {
+  page = "Hale & Grey sold 3,500 boats that year. They said we'll row 3.5 miles at dawn. It's "
+    + "a long way."
+  listing = [
+    spoken(
+      "a",
+      "Hale and Grey sold 3500 boats that year +600 They said well row 35 miles at dawn "
+        + "+600 its a long way",
+    ),
+  ]
+
+  expect run_on(page, listing) == report("""
+    Edit list
+    Words  Take      From        To  Text
+    1-20   a     0:00.300  0:06.440  Hale & Grey sold … It's a long way.
+
+    Scores (lower is better)
+                    Old  New
+    Score           400  400
+    Splices           0    0
+    Changes of day    0    0
+    Misread words     2    2
+    Missing words     0    0
+
+    To rerecord
+    Words 9-16 (line 1): They said we'll row 3.5 miles at dawn.
+      misread: "we'll" (take a has "well" at 0:03.380)
+      misread: "3.5" (take a has "35" at 0:03.820)
+
+    """)
+}
