@@ -1,131 +1,138 @@
 // These tests run the real Python.
 import random
-import ./samples { chapter_of, spoken }
+import ./script
+import ./spelling
 
-// The script is all one sentence.
-fn match_take(script: [Text], heard: [Text], near: Int?) -> List<Int?> {
-  Studio.match_take(script, if script.is_empty() { [] } else { [0] }, heard, near)
+// For each word that's said, the index of the page's word that it's matched to.
+fn places(page: Str, said: [Text], near: Size? = none) -> List<Int?> {
+  words = script.parse(page)
+  keys = words.map(word => word.key)
+  take_words = said.map(word => spelling.heard_key(word))
+  found = Studio.match_take(keys, script.sentence_starts(words), take_words, near)
+  expect found.size == said.size
+  expect found.all(place => place is not some(at) or 0 <= at < words.size)
+  found
 }
 
-// Matches one-letter words, and writes each place as a number, or as - if there's none.
-fn places(script: Str, heard: Str, near: Int? = none) -> Text {
-  found = match_take(letters(script), letters(heard), near)
-  found.map(place => if place is some(at) { "{at}" } else { "-" }).join(" ")
-}
-
+// Most of these tests have one-letter words. A digit is a word that the script doesn't have.
 fn letters(text: Str) -> List<Text> { text.char_list().map(letter => "{letter}") }
 
-const alphabet = "abcdefghijklmnopqrstuvwxyz"
+// The places of a straight reading of the page's words from `start` up to `end`.
+fn straight(start: Size, end: Size) -> List<Int?> {
+  List.filled_by(end - start, at => some(start + at))
+}
 
-test "a partial take is found in the script" { expect places(alphabet, "defg") == "3 4 5 6" }
+const alphabet = "a b c d e f g h i j k l m n o p q r s t u v w x y z"
+
+test "a partial take is found in the script" {
+  expect places(alphabet, letters("defg")) == [3, 4, 5, 6]
+}
 
 test "a misread word keeps its place, before the anchor or after it" {
-  expect places(alphabet, "abcd?fg") == "0 1 2 3 4 5 6"
-  expect places(alphabet, "ab??efghi") == "0 1 2 3 4 5 6 7 8"
+  expect places(alphabet, letters("abcd0fg")) == [0, 1, 2, 3, 4, 5, 6]
+  expect places(alphabet, letters("ab00efghi")) == [0, 1, 2, 3, 4, 5, 6, 7, 8]
 }
 
 test "an added word has no place, and a skipped word has no reading" {
-  expect places(alphabet, "??abcd?ef??") == "- - 0 1 2 3 - 4 5 - -"
-  expect places(alphabet, "abcdfg") == "0 1 2 3 5 6"
+  expect places(alphabet, letters("00abcd0ef00"))
+    == [none, none, 0, 1, 2, 3, none, 4, 5, none, none]
+  expect places(alphabet, letters("abcdfg")) == [0, 1, 2, 3, 5, 6]
 }
 
 test "words that are read again within a take have two readings" {
-  expect places(alphabet, "abcde?defg") == "0 1 2 3 4 - 3 4 5 6"
-  expect places(alphabet, "abcdef?bcdefgh") == "0 1 2 3 4 5 - 1 2 3 4 5 6 7"
+  expect places(alphabet, letters("abcde0defg")) == [0, 1, 2, 3, 4, none, 3, 4, 5, 6]
+  expect places(alphabet, letters("abcdef0bcdefgh"))
+    == [0, 1, 2, 3, 4, 5, none, 1, 2, 3, 4, 5, 6, 7]
 }
 
 test "one take may hold pickups from different pages, in any order" {
-  expect places(alphabet, "uvwxy?abcd") == "20 21 22 23 24 - 0 1 2 3"
+  expect places(alphabet, letters("uvwxy0abcd")) == [20, 21, 22, 23, 24, none, 0, 1, 2, 3]
 }
 
 test "a passage that the script has twice is placed by its context, or else by the hint" {
-  expect places("abcdxyabcdz", "abcdz") == "6 7 8 9 10"
-  expect places("abcdxyabcdz", "abcd") == "0 1 2 3"
-  expect places("abcdxyabcdz", "abcd", near: 5) == "6 7 8 9"
+  expect places("a b c d x y a b c d z", letters("abcdz")) == [6, 7, 8, 9, 10]
+  expect places("a b c d x y a b c d z", letters("abcd")) == [0, 1, 2, 3]
+  expect places("a b c d x y a b c d z", letters("abcd"), near: 5) == [6, 7, 8, 9]
 }
 
 test "a slate before the passage doesn't throw the hint off" {
-  expect places("abcdabcd", "12345abcd", near: 0) == "- - - - - 0 1 2 3"
-  expect places("xabcdyzabcd", "1xabcd", near: 7) == "- - 7 8 9 10"
+  expect places("a b c d a b c d", letters("12345abcd"), near: 0)
+    == [none, none, none, none, none, 0, 1, 2, 3]
+  expect places("x a b c d y z a b c d", letters("1xabcd"), near: 7) == [none, none, 7, 8, 9, 10]
 }
 
 test "a refrain is placed by the verses around it, though a word on each side is misread" {
-  expect places("abcdexyzpqrsabcdetuvw", "pqr?abcde?uvw") == "8 9 10 11 12 13 14 15 16 17 18 19 20"
+  expect places("a b c d e x y z p q r s a b c d e t u v w", letters("pqr0abcde0uvw"))
+    == straight(8, 21)
 }
 
 test "a take that has its hinted words again isn't drawn back to them" {
-  expect places("abcdefghijabcdkl", "a?cdefghijabcdkl", near: 0)
-    == "0 1 2 3 4 5 6 7 8 9 10 11 12 13 14 15"
+  expect places("a b c d e f g h i j a b c d k l", letters("a0cdefghijabcdkl"), near: 0)
+    == straight(0, 16)
 }
 
 test "a take isn't drawn back to its hinted words because it misread the last of them" {
-  expect places("abcdefghijabcdkl", "abc?efghijabcdkl", near: 0)
-    == "0 1 2 3 4 5 6 7 8 9 10 11 12 13 14 15"
+  expect places("a b c d e f g h i j a b c d k l", letters("abc0efghijabcdkl"), near: 0)
+    == straight(0, 16)
 }
 
 // The refrain is at 2, 7 and 16.
-const song = "pqabcdeabcderstuabcdevwxy"
+const song = "p q a b c d e a b c d e r s t u a b c d e v w x y"
 
 test "a hinted passage goes where the hint says, whatever is said before and after it" {
   near = each(2, 7, 16)
   before = each("", "1", "q", "tu", "123456", "123456789012u")
   after = each("", "1", "r", "vw")
-  found = match_take(letters(song), letters("{before}abcde{after}"), near)
-  expect found[before.size..before.size + 5] == List.filled_by(5, at => some(near + at))
+  found = places(song, letters("{before}abcde{after}"), near)
+  expect found[before.size..before.size + 5] == straight(near, near + 5)
 }
 
 test "a take that's found once in the script goes there, whichever two words it has wrong" {
-  var heard = letters(song[12..])
+  var said = letters("rstuabcdevwxy")
   first = each(2..4)
-  heard[first] = "?"
-  heard[each(first + 3..11)] = "?"
-  expect match_take(letters(song), heard, none) == List.filled_by(13, at => some(12 + at))
+  said[first] = "0"
+  said[each(first + 3..11)] = "0"
+  expect places(song, said) == straight(12, 25)
 }
 
 test "a short take is placed though a slip breaks up its longest run" {
-  expect places(alphabet, "abc?cde") == "0 1 2 - 2 3 4"
+  expect places(alphabet, letters("abc0cde")) == [0, 1, 2, none, 2, 3, 4]
 }
 
 test "a few words in common don't place a take" {
-  expect places(alphabet, "12abc345") == "- - - - - - - -" and places(alphabet, "") == ""
+  expect places(alphabet, letters("12abc345")) == [none, none, none, none, none, none, none, none]
+    and places(alphabet, []) == []
 }
 
 type Letter = a | b | c
 
 test "every heard word gets an answer, and every place is in the script" (
-  script: List<Letter>,
-  heard: List<Letter>,
+  written: List<Letter>,
+  speech: List<Letter>,
   near: Size?,
 ) {
-  found = match_take(script.map(word => word.name), heard.map(word => word.name), near)
-  expect found.size == heard.size
-  expect found.all(place => place is not some(at) or 0 <= at < script.size)
+  found = places(written.map(word => word.name).join(" "), speech.map(word => word.name), near)
+  expect found.size == speech.size
+  expect found.all(place => place is not some(at) or 0 <= at < written.size)
 }
 
 test "one right word only places a take that says nothing else" (
-  script: List<Letter>,
-  heard: List<Letter?>,
+  written: List<Letter>,
+  speech: List<Letter?>,
 ) {
-  written: List<Text> = script.map(word => word.name)
-  said: List<Text> = heard.map(word => word?.name else "")  // A mark's key is empty.
-  found = match_take(written, said, none)
+  said: List<Text> = speech.map(word => word?.name else "[breath]")
+  found = places(written.map(word => word.name).join(" "), said)
   var right = 0
   for at, place in found {
-    if place is some(index) and written[index] == said[at] { right += 1 }
+    if place is some(index) and written[index].name == said[at] { right += 1 }
   }
 
-  expect right != 1 or heard.count(word => word is not none) == 1
+  expect right != 1 or speech.count(word => word is not none) == 1
 }
 
 test "a take of one word is placed, even beside a mark" {
-  expect match_take(["go", "no"], ["no"], none) == [1]
-  expect match_take(["go", "no"], ["", "no"], none) == [none, 1]
-}
-
-// Where each word of one take is matched.
-fn places_in(page: Str, said: [Text], near: Size? = none) -> List<Int?> {
-  listed = spoken("a", said.join(" "), near_word: near.map(index => index + 1))
-  chapter_of(page, [listed]).places[0]
+  expect places("go no", ["no"]) == [1]
+  expect places("go no", ["[breath]", "no"]) == [none, 1]
 }
 
 data Written { letter: Letter, has_stop: Bool }
@@ -133,21 +140,21 @@ data Said { letter: Letter, marks_before: MarkCount }
 type MarkCount = Int where 0 <= it <= 5
 type Near = Size where it <= 20
 
-fn page_of(script: [Written]) -> Text {
-  script.map(word => word.letter.name + (if word.has_stop { "." } else { "" })).join(" ")
+fn page_of(written: [Written]) -> Text {
+  written.map(word => word.letter.name + (if word.has_stop { "." } else { "" })).join(" ")
 }
 
 fn marks(count: MarkCount) -> List<Text> { List.filled(count, "[breath]") }
 
-fn with_marks(heard: [Said], marks_after: MarkCount) -> List<Text> {
-  heard.flat_map(word => marks(word.marks_before) + [word.letter.name]) + marks(marks_after)
+fn with_marks(speech: [Said], marks_after: MarkCount) -> List<Text> {
+  speech.flat_map(word => marks(word.marks_before) + [word.letter.name]) + marks(marks_after)
 }
 
 // For each word that isn't a mark, its place if it's the script's word there.
-fn right_places(script: [Written], said: [Text], near: Size?) -> List<Int?> {
+fn right_places(written: [Written], said: [Text], near: Size?) -> List<Int?> {
   var right = List<Int?>()
-  for at, place in places_in(page_of(script), said, near) {
-    is_right = place is some(index) and script[index].letter.name == said[at]
+  for at, place in places(page_of(written), said, near) {
+    is_right = place is some(index) and written[index].letter.name == said[at]
     if said[at] != "[breath]" {
       right.push(if is_right { place } else { none })
     }
@@ -157,35 +164,35 @@ fn right_places(script: [Written], said: [Text], near: Size?) -> List<Int?> {
 }
 
 test "marks never change where a take's right words are matched" (
-  script: List<Written>,
-  heard: List<Said>,
+  written: List<Written>,
+  speech: List<Said>,
   marks_after: MarkCount,
   near: Near?,
 ) {
-  expect right_places(script, with_marks(heard, marks_after), near)
-    == right_places(script, heard.map(word => word.letter.name), near)
+  expect right_places(written, with_marks(speech, marks_after), near)
+    == right_places(written, speech.map(word => word.letter.name), near)
 }
 
 test "a perfect reading has every word matched and no mark, wherever it has marks" (
   words: List<(Written, MarkCount)>,
   marks_after: MarkCount,
 ) {
-  heard = words.map(((word, marks_before)) => Said { letter: word.letter, marks_before })
-  said = with_marks(heard, marks_after)
-  found = places_in(page_of(words.map(word => word.0)), said)
+  speech = words.map(((word, marks_before)) => Said { letter: word.letter, marks_before })
+  said = with_marks(speech, marks_after)
+  found = places(page_of(words.map(word => word.0)), said)
   expect found.map(place => place is none) == said.map(word => word == "[breath]")
   expect found.filter_map(place => place) == List.filled_by(words.size, at => at)
 }
 
 test "marks in the place of up to three words are misreadings, alone or beside a wrong word" {
-  var said = letters(alphabet[..12])
+  var said = letters("abcdefghijkl")
   start = each(2..8)
   for at in start..start + each(1..=3) { said[at] = each("[cough]", "oops") }
-  expect places_in(letters(alphabet).join(" "), said) == List.filled_by(12, at => some(at))
+  expect places(alphabet, said) == straight(0, 12)
 }
 
 test "a mark beside a misread word is cut out" {
-  expect places_in("a b c d e", ["a", "b", "[cough]", "oops", "d", "e"]) == [0, 1, none, 2, 3, 4]
+  expect places("a b c d e", ["a", "b", "[cough]", "oops", "d", "e"]) == [0, 1, none, 2, 3, 4]
 }
 
 // With so few words to choose from, many sentences begin or end alike.
@@ -224,7 +231,7 @@ fn Session.read(edit self, sentence: Sentence) {
 }
 
 fn Session.misplaced(self, sentences: [Sentence]) -> List<Text> {
-  found = places_in(sentences.map(sentence => sentence.words.join(" ") + ".").join(" "), @said)
+  found = places(sentences.map(sentence => sentence.words.join(" ") + ".").join(" "), @said)
   @meant.filter_map((at, place) => if found[at] == place { none } else { "{@said[at]} at {at}" })
 }
 
@@ -269,27 +276,26 @@ test "a sentence that's fumbled or broken off, and then reread, has all of its g
 const s_page = "a b c d e. s f g h i. s j. s k l m n. s o."
 
 test "a pickup keeps its first word, though it's short, flawed or broken off" {
-  expect places_in(s_page, letters("abcdeso")) == [0, 1, 2, 3, 4, 17, 18]
-  expect places_in(s_page, letters("abcdesklxn")) == [0, 1, 2, 3, 4, 12, 13, 14, 15, 16]
-  expect places_in(s_page, letters("abcdesklm")) == [0, 1, 2, 3, 4, 12, 13, 14, 15]
+  expect places(s_page, letters("abcdeso")) == [0, 1, 2, 3, 4, 17, 18]
+  expect places(s_page, letters("abcdesklxn")) == [0, 1, 2, 3, 4, 12, 13, 14, 15, 16]
+  expect places(s_page, letters("abcdesklm")) == [0, 1, 2, 3, 4, 12, 13, 14, 15]
 }
 
 test "a pickup keeps its first word after a sentence that's short enough to be skipped" {
-  expect places_in(s_page, letters("sfghisklmn")) == [5, 6, 7, 8, 9, 12, 13, 14, 15, 16]
+  expect places(s_page, letters("sfghisklmn")) == [5, 6, 7, 8, 9, 12, 13, 14, 15, 16]
 }
 
 test "a pickup keeps its first words, though they're the whole of the next sentence" {
-  expect places_in("a b c d e. s j. f g h i. s j k l.", letters("abcdesjkl"))
+  expect places("a b c d e. s j. f g h i. s j k l.", letters("abcdesjkl"))
     == [0, 1, 2, 3, 4, 11, 12, 13, 14]
 }
 
 test "a misreading among right sentences stays there, though it makes another sentence" {
-  expect places_in("a b c d. s f g h. i j k l. x f g h.", letters("abcdxfghijkl"))
-    == List.filled_by(12, at => some(at))
+  expect places("a b c d. s f g h. i j k l. x f g h.", letters("abcdxfghijkl")) == straight(0, 12)
 }
 
 test "a pickup stays where its hint says, though its words are all of another sentence" {
-  expect places_in("a b c d e. a b c d x.", letters("abcdx"), near: 0) == [0, 1, 2, 3, none]
+  expect places("a b c d e. a b c d x.", letters("abcdx"), near: 0) == [0, 1, 2, 3, none]
 }
 
 const refrain = "abcdefgh"
@@ -308,15 +314,15 @@ test "every try at a repeated line goes to the hinted repeat, or else to the fir
   first_try = each("ab", "abcd", "abcdef0", "0bcdefgh", "abc0efgh", "abcdefg0", refrain)
   tries = "{first_try}{each("", "1", "12345")}".repeat(each(1, 2))
 
-  found = places_in(song_page(between), letters("{each("", "67")}{tries}{refrain}"), near)
+  found = places(song_page(between), letters("{each("", "67")}{tries}{refrain}"), near)
   start = near else 0
-  expect found.last_items(8) == List.filled_by(8, at => some(start + at))
+  expect found.last_items(8) == straight(start, start + 8)
   expect found.all(place => place is not some(at) or start <= at < start + 8)
 }
 
 // Where the two readings of the refrain in this take begin. The repeats are at 0, 14 and 26.
 fn tries_at(said: Str, near: Size? = none) -> List<Int?> {
-  found = places_in(song_page("mnopqr"), letters(said), near)
+  found = places(song_page("mnopqr"), letters(said), near)
   List.filled_by(said.size, at => at).filter(at => said[at] == 'a').map(at => found[at])
 }
 
@@ -333,8 +339,8 @@ test "a try goes to another repeat if the words around it belong there" {
 
 test "a line that the script has twice running is read through, unless it's started again" {
   page = "a b c d e. a b c d e."
-  expect places_in(page, letters("abcdeabcde")) == List.filled_by(10, at => some(at))
-  expect places_in(page, letters("abcd1abcde"), near: 0).last_items(5) == [0, 1, 2, 3, 4]
+  expect places(page, letters("abcdeabcde")) == straight(0, 10)
+  expect places(page, letters("abcd1abcde"), near: 0).last_items(5) == [0, 1, 2, 3, 4]
 }
 
 test "a chant is read through if the take has the words on both sides of it, whatever it fumbles" {
@@ -343,10 +349,10 @@ test "a chant is read through if the take has the words on both sides of it, wha
   first = each(4..20)
   said[first] = "0"
   said[each(first + 3..24)] = "0"
-  expect places_in(page, said) == List.filled_by(28, at => some(at))
+  expect places(page, said) == straight(0, 28)
 }
 
 test "of several pickups in a take, one that fits twice goes where it's a whole sentence" {
   page = "m n o p. u v w x y. q a b c d r. s t. a b c d."
-  expect places_in(page, letters("mnopabcd")).last_items(4) == [17, 18, 19, 20]
+  expect places(page, letters("mnopabcd")).last_items(4) == [17, 18, 19, 20]
 }
