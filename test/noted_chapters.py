@@ -6,15 +6,14 @@ then played back. A lead-in has to change just where its clips start.
 """
 import collections
 import random
-import re
 import sys
 from concurrent.futures import ThreadPoolExecutor
 
+import messy
 import playback
 from playback import clock
-from short_chapters import KINDS_OF_LINE, MAKERS
 
-# These are at and beside the pauses in short_chapters.py, and the halves that a clip keeps.
+# These are at and beside the pauses in messy.py, and the halves that a clip keeps.
 LEAD_INS_MS = [0, 1, 100, 150, 151, 299, 300, 301, 400, 601, 1000, 1001, 2000]
 
 
@@ -87,9 +86,9 @@ def choose_phrases(rng, chapter):
     return phrases
 
 
-def fix_some(rng, script, take, notes):
-    """Adds some fixes to the notes. Returns each entry after them, and whether it's a fix's."""
-    entries = []
+def fix_some(rng, script, take, used):
+    """Returns some fixes, and each entry after them with whether it's a fix's. Counts them in `used`."""
+    fixes, entries = [], []
     for batch in batches(rng, take["words"], [1, 1, 2, 3]):
         if has_long_pause(batch) or rng.random() < 0.9:
             entries += [(entry, False) for entry in batch]
@@ -100,13 +99,15 @@ def fix_some(rng, script, take, notes):
             later = [word["start_ms"] for word in take["words"] if word["start_ms"] > batch[-1]["start_ms"]]
             next_ms = min(later, default=take["length_ms"])
             place += "-" + clock(rng.choice([batch[-1]["start_ms"] + 1, next_ms]))
-        notes.append(f"fix {take['name']} {place} = {text}")
+        fixes.append(f"fix {take['name']} {place} = {text}")
         entries.append((joined(batch, text), True))
         used["fix", len(batch)] += 1
-    return entries
+    return fixes, entries
 
 
-def replace_phrases(entries, phrases):
+def replace_phrases(entries, phrases, used):
+    """Returns the entries as the phrases leave them. Counts the runs in `used`."""
+
     def is_run(size):
         run = [entry for entry, _ in entries[:size]]
         is_fixed = any(is_fixed for _, is_fixed in entries[:size])
@@ -126,15 +127,26 @@ def with_words(chapter, words_of):
     return chapter._replace(takes=[{**take, "words": words_of(take)} for take in chapter.takes])
 
 
-reports, used, starts = "", collections.Counter(), collections.Counter()
-for seed, make_chapter in enumerate(MAKERS):
+def correct_by_hand(rng, chapter, used):
+    """Returns some `always` and `fix` notes, and the chapter as they leave it."""
+    phrases = choose_phrases(rng, chapter)
+    notes, takes = [f"always {' '.join(words)} = {text}" for words, text in phrases.items()], []
+    for take in chapter.takes:
+        fixes, entries = fix_some(rng, chapter.script, take, used)
+        notes += fixes
+        takes.append({**take, "words": replace_phrases(entries, phrases, used)})
+    return notes, chapter._replace(takes=takes)
+
+
+def checked_report(seed, make_chapter, used, starts):
+    """Counts the corrections by verb and size in `used`, and why clips start where they do in `starts`."""
     rng = random.Random(seed)
     chapter = with_words(make_chapter(rng), lambda take: with_compounds(rng, take["words"]))
-    chapter = chapter._replace(rejected_stretches={take["name"]: stretches(rng, take) for take in chapter.takes})
-    rejects = [f"reject {name} {clock(start)}-{clock(end)}" for name, times in chapter.rejected_stretches.items() for start, end in times]
-    phrases = choose_phrases(rng, chapter)
-    notes = rejects + [f"always {' '.join(words)} = {text}" for words, text in phrases.items()]
-    by_hand = with_words(chapter, lambda take: replace_phrases(fix_some(rng, chapter.script, take, notes), phrases))
+    rejected = {take["name"]: stretches(rng, take) for take in chapter.takes}
+    chapter = chapter._replace(rejected_stretches=rejected)
+    rejects = [f"reject {name} {clock(start)}-{clock(end)}" for name in rejected for start, end in rejected[name]]
+    corrections, by_hand = correct_by_hand(rng, chapter, used)
+    notes = rejects + corrections
 
     listed = with_words(chapter, lambda take: with_commas(rng, take["words"]))
     shuffled = list(notes)
@@ -153,9 +165,18 @@ for seed, make_chapter in enumerate(MAKERS):
     except Exception:
         print(f"The report on chapter {seed} is wrong.\n{listed}\n{notes}\n{shuffled}\n{report}", file=sys.stderr)
         raise
-    reports += report
+    return report
 
-unseen = [kind for kind in KINDS_OF_LINE if not re.search(kind, reports, re.M)]
-assert not unseen, unseen
-assert all(used[verb, size] > 20 for verb in ("fix", "always") for size in (1, 2, 3)), used
-assert all(starts[reason] > 5 for reason in ("as it was", "in full", "take's start", "word", "stretch")), starts
+
+def main():
+    makers = messy.makers(int(sys.argv[1])) if len(sys.argv) > 1 else messy.makers()
+    used, starts = collections.Counter(), collections.Counter()
+    reports = [checked_report(seed, make_chapter, used, starts) for seed, make_chapter in enumerate(makers)]
+
+    messy.check_every_kind_of_line(reports)
+    assert all(used[verb, size] > 20 for verb in ("fix", "always") for size in (1, 2, 3)), used
+    assert all(starts[reason] > 5 for reason in ("as it was", "in full", "take's start", "word", "stretch")), starts
+
+
+if __name__ == "__main__":
+    main()
