@@ -3,20 +3,18 @@
 
 The simulated narrator misreads, skips, adds and repeats words, and one page is never recorded.
 """
-import itertools
 import random
 import sys
 
 import playback
+import prose
 
 WORD_COUNT = int(sys.argv[1]) if len(sys.argv) > 1 else 20_000  # over two hours of speech
 PAGE = 250
 UNRECORDED_PAGE = 3
 
 rng = random.Random(1)
-vocabulary = [f"w{rank}" for rank in range(5000)]
-frequencies = list(itertools.accumulate(1 / rank for rank in range(1, 5001)))
-script = rng.choices(vocabulary, cum_weights=frequencies, k=WORD_COUNT)
+script = prose.words(rng, WORD_COUNT)
 has_stop = [rng.random() < 0.08 for _ in script]
 
 
