@@ -1,5 +1,6 @@
 // The text that the narrator should read.
 import unicode
+import ./angle_brackets
 import ./spelling
 
 pub data Word {
@@ -9,6 +10,10 @@ pub data Word {
   sentence: Int,  // the same number for all the words of a sentence
 } where not key.is_empty()
 
+// Text that has a key, with the silent punctuation around it. It's a word of the script, unless
+// it's just a closing bracket.
+pub data Token { text: Text, key: Text, line: Int, starts_paragraph: Bool }
+
 const titles: List<Text> = ["mr", "mrs", "ms", "dr", "st"]
 
 // A quote, a dash or an underscore, say, which may stand between a stop and the next sentence.
@@ -17,60 +22,22 @@ fn may_follow_stop(c: Char) -> Bool {
   c == ' ' or unicode.is_punctuation_or_symbol(c) or unicode.is_default_ignorable(c)
 }
 
-fn ends_sentence(word: Word) -> Bool {
-  if word.text.ends_with(".-") { return false }  // As in "U.S.-based".
-  bare = unicode.trim_where(word.text, may_follow_stop)
-  if bare.ends_with(".") { return not titles.has(word.key) }
+fn ends_sentence(token: Token) -> Bool {
+  if token.text.ends_with(".-") { return false }  // As in "U.S.-based".
+  bare = unicode.trim_where(token.text, may_follow_stop)
+  if bare.ends_with(".") { return not titles.has(token.key) }
   bare.ends_with("!") or bare.ends_with("?")
 }
 
-// The word's angle brackets, unless it's a sign such as "<5", or a ">" with a space before it.
-fn brackets_of(words: [Word], at: Size) -> List<Char> {
-  word = words[at]
-  is_joined_on = word.key == ">" and at > 0 and not words[at - 1].text.ends_with(" ")
-  if not is_joined_on and word.key.chars.any(c => c is '<' | '>') { return [] }
-  word.text.char_list().filter(c => c is '<' | '>')
-}
-
-// Says whether this word is just the ">" of a "<" that's open. After a space it may be a sign, so
-// there it mustn't come before a number, or before another ">" that could close the same "<".
-fn is_closing_bracket(words: [Word], at: Size) -> Bool {
-  if words[at].key != ">" { return false }
-  if not brackets_of(words, at).is_empty() { return true }
-  if words.get(at + 1) is some(next) and next.key.chars.any(unicode.is_digit) { return false }
-  for later in at + 1..words.size {
-    if brackets_of(words, later).first() is some(bracket) { return bracket == '<' }
-  }
-
-  true
-}
-
-// A ">" that's split off, as in "<so—>", looks like a sign. This gives it to the word before it.
-fn with_brackets_closed(words: [Word]) -> List<Word> {
-  var kept = List<Word>(), is_open = false
-  for at, word in words {
-    if is_open and is_closing_bracket(words, at) {
-      kept[kept.size - 1].text.add(word.text)
-      is_open = false
-    } else {
-      kept.push(word)
-      if brackets_of(words, at).last() is some(bracket) { is_open = bracket == '<' }
-    }
-  }
-
-  kept
-}
-
-pub fn parse(text: Str) -> List<Word> {
-  var words = List<Word>(), sentence = 0, is_new_paragraph = true
+fn tokens_of(text: Str) -> List<Token> {
+  var tokens = List<Token>(), starts_paragraph = true
   for index, line in text.trim_prefix("\u{feff}").lines() {
-    // A quotation may have ">" in its margin.
     var parts = spelling.split(line)
-    parts.remove_range(0, parts.find_where(part => part != "> ") else parts.size)
+    parts.remove_range(0, angle_brackets.margin_size(parts))
 
     // A line of signs alone, such as "+ + +", is a break between scenes.
     if parts.all(part => spelling.key(part).chars.all(c => spelling.is_sign(c))) {
-      is_new_paragraph = true
+      starts_paragraph = true
       continue
     }
 
@@ -78,18 +45,40 @@ pub fn parse(text: Str) -> List<Word> {
     for part in parts {
       key = spelling.key(part)
       if not key.is_empty() {
-        if is_new_paragraph or ends_sentence(words[words.size - 1]) { sentence += 1 }
-        words.push(Word { text: replace(edit opening, "") + part, key, line: index + 1, sentence })
-        is_new_paragraph = false
-      } else if is_new_paragraph {
+        tokens.push(Token {
+          text: replace(edit opening, "") + part,
+          key,
+          line: index + 1,
+          starts_paragraph,
+        })
+
+        starts_paragraph = false
+      } else if starts_paragraph {
         opening.add(part)
       } else {
-        words[words.size - 1].text.add(part)
+        tokens[tokens.size - 1].text.add(part)
       }
     }
   }
 
-  with_brackets_closed(words)
+  tokens
+}
+
+pub fn parse(text: Str) -> List<Word> {
+  tokens = tokens_of(text)
+  closers = angle_brackets.find_closers(tokens)
+
+  var words = List<Word>(), sentence = 0
+  for at, token in tokens {
+    if token.starts_paragraph or ends_sentence(tokens[at - 1]) { sentence += 1 }
+    if closers.has(at) {
+      words[words.size - 1].text.add(token.text)
+    } else {
+      words.push(Word { text: token.text, key: token.key, line: token.line, sentence })
+    }
+  }
+
+  words
 }
 
 // Returns the index of each sentence's first word.

@@ -25,57 +25,29 @@ test "any text can be read, and every word can be spoken" (text: Text) {
   expect parse(text).all(word => not word.key.is_empty())
 }
 
-table Token | text: Str    | keys: Str {
-  plain     | "Go"         | "go"
-  stopped   | "“now.”"     | "now"
-  compound  | "well-known" | "well known"
-  number    | "-3.5%"      | "-3.5%"
-  sign      | "&"          | "and"
-  dash      | "—"          | ""
-  stars     | "***"        | ""
-  new_line  | "\n"         | ""
+table Item | text: Str    | keys: Str {
+  plain    | "Go"         | "go"
+  stopped  | "“now.”"     | "now"
+  compound | "well-known" | "well known"
+  number   | "-3.5%"      | "-3.5%"
+  sign     | "&"          | "and"
+  dash     | "—"          | ""
+  stars    | "***"        | ""
+  new_line | "\n"         | ""
 }
 
-test "every word is read once and in order, whatever stands around it" (tokens: List<Token>) {
+test "every word is read once and in order, whatever stands around it" (items: List<Item>) {
   var expected = List<(Text, Int)>(), line = 1
-  for token in tokens {
-    if token is :new_line { line += 1 }
-    for key in token.keys.words() { expected.push((key, line)) }
+  for item in items {
+    if item is :new_line { line += 1 }
+    for key in item.keys.words() { expected.push((key, line)) }
   }
 
-  words = parse(tokens.map(token => token.text).join(" "))
+  words = parse(items.map(item => item.text).join(" "))
   expect words.map(word => (word.key, word.line)) == expected
 }
 
-test "a quotation's margin and a word's angle brackets aren't signs" {
-  words = parse("> He said <go on> now\n> > if x > 5")
-  expect words.map(word => word.key) == ["he", "said", "go", "on", "now", "if", "x", ">", "5"]
-}
-
-fn keys_in(text: Str) -> Text { parse(text).map(word => word.key).join(" ") }
-
-test "a closing bracket belongs to the word before it, whatever punctuation or space is between" {
-  (open, close) = each(("<", ">"), ("(", ")"), ("[", "]"), ("\{", "}"))
-  between = each("", " ", "—", " —", "— ", "-", "--", "/", "…", "...", " ...", ",", "?—", "”")
-  page = "{open}I will{each(" ", "\n", "\n\n")}find you{between}{close} said the voice."
-  expect keys_in(page) == "i will find you said the voice"
-  expect quote(parse(page)[3..4]) == "you{between}{close}"
-}
-
-test "a closing bracket doesn't hide the end of a sentence, or make one" {
-  expect sentences("<Go!—> He went") == [1, 2, 2] and sentences("<Go—> he said") == [1, 1, 1]
-  expect sentences("<Go!—>, he said") == [1, 1, 1] and sentences("<Go—>. He went") == [1, 2, 2]
-  expect keys_in("<https://fsf.org/> Everyone") == "https fsforg everyone"
-}
-
-test "an angle bracket that closes nothing is a sign" {
-  expect keys_in("3 > 2") == "3 > 2" and keys_in("a -> b") == "a > b"
-  expect keys_in("x < y and y > z") == "x < y and y > z"
-  expect keys_in("<so—> x > y") == "so x > y" and keys_in("x <y and 3 > 2") == "x y and 3 > 2"
-  expect keys_in("<so x > y{each("", "—")}> he said") == "so x > y he said"
-}
-
-fn sentences(text: Str) -> List<Int> { parse(text).map(word => word.sentence) }
+pub fn sentences(text: Str) -> List<Int> { parse(text).map(word => word.sentence) }
 
 test "no silent mark after a stop hides it, but for those that carry the sentence on" {
   stop = each(".", "!", "?")

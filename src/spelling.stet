@@ -1,5 +1,6 @@
 // Says what a word is, and when two are the same. The script and the takes both go through here.
 import unicode
+import ./angle_brackets
 
 // Returns what's left of a word without its case, its spaces and its silent punctuation, so that
 // "Don’t!" equals "dont", but "3.5" isn't "35". It's empty for something that isn't spoken, such as
@@ -29,6 +30,7 @@ fn chunk_key(chunk: Str) -> Text {
 fn is_silent(chars: [Char], at: Size) -> Bool {
   c = chars[at]
   if not unicode.is_punctuation_or_symbol(c) { return unicode.is_default_ignorable(c) }
+  if angle_brackets.is_bracket(c) { return not angle_brackets.is_sign(chars, at) }
   if is_sign(c) { return false }
 
   follows_digit = is_digit_at(chars, at - 1)
@@ -39,8 +41,7 @@ fn is_silent(chars: [Char], at: Size) -> Bool {
     '#' => not (follows_letter or precedes_digit)
     // "3.5" and ".5", but not "No.5" or "...5".
     '.' => not precedes_digit or follows_letter or chars.get(at - 1) == '.'
-    // "x < 5", "<5" and "~5", but not "<hello>" or "~ The End ~".
-    '<' | '>' => not (chars.size == 1 or precedes_digit or is_sign_at(chars, at + 1))
+    // "~5", but not "~ The End ~".
     '~' => not begins_number(chars, at + 1)
     ',' => not (follows_digit and precedes_digit) or separates_thousands(chars, at)
     else => not (follows_digit and precedes_digit)
@@ -58,7 +59,7 @@ fn changes_sound(chars: [Char], at: Size) -> Bool {
 
 // These are read aloud as words, wherever they stand.
 pub fn is_sign(c: Char) -> Bool {
-  if c is '<' | '>' | '~' | '|' { return false }
+  if angle_brackets.is_bracket(c) or c is '~' | '|' { return false }
   c is '%' | '‰' | '‱' | '°' | '℃' | '℉' | '′' | '\u{2033}' | '@' | '§' | '¶' | '©' | '№'
     or unicode.category(c) is :math_symbol | :currency_symbol
 }
