@@ -29,14 +29,15 @@ None.
 
 **Takes**
 - The takes file is refused for an unknown or repeated field, two takes with one name, words out of order, or a word that ends after its take.
-- A take's word is a mark if it has one of `[ ] < > { }`, or is wholly in parentheses. Words that the script has in brackets are to be spoken.
+- A take's word is a mark if it has one of `[ ] < > { }`, or is wholly in parentheses. A mark never passes for a script word. Words that the script has in brackets are to be spoken.
 - Lone punctuation counts as pause. Its times can be any whole numbers, even ones that would be refused for a word. Other punctuation, such as "..." or "****", is only ignored if it takes no time. Otherwise it's a sound, and is matched as a mark is.
 
 **Matching**
 - The stand-in places a passage of a take if four of its words are right, or half of the take's, marks aside. One word is only enough if the take says nothing else. It follows slips of up to three words.
 - Between two right words, wrong ones are misreadings if they're as many as the script has there, up to three. Marks are among them only if that makes up the number. A wrong word at a passage's very start or end counts as missing, and not as misread.
-- A sentence of two or three words is placed in a longer take if another reading had run on into it, and it makes both whole.
+- A word that fits both the end of one reading and the start of the next goes where it makes whole sentences. A sentence of two or three words is placed in a longer take if another reading had run on into it, and it makes both whole.
 - A repeated passage goes where more of the words around it are right, before `near_word` is asked. But a take that misses its `near_word` is moved there if it has the first few words right. A `near_word` past the script's end picks the last repeat. In a take of several readings, one that fits twice goes where it's whole sentences.
+- A line that the script has several times running is read through, whatever is fumbled, if the take has the words on both sides of it.
 
 **Cuts**
 - The silence at a take's start or end counts as a pause. "Mid-breath" is judged only by the length of the pause.
@@ -48,12 +49,20 @@ None.
 **The report**
 - An old edit that cuts where a take can't be cut is still scored, as if there were no pause there, and may then beat the new one.
 - Neighboring sentences are listed together for rerecording.
+- At a splice, "To check by ear" quotes the unmatched words that directly follow the first clip in its take, and then those that directly precede the second. Each run reaches to the next matched word or the take's edge, and has the time when it starts. A long pause is listed with its length and its start, whether or not a sentence ends there.
 - Where speech that's cut out is quoted, each part of a compound is a word, so "uh-oh" is shown as "uh- oh".
 - A take that isn't rejected and matches nothing is named at the end of the report.
 
 **The editor's notes**
+- The new text is all that follows the first " = ". A fix's stretch takes the entries that start at or after its start and before its end. The new entry lasts from the first one's start to the last one's end, and is matched like any other. If it has several words, they can't be cut apart.
+- Every fix goes before any `always`. An `always` goes from the take's start, and uses the longest run that begins at each entry, so it also finds "Eighty-four". A run has no mark, no entry that another note replaced, and no pause of over 3,000 ms. It's fine if there's none.
+- A `reject` changes no matching, so rejected speech can be listed under "To check by ear", and a take whose words are all rejected isn't said to match nothing. It goes by the corrected words, and one that only touches it can be used. Going on beyond it is a splice. Stretches may overlap.
+- Notes are checked even on a rejected take. They're refused for:
+  - a line in none of the forms, an unknown take, or new text with no word or mark
+  - a stretch that doesn't end after it starts, or ends after its take
+  - a fix that finds no entry, spans a pause of over 3,000 ms, or shares an entry with an earlier fix
+  - an `always` whose left side has no words, has a mark, has the same words as an earlier one's, or is in the script, even across the end of a sentence or a paragraph
+- If several notes are wrong, the first is reported. Of two that clash, that's the later one.
 - The notes don't see punctuation that's ignored. A `fix` doesn't find it or take its times, and it doesn't break up a run or a pause. Punctuation that is a sound, such as a timed "****", can be fixed, and breaks up a run.
 - A fix finds its entries in the takes file as it's written, and that file has to be acceptable before any correction.
-- Space around a line of the notes, and a byte-order mark, are ignored. A take's name has to be exact, with one space on each side. A time has to be just as the report would print it, so "00:04.260" and "0:04.26" are refused.
-- An `always` is refused if the script has its words in a row, even across the end of a sentence or a paragraph.
-- If several notes are wrong, the first is reported. Of two that clash, that's the later one.
+- Space around a line of the notes, and a byte-order mark, are ignored. A take's name may have spaces, and has to be exact, with one space on each side. A time has to be just as the report would print it, so "00:04.260" and "0:04.26" are refused.

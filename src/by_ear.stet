@@ -57,7 +57,7 @@ spec fn is_pause_after(whole: Chapter, pause: Silence, reading: Reading) -> Bool
     and pause.length_ms == readings.silence_ms(recording, reading.word_index + 1)
 }
 
-// README.md's rule for what's listed just before the script's word `at`.
+// The rule in README.md and NOTES.md for what's listed just before the script's word `at`.
 pub spec fn is_due(whole: Chapter, path: [Pick], at: Int, finding: Finding) -> Bool {
   (some(left), some(right)) = (score.picked(path, at - 1), score.picked(path, at)) else return false
   match finding {

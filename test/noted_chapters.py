@@ -1,7 +1,7 @@
 #!/usr/bin/env python3
 """Runs the built program, $PROGRAM, on short and messy chapters that have an editor's notes.
 
-Each take is also corrected by hand, as README.md says. That has to give the same report, which is
+Each take is also corrected by hand, as README.md and NOTES.md say. That has to give the same report, which is
 then played back. A lead-in has to change just where its clips start.
 """
 import collections
