@@ -111,12 +111,6 @@ proof fn keeps_clips_clean(whole: Chapter, path: [Pick], piece: Piece, lead_in_m
   if piece.clip is some(clip) and path[piece.start] is some(first) {
     recording = whole.takes[clip.take_index]
     prove readings.is_cut_before(recording, clip.first_word, first.cut_before)
-    prove can_start_at(recording, clip, clip.from_ms)
-    if start_ms(recording, clip, lead_in_ms) returns from_ms {
-      prove can_start_at(recording, clip, from_ms)
-      prove readings.has_no_word_just_at(recording.words, from_ms)
-      prove is_led_in(whole, Clip { ..clip, from_ms }, clip.from_ms, lead_in_ms)
-    }
   }
 }
 

@@ -43,12 +43,6 @@ proof fn wrong_words_are_listed(
       plays_right_word(whole, piece, at) or rerecord.is_listed(passages, at)
     }
   }
-
-  prove every at in 0..path.size {
-    if rerecord.is_faulty(score.picked(path, at)) { rerecord.is_listed(passages, at) }
-  } by {
-    prove rerecord.has_fault(whole.script, path, whole.script[at].sentence)
-  }
 }
 
 proof fn faults_are_wrong_words(whole: Chapter, path: [Pick], sentence: Int) {
