@@ -36,8 +36,8 @@ None.
 - The stand-in places a passage of a take if four of its words are right, or half of the take's, marks aside. One word is only enough if the take says nothing else. It follows slips of up to three words.
 - Between two right words, wrong ones are misreadings if they're as many as the script has there, up to three. Marks are among them only if that makes up the number. A wrong word at a passage's very start or end counts as missing, and not as misread.
 - A word that fits both the end of one reading and the start of the next goes where it makes whole sentences. A sentence of two or three words is placed in a longer take if another reading had run on into it, and it makes both whole.
-- A repeated passage goes where more of the words around it are right, before `near_word` is asked. But a take that misses its `near_word` is moved there if it has the first few words right. A `near_word` past the script's end picks the last repeat. In a take of several readings, one that fits twice goes where it's whole sentences.
-- A line that the script has several times running is read through, whatever is fumbled, if the take has the words on both sides of it.
+- A repeated passage goes where more of the words around it are right, and of equals to the one that's nearest to `near_word`. But a take that misses its `near_word` is moved there if it has the first few words right. A `near_word` past the script's end picks the last repeat. In a take of several readings, one that fits twice goes where it's whole sentences.
+- Where the script has a line several times running, a slip between them isn't taken for a second try if the take has the words on both sides of them.
 
 **Cuts**
 - The silence at a take's start or end counts as a pause. "Mid-breath" is judged only by the length of the pause.

@@ -108,7 +108,7 @@ A lead-in stops at the take's start, at the end of a rejected stretch, and at th
 **The matching is slow on a long chapter.** It takes about 10 seconds for 20,000 words in 470 takes, and its time grows with the square of the chapter's length. Split a much longer text into chapters.
 
 ## What's proved
-These hold for every run that prints a report, whatever the Python answers. They go by the takes' word lists as the notes correct them, and by the words that the Python matched. So they can't know of a sound that a list leaves out, or of a good reading that the matching missed. Reading the files and printing the report are only tested.
+These hold for every run that prints a report, whatever the Python answers. They go by the takes' word lists as the notes correct them, and by the words that the Python matched. So they can't know of a sound that a list leaves out, or of a good reading that the matching missed. Reading the files and printing the report are only tested, and so is what counts as the same word.
 
 **The edit**
 - The clips and gaps cover each script word exactly once and in order. A clip holds one reading of each of its words, and no part of any other word.
