@@ -228,10 +228,10 @@ def ear_lines(chapter, places, edit):
         elif not chapter.has_stop[at - 1]:
             beside = [starting.get((left[0], left[1] + 1), ()), ending.get((right[0], right[1] - 1), ())]
             for sources in dict.fromkeys(beside):
-                cut_out = [chapter.heard(source) for source in sources]
-                if any(map(key, cut_out)):
-                    place = f"take {chapter.takes[sources[0][0]]['name']} at {clock(cut_out[0]['start_ms'])}"
-                    lines.append(f'Before word {at + 1}: cut out "{shorten([word["text"] for word in cut_out])}" ({place})')
+                aside = [chapter.heard(source) for source in sources]
+                if any(map(key, aside)):
+                    place = f"take {chapter.takes[sources[0][0]]['name']} at {clock(aside[0]['start_ms'])}"
+                    lines.append(f'Before word {at + 1}: cut out "{shorten([word["text"] for word in aside])}" ({place})')
     return lines
 
 
